@@ -1,0 +1,42 @@
+// A service that predicts how far a proposed well would lower the water in its neighbors' wells.
+// NOTES.md lists what must always hold.
+
+import cores
+import settings
+import system
+import server/auth
+import server/config
+import server/http
+import server/saved_state
+import server/saved_state_disk
+import ./checks
+import ./state { database }
+
+fn add_routes(edit router: http.Router<Text>) {
+  checks.add_routes(edit router)
+  router.health("/healthz", () => true)
+}
+
+fn main() {
+  system.private_file_modes()  // so that this machine's other users can't read what it saves
+  host = settings.host("HOST") else "127.0.0.1"
+  port = settings.port("PORT") else 8080
+  applicants = config.tokens_from_env("APPLICANT_TOKENS")
+  http_config = http.Config { max_body: 65_536 }
+
+  // Check the settings first, since opening the data may upgrade it, and that can't be undone.
+  http_config.validate(host)
+  with saved_state.Store = saved_state_disk.open(database) {
+    cores.each(config.core_count(port), _ => {
+      http.serve(
+        host,
+        port,
+        http_config,
+        request => auth.by_token(request.bearer(), applicants),
+        http.coded_errors,
+        add_routes,
+        store: database.upkeep(),
+      )
+    })
+  }
+}

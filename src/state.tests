@@ -1,0 +1,37 @@
+// These tests break each rule in `State.rules` on purpose. The routes never do, so nothing else
+// would notice if a rule were weakened or removed.
+import ./samples { sample_proposal }
+
+// Returns whether the rules let Ann make this edit, once she has a check whose id is "first".
+fn is_allowed(make_edit: fn(edit State)) -> Bool {
+  var before = State {}
+  add_check(edit before, "first", "ann")
+  var after = copy before, tx = saved_state.fake_tx("ann", Moment.epoch())
+  make_edit(edit after)
+  saved_state.run_rules(before, after, edit tx)
+  tx.broken_rule is none
+}
+
+fn sample_check() -> Check {
+  Check { created_at: Moment.epoch(), proposal: sample_proposal() }
+}
+
+fn add_check(edit state: State, id: Str, owner: Str) {
+  state.checks.put(id, Private(owner, sample_check()))
+}
+
+test "a check is never changed or removed" {
+  redated = Check { ..sample_check(), created_at: Moment.from_ms(1) }
+  expect not is_allowed(state => state.checks.put("first", Private("ann", redated)))
+  expect not is_allowed(state => state.checks.remove("first"))
+}
+
+test "a check belongs to the applicant who submitted it" {
+  expect is_allowed(state => add_check(edit state, "second", "ann"))
+  expect not is_allowed(state => add_check(edit state, "second", "bo"))
+}
+
+test "an applicant has at most 10,000 checks" {
+  expect is_allowed(state => for i in 1..10_000 { add_check(edit state, "{i}", "ann") })
+  expect not is_allowed(state => for i in 1..10_001 { add_check(edit state, "{i}", "ann") })
+}
