@@ -1,0 +1,38 @@
+// Theis's well function. After pumping at the rate Q for the time t, the drawdown at the distance r
+// from a well is Q / 4πT × W(u), where u = r²S / 4Tt.
+
+// From here on, W(u) is under 4e-15, and counts as zero.
+pub const negligible_u = 30.0
+
+const euler_gamma = 0.5772156649015329
+
+// W(u), the exponential integral E₁. `u` is infinite if no time has passed.
+pub fn well_function(u: F64) -> F64 {
+  require u > 0.0
+
+  if u >= negligible_u { 0.0 } else if u > 2.0 { by_continued_fraction(u) } else { by_series(u) }
+}
+
+// -γ - ln u + u - u²/(2·2!) + u³/(3·3!) - …, whose terms cancel too much once u is large.
+fn by_series(u: F64) -> F64 {
+  var total = -euler_gamma - u.ln(), term = u, k = 1.0
+  while term.abs() > 1e-17 {
+    total += term / k
+    k += 1.0
+    term *= -u / k
+  }
+
+  total
+}
+
+// e⁻ᵘ / (u + 1 - 1²/(u + 3 - 2²/(u + 5 - …))), which needs more levels the smaller u is.
+fn by_continued_fraction(u: F64) -> F64 {
+  levels = 5 + ((100.0 / u).to_int() else panic("u is over 2"))
+  var tail = 0.0
+  for level in reverse 1..=levels {
+    k = F64(level)
+    tail = k * k / (u + 2.0 * k + 1.0 - tail)
+  }
+
+  (-u).exp() / (u + 1.0 - tail)
+}
