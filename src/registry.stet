@@ -1,0 +1,82 @@
+// The authority's well registry. An answer is used whole or not at all, since a well that's skipped
+// is a neighbor that's never checked.
+import error
+import json { Json }
+import settings
+import web
+import ./plane { Coordinate, Location }
+
+const max_wells = 10_000
+const max_answer_bytes = 8 << 20
+
+pub type Registry { api: web.Client }
+
+pub type WellId = Text where 1 <= it.size <= 100
+pub data Well is Json { id: WellId, x: Coordinate, y: Coordinate }
+
+pub fn Well.location(self) -> Location { Location { x: @x, y: @y } }
+
+// `total` is how many wells matched, so it gives away a list that's only a first page.
+data Listing is Json { total: Int, wells: List<Well> }
+
+// A response from the registry, and the wells in it. Only this module can make one.
+pub type Answer {
+  pub readonly url: Text,
+  pub readonly received_at: Moment,
+  pub readonly body: List<u8>,
+  pub readonly wells: List<Well>,
+}
+
+pub fn from_settings() -> Registry {
+  url = settings.url("REGISTRY_URL") else fail settings.invalid("REGISTRY_URL", "is required")
+  var api = web.Client {
+    site: web.site(url),
+    retry: web.Retry { max_attempts: 3, time_limit: 20s },
+  }
+
+  if settings.has("REGISTRY_TOKEN") { api.auth = web.bearer_from_env("REGISTRY_TOKEN", url) }
+  Registry { api }
+}
+
+// The answer may have wells outside the radius too, as from a registry that searches a square.
+pub fn Registry.wells_near(self, center: Location, radius_m: F64) -> Answer {
+  path: Url = "/wells?x={center.x}&y={center.y}&radius_m={radius_m}"
+  response = match @api.send(path, web.Request { max_body: max_answer_bytes }) {
+    :response(whole) => whole
+    :too_large(_, _) => fail garbage("it has too many bytes")
+    else => fail unreachable("no whole response came")
+  }
+
+  // Not even another 2xx will do: a 206 is a part, and a 202 or a 204 isn't a result.
+  if response.status != 200 { fail unreachable("its status was {response.status}") }
+  wells = wells_in(response.body)
+  Answer { url: response.url, received_at: response.received_at, body: response.body, wells }
+}
+
+fn wells_in(body: [u8]) -> List<Well> {
+  listing = json.decode_strict<Listing>(body, ignores_unknown_names: true) catch e {
+    fail garbage(error.any_text("{e}"))
+  }
+
+  count = listing.wells.size
+  if count != listing.total { fail garbage("it lists {count} of {listing.total} wells") }
+  if count > max_wells { fail garbage("it lists over {max_wells} wells") }
+  if Set.of(listing.wells.map(well => copy well.id)).size != count {
+    fail garbage("it repeats an id")
+  }
+
+  listing.wells
+}
+
+fn unreachable(reason: error.Sentence) -> error.Error {
+  failure = error.new(502, "the registry didn't answer: {reason}", code: "registry_unreachable")
+  error.with_client_message(failure, "The well registry couldn't be reached, so no check was made.")
+}
+
+fn garbage(reason: error.Sentence) -> error.Error {
+  failure = error.new(502, "the registry's answer is unusable: {reason}", code: "registry_garbage")
+  error.with_client_message(
+    failure,
+    "The well registry's answer is unusable, so no check was made.",
+  )
+}
