@@ -1,0 +1,53 @@
+import ./samples { sample_proposal }
+
+const sample_terms = Policy { radius_m: 1000.0, limit_m: 2.0 }
+
+fn well_at(x: F64, y: F64) -> Well { Well { id: "{x},{y}", x, y } }
+
+fn neighbor_at(proposed: Proposal, x: F64, y: F64) -> Neighbor {
+  predict(proposed, sample_terms, [well_at(x, y)])[0]
+}
+
+fn is_close(actual: F64, expected: F64) -> Bool {
+  (actual - expected).abs() <= 1e-9 * (1.0 + expected.abs())
+}
+
+// The expected values were worked out in 120-digit decimals.
+test "with no boundaries, the drawdown is Theis's" {
+  expect is_close(neighbor_at(sample_proposal(), 100.0, 0.0).drawdown_m, 2.748040773112264)
+  expect is_close(neighbor_at(sample_proposal(), -300.0, 400.0).drawdown_m, 1.7242042230982944)
+  expect is_close(neighbor_at(sample_proposal(), 0.0, -1000.0).drawdown_m, 1.2853129039260092)
+}
+
+test "a neighbor at the proposed well itself gets the drawdown at 0.1 m" {
+  expect is_close(neighbor_at(sample_proposal(), 0.0, 0.0).drawdown_m, 7.145622536227801)
+}
+
+test "the neighbors are the wells on or inside the circle, in the registry's order" {
+  wells = [well_at(600.0, 800.0), well_at(900.0, 900.0), well_at(1.0, 0.0), well_at(1000.001, 0.0)]
+  found = predict(sample_proposal(), sample_terms, wells)
+  expect found.map(neighbor => copy neighbor.well.id) == ["600,800", "1,0"]
+  expect found.map(neighbor => neighbor.distance_m) == [1000.0, 1.0]
+}
+
+test "rounding doesn't drop a well that's exactly on the circle" {
+  proposed = Proposal { ..sample_proposal(), well: Location { x: 523_288.3, y: 0.0 } }
+  expect neighbor_at(proposed, 524_288.3, 0.0).distance_m > 1000.0
+}
+
+test "a drawdown that equals the limit isn't over it" {
+  at_limit = neighbor_at(sample_proposal(), 100.0, 0.0).drawdown_m
+  for (limit_m, is_over) in [(at_limit, false), (at_limit - 1e-12, true)] {
+    found = predict(sample_proposal(), Policy { ..sample_terms, limit_m }, [well_at(100.0, 0.0)])
+    expect found[0].is_over_limit == is_over
+  }
+}
+
+test "no pumping, or no time, gives no drawdown" (any_proposal: Proposal) {
+  for idle in [
+    Proposal { ..any_proposal, rate_m3_per_day: 0.0 },
+    Proposal { ..any_proposal, duration_days: 0.0 },
+  ] {
+    expect neighbor_at(idle, idle.well.x, idle.well.y).drawdown_m == 0.0
+  }
+}
