@@ -1,6 +1,7 @@
 // A service that predicts how far a proposed well would lower the water in its neighbors' wells.
 // NOTES.md lists what must always hold.
 
+import client
 import cores
 import settings
 import system
@@ -10,6 +11,8 @@ import server/http
 import server/saved_state
 import server/saved_state_disk
 import ./checks
+import ./policy
+import ./registry
 import ./state { database }
 
 fn add_routes(edit router: http.Router<Text>) {
@@ -22,21 +25,29 @@ fn main() {
   host = settings.host("HOST") else "127.0.0.1"
   port = settings.port("PORT") else 8080
   applicants = config.tokens_from_env("APPLICANT_TOKENS")
+  authority = checks.Authority {
+    policy: policy.from_settings(),
+    registry: registry.from_settings(),
+  }
+
   http_config = http.Config { max_body: 65_536 }
 
   // Check the settings first, since opening the data may upgrade it, and that can't be undone.
   http_config.validate(host)
-  with saved_state.Store = saved_state_disk.open(database) {
+  with saved_state.Store = saved_state_disk.open(database),
+      settings.Given = settings.give(authority) {
     cores.each(config.core_count(port), _ => {
-      http.serve(
-        host,
-        port,
-        http_config,
-        request => auth.by_token(request.bearer(), applicants),
-        http.coded_errors,
-        add_routes,
-        store: database.upkeep(),
-      )
+      with Http = client.new_pool() {
+        http.serve(
+          host,
+          port,
+          http_config,
+          request => auth.by_token(request.bearer(), applicants),
+          http.coded_errors,
+          add_routes,
+          store: database.upkeep(),
+        )
+      }
     })
   }
 }

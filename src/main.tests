@@ -1,9 +1,34 @@
 // These tests run the real server on a simulated network, disk and clock.
+import codec
 import json
-import server/scenarios { Reply, TestClient, anonymous, as_user, kill, start }
+import sha256
+import server/scenarios {
+  FakeResponse, PeerRequest, PeerResponse, Peers, Reply, TestClient, anonymous, as_user, kill,
+  peer_address, set_peer, start,
+}
+import ./proposal { Proposal }
 import ./samples { sample_proposal }
 
-with scenarios
+const three_wells = """
+  \{"total": 3, "wells": [
+    \{"id": "near", "x": 100, "y": 0},
+    \{"id": "outside", "x": 900, "y": 900},
+    \{"id": "far", "x": -300, "y": 400}
+  ]}
+  """
+
+shared type FakeRegistry { body: Text = three_wells }
+
+fn FakeRegistry.answer_with(edit self, body: Str) { @body = body }
+
+FakeRegistry is Peers {
+  fn respond(edit self, request: PeerRequest) -> FakeResponse {
+    expect request.route == ["GET", "wells"]
+    FakeResponse { body: @body }
+  }
+}
+
+with scenarios, Peers = FakeRegistry {}
 
 fn token_of(name: Str) -> Text { "0123456789abcdef-{name}" }
 
@@ -12,10 +37,59 @@ fn signed_in(name: Str) -> TestClient {
 }
 
 fn with_server(scene: fn()) {
-  scenarios.run(main, settings: ["APPLICANT_TOKENS=ann:{token_of("ann")}"], scene)
+  variables: [Str] = [
+    "APPLICANT_TOKENS=ann:{token_of("ann")}",
+    "REGISTRY_URL={peer_address("registry")}",
+    "RADIUS_M=1000",
+    "DRAWDOWN_LIMIT_M=2",
+  ]
+
+  scenarios.run(main, settings: variables, scene)
 }
 
 fn submit(client: TestClient) -> Reply { client.post("/checks", json.encode(sample_proposal())) }
+
+test "a check flags the neighbors that are over the limit, and names its registry response" {
+  with_server(() => {
+    reply = submit(signed_in("ann"))
+    expect reply.status() == 201 and reply.text_at("verdict") == "over_limit"
+    expect reply.int_at("neighbors.size") == 2
+    expect reply.text_at("neighbors.0.well.id") == "near"
+    expect reply.json_at("neighbors.0.drawdown_m").starts_with("2.748040")
+    expect reply.json_at("neighbors.0.is_over_limit") == "true"
+    expect reply.text_at("neighbors.1.well.id") == "far"
+    expect reply.json_at("neighbors.1.is_over_limit") == "false"
+    expect reply.text_at("registry_response.url").ends_with("/wells?x=0&y=0&radius_m=1000")
+    expect reply.text_at("registry_response.sha256") == codec.hex(sha256.sha256(three_wells))
+  })
+}
+
+test "a well that doesn't pump is within the limit" {
+  with_server(() => {
+    idle = Proposal { ..sample_proposal(), rate_m3_per_day: 0.0 }
+    reply = signed_in("ann").post("/checks", json.encode(idle))
+    expect reply.text_at("verdict") == "within_limit"
+    expect reply.json_at("neighbors.0.drawdown_m") == "0"
+  })
+}
+
+test "a check fails if the registry does, even just after a good answer" {
+  with_server(() => {
+    ann = signed_in("ann")
+    expect submit(ann).status() == 201
+
+    for fault in [PeerResponse.down, :stall, :drop, :status(404), :status(500), :status(503)] {
+      set_peer("registry", fault)
+      reply = submit(ann)
+      expect reply.status() == 502 and reply.text_at("error") == "registry_unreachable"
+    }
+
+    set_peer("registry", :ok)
+    Peers.answer_with(three_wells.replace("400", "null"))
+    reply = submit(ann)
+    expect reply.status() == 502 and reply.text_at("error") == "registry_garbage"
+  })
+}
 
 test "a check is stored once for each idempotency key, even across a crash" {
   with_server(() => {

@@ -1,6 +1,4 @@
-import ./samples { sample_proposal }
-
-const sample_terms = Policy { radius_m: 1000.0, limit_m: 2.0 }
+import ./samples { sample_proposal, sample_terms }
 
 fn well_at(x: F64, y: F64) -> Well { Well { id: "{x},{y}", x, y } }
 

@@ -1,15 +1,29 @@
 // The stored data, and the rules that it follows. Checks are never removed, so they're kept on
 // disk.
+import json { Json }
 import server/private_rows { Private }
 import server/saved_state { Tx }
 import server/store
+import ./policy { Policy }
+import ./prediction { Neighbor }
 import ./proposal { Proposal }
 
-pub data Check { created_at: Moment, proposal: Proposal }
+// Says which response from the registry a check used. `sha256` is its body's hash, in hex.
+pub data Receipt is Json { url: Text, received_at: Moment, sha256: Text }
+
+// A check keeps the terms that it was made under, since the authority may change them.
+pub data Check {
+  created_at: Moment,
+  proposal: Proposal,
+  policy: Policy,
+  registry_response: Receipt,
+  neighbors: List<Neighbor>,
+}
 
 // A row's key is its check's id, and its owner is the applicant.
 pub type State {
   pub checks: store.Table<Text, Private<Check>, store.OnDisk, CheckIndexes> = store.Table(),
+  pub registry_bodies: store.Table<Text, Private<List<u8>>, store.OnDisk> = store.Table(),
 }
 
 pub State is store.Tables
@@ -26,12 +40,23 @@ const max_checks_per_applicant = 10_000
 
 pub State is saved_state.Stored {
   fn rules(before: State, after: State, edit tx: Tx) {
-    State { checks } = after  // A new table won't compile until it's listed here.
+    State { checks, registry_bodies } = after  // A new table won't compile until it's listed here.
 
     is_unchanged = checks.all_old_rows(before.checks, _ => false)
-    tx.guard_rule("a check is never changed or removed", is_unchanged)
+      and registry_bodies.all_old_rows(before.registry_bodies, _ => false)
+    kept_unchanged = tx.keeps_rule("nothing that's stored is changed or removed", is_unchanged)
+    proved require kept_unchanged
+
+    has_response = checks.all_changes(before.checks, (id, _, _) => registry_bodies.has(id))
+    kept_response = tx.keeps_rule("a check is stored with its registry response", has_response)
+    proved require kept_response
 
     is_own = checks.all_new_values(before.checks, row => row.owner, id => id == tx.user_id)
+      and registry_bodies.all_new_values(
+        before.registry_bodies,
+        row => row.owner,
+        id => id == tx.user_id,
+      )
     tx.guard_rule("a check belongs to the applicant who submitted it", is_own)
 
     tx.guard_rule(

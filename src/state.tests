@@ -1,6 +1,6 @@
 // These tests break each rule in `State.rules` on purpose. The routes never do, so nothing else
 // would notice if a rule were weakened or removed.
-import ./samples { sample_proposal }
+import ./samples { sample_proposal, sample_terms }
 
 // Returns whether the rules let Ann make this edit, once she has a check whose id is "first".
 fn is_allowed(make_edit: fn(edit State)) -> Bool {
@@ -13,22 +13,40 @@ fn is_allowed(make_edit: fn(edit State)) -> Bool {
 }
 
 fn sample_check() -> Check {
-  Check { created_at: Moment.epoch(), proposal: sample_proposal() }
+  Check {
+    created_at: Moment.epoch(),
+    proposal: sample_proposal(),
+    policy: sample_terms,
+    registry_response: Receipt { url: "", received_at: Moment.epoch(), sha256: "" },
+    neighbors: [],
+  }
 }
 
 fn add_check(edit state: State, id: Str, owner: Str) {
   state.checks.put(id, Private(owner, sample_check()))
+  put_body(edit state, id, owner, "body")
 }
 
-test "a check is never changed or removed" {
+fn put_body(edit state: State, id: Str, owner: Str, body: Str) {
+  state.registry_bodies.put(id, Private(owner, copy body.bytes))
+}
+
+test "a check and its registry response are never changed or removed" {
   redated = Check { ..sample_check(), created_at: Moment.from_ms(1) }
   expect not is_allowed(state => state.checks.put("first", Private("ann", redated)))
   expect not is_allowed(state => state.checks.remove("first"))
+  expect not is_allowed(state => put_body(edit state, "first", "ann", "another body"))
+  expect not is_allowed(state => state.registry_bodies.remove("first"))
+}
+
+test "a check isn't stored without its registry response" {
+  expect not is_allowed(state => state.checks.put("second", Private("ann", sample_check())))
 }
 
 test "a check belongs to the applicant who submitted it" {
   expect is_allowed(state => add_check(edit state, "second", "ann"))
   expect not is_allowed(state => add_check(edit state, "second", "bo"))
+  expect not is_allowed(state => put_body(edit state, "second", "bo", "body"))
 }
 
 test "an applicant has at most 10,000 checks" {
