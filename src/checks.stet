@@ -1,11 +1,14 @@
 // The routes for checks.
 import codec
+import error
 import json { Json }
 import settings
 import sha256
 import server/http { Created, Reply, Request, Response, SignedIn }
 import server/private_rows { Private }
 import server/verbs { Verbs }
+import ./access
+import ./plane { Location }
 import ./policy { Policy }
 import ./prediction { Neighbor }
 import ./proposal { Proposal }
@@ -17,6 +20,9 @@ pub data Authority { policy: Policy, registry: Registry }
 
 pub fn add_routes(edit router: http.Router<Text>) {
   router.with(http.Options { time_limit: 60s }, group => group.write("POST /checks", submit))
+  router.read("GET /checks", list)
+  router.read("GET /checks/:id", show)
+  router.read("GET /checks/:id/registry-response", show_registry_response)
 }
 
 type Verdict = within_limit | over_limit
@@ -72,4 +78,61 @@ fn receipt_for(answer: registry.Answer) -> Receipt {
     received_at: answer.received_at,
     sha256: codec.hex(sha256.sha256(answer.body)),
   }
+}
+
+// Someone else's check gets 404, as if it didn't exist.
+fn show(caller: SignedIn<Text>, request: Request, id: Str) -> CheckReply {
+  database.read(request, state => {
+    stored = error.found(state.checks.get(id))
+    reply_for(id, stored.owner, error.found(access.read(caller, stored)))
+  })
+}
+
+// Sends the body byte for byte, so that it has the hash that's in its check.
+fn show_registry_response(caller: SignedIn<Text>, request: Request, id: Str) -> Response {
+  body = database.read(request, state => {
+    error.found(access.read(caller, error.found(state.registry_bodies.get(id))))
+  })
+
+  http.json(200, body.into_text() else panic("a body is only stored if it's JSON"))
+}
+
+type PageSize = Int where 1 <= it <= 100
+data Wanted is http.Query { from: Text = "", limit: PageSize = 50 }
+
+data Summary is Json {
+  id: Text,
+  applicant: Text,
+  created_at: Moment,
+  verdict: Verdict,
+  well: Location,
+}
+
+data Page { checks: List<Summary>, next: Text? }
+Page is Json { writes_null = true }
+
+fn summary_of(caller: SignedIn<Text>, id: Str, stored: Private<Check>) -> Summary? {
+  saved = try access.read(caller, stored)
+  verdict = verdict_on(saved.neighbors)
+  Summary {
+    id,
+    applicant: stored.owner,
+    created_at: saved.created_at,
+    verdict,
+    well: saved.proposal.well,
+  }
+}
+
+fn list(caller: SignedIn<Text>, request: Request, wanted: Wanted) -> Page {
+  database.read(request, state => {
+    page = if access.is_officer(caller) {
+      all = state.checks.all().reversed()
+      all.page(wanted.from, wanted.limit, (id, stored) => summary_of(caller, id, stored))
+    } else {
+      own = state.checks.all_with_key(it => it.applicant, caller.id).reversed()
+      own.page(wanted.from, wanted.limit, (id, stored) => summary_of(caller, id, stored))
+    }
+
+    Page { checks: page.items, next: page.next }
+  })
 }

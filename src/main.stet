@@ -8,16 +8,33 @@ import system
 import server/auth
 import server/config
 import server/http
+import server/private_rows
 import server/saved_state
 import server/saved_state_disk
+import ./access
 import ./checks
 import ./policy
 import ./registry
 import ./state { database }
 
+// Whichever route asks, a stored row is only shown to those whom `access.read` lets see it.
+claim never uses private_rows.read_as except [access.read]
+
 fn add_routes(edit router: http.Router<Text>) {
   checks.add_routes(edit router)
   router.health("/healthz", () => true)
+}
+
+fn sign_in(
+  request: http.SignInRequest,
+  applicants: config.Tokens,
+  officers: config.Tokens,
+) -> auth.SignIn<Text> {
+  if auth.verify_token(request.bearer(), officers) is some(proof) {
+    return auth.by_proof(proof, access.officer_role)
+  }
+
+  auth.by_token(request.bearer(), applicants)
 }
 
 fn main() {
@@ -25,6 +42,12 @@ fn main() {
   host = settings.host("HOST") else "127.0.0.1"
   port = settings.port("PORT") else 8080
   applicants = config.tokens_from_env("APPLICANT_TOKENS")
+  officers = if settings.has("OFFICER_TOKENS") {
+    config.tokens_from_env("OFFICER_TOKENS")
+  } else {
+    config.empty_tokens()
+  }
+
   authority = checks.Authority {
     policy: policy.from_settings(),
     registry: registry.from_settings(),
@@ -42,7 +65,7 @@ fn main() {
           host,
           port,
           http_config,
-          request => auth.by_token(request.bearer(), applicants),
+          request => sign_in(request, applicants, officers),
           http.coded_errors,
           add_routes,
           store: database.upkeep(),

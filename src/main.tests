@@ -2,9 +2,12 @@
 import codec
 import json
 import sha256
+import tasks
+import server/access_test { Customer }
+import server/request_search
 import server/scenarios {
   FakeResponse, PeerRequest, PeerResponse, Peers, Reply, TestClient, anonymous, as_user, kill,
-  peer_address, set_peer, start,
+  peer_address, power_loss, set_peer, start,
 }
 import ./proposal { Proposal }
 import ./samples { sample_proposal }
@@ -37,8 +40,11 @@ fn signed_in(name: Str) -> TestClient {
 }
 
 fn with_server(scene: fn()) {
+  var applicants: List<Text> = ["ann", "bo"]
+  for name in access_test.names { applicants.push_unique(name) }
   variables: [Str] = [
-    "APPLICANT_TOKENS=ann:{token_of("ann")}",
+    "APPLICANT_TOKENS={applicants.map(name => "{name}:{token_of(name)}").join(",")}",
+    "OFFICER_TOKENS=officer:{token_of("officer")}",
     "REGISTRY_URL={peer_address("registry")}",
     "RADIUS_M=1000",
     "DRAWDOWN_LIMIT_M=2",
@@ -88,6 +94,7 @@ test "a check fails if the registry does, even just after a good answer" {
     Peers.answer_with(three_wells.replace("400", "null"))
     reply = submit(ann)
     expect reply.status() == 502 and reply.text_at("error") == "registry_garbage"
+    expect ann.get("/checks").int_at("checks.size") == 1
   })
 }
 
@@ -100,6 +107,7 @@ test "a check is stored once for each idempotency key, even across a crash" {
     kill()
     start([])
     expect submit(ann).body == first.body
+    expect ann.get("/checks").int_at("checks.size") == 1
   })
 }
 
@@ -125,4 +133,77 @@ test "a number that's out of range is refused by name" {
       expect reply.status() == 400 and reply.text_at("field") == field
     }
   })
+}
+
+test "a stored check keeps its own registry response and terms when those change" {
+  with_server(() => {
+    ann = signed_in("ann")
+    first = submit(ann)
+    no_wells = `{"total":0,"wells":[]}`
+    Peers.answer_with(no_wells)
+    power_loss()
+    start(["DRAWDOWN_LIMIT_M=5"])
+    second = submit(ann)
+    expect second.int_at("neighbors.size") == 0 and second.json_at("policy.limit_m") == "5"
+
+    expect ann.get("/checks/{first.text_at("id")}").body == first.body
+    expect ann.get("/checks/{first.text_at("id")}/registry-response").body == three_wells
+    expect ann.get("/checks/{second.text_at("id")}/registry-response").body == no_wells
+  })
+}
+
+test "an applicant sees only their own checks, and an officer sees them all, newest first" {
+  with_server(() => {
+    (ann, bo, officer) = (signed_in("ann"), signed_in("bo"), signed_in("officer"))
+    (anns, bos) = (submit(ann).text_at("id"), submit(bo).text_at("id"))
+    for path in ["/checks/{anns}", "/checks/{anns}/registry-response"] {
+      expect [ann, officer, bo, anonymous()].map(it => it.get(path).status())
+        == [200, 200, 404, 401]
+    }
+
+    expect bo.get("/checks").contains(bos) and not bo.get("/checks").contains(anns)
+    newest = officer.get("/checks?limit=1")
+    expect newest.text_at("checks.0.id") == bos and newest.text_at("checks.0.applicant") == "bo"
+    expect officer.get("/checks?from={newest.text_at("next")}").text_at("checks.0.id") == anns
+  })
+}
+
+// This runs many times, each with other crashes, disk faults and lost calls.
+test "whatever fails, an acknowledged check is kept whole, and a retry doesn't store it twice" {
+  set_time_limit(3m)
+  with_server(() => {
+    ann = signed_in("ann")
+    tries = ["a", "b"].map(key => ann.with_header("idempotency-key", key))
+    replies = simulate(() => tasks.map_index(2, i => submit(tries[i])))
+    for reply in replies {
+      if reply.end is :status(201) {
+        expect ann.get("/checks/{reply.text_at("id")}").body == reply.body
+      }
+    }
+
+    for client in tries {
+      retry = submit(client)
+      expect retry.status() == 201 and retry.int_at("neighbors.size") == 2
+      expect ann.get("/checks/{retry.text_at("id")}/registry-response").body == three_wells
+    }
+
+    expect ann.get("/checks").int_at("checks.size") == 2
+  })
+}
+
+fn set_up_customer(name: Str) -> Customer {
+  applicant = signed_in(name)
+  Peers.answer_with(three_wells.replace("near", name))  // A leak is recognized by this name.
+  expect submit(applicant).status() == 201
+  Peers.answer_with(three_wells)
+  Customer { people: [applicant], staff: [signed_in("officer")] }
+}
+
+test "each route keeps applicants apart" {
+  set_time_limit(5m)
+  access_test.run(with_server, set_up_customer)
+}
+
+test "no sequence of requests breaks a rule or panics" (seed: request_search.Seed) {
+  request_search.run(with_server, seed, set_up_customer)
 }
