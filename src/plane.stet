@@ -21,3 +21,8 @@ pub fn Location.offset_from(self, origin: Location) -> Offset {
 pub fn Offset.dot(self, other: Offset) -> F64 { @x * other.x + @y * other.y }
 
 pub fn Offset.length(self) -> F64 { @dot(self).sqrt() }
+
+// One meter in a direction that's clockwise from north.
+pub fn Offset.at_bearing(degrees: F64) -> Offset {
+  Offset { x: degrees.to_radians().sin(), y: degrees.to_radians().cos() }
+}

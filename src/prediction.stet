@@ -1,14 +1,12 @@
 // Picks out a proposed well's neighbors, and predicts the drawdown at each.
 import json { Json }
 import math { pi }
+import ./aquifer { well_radius_m }
 import ./plane { Location, Offset, rounding_slack_m }
 import ./policy { Policy }
 import ./proposal { Proposal }
 import ./registry { Well }
 import ./theis
-
-// Theis's drawdown is infinite at a well's center, so it's never taken nearer than this.
-const well_radius_m = 0.1
 
 // This rules out NaN, which is over no limit and so would pass any check.
 type Finite = F64 where 0.0 <= it <= 1e30

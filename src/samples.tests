@@ -1,17 +1,28 @@
 // Sample values that several files' tests share.
+import ./aquifer { Boundary, Kind }
 import ./plane { Location }
 import ./policy { Policy }
 import ./proposal { Proposal }
 
+pub const origin = Location { x: 0.0, y: 0.0 }
 pub const sample_terms = Policy { radius_m: 1000.0, limit_m: 2.0 }
 
 // With these numbers, u is (r / 10 km)², and Q / 4πT is 1 / π meters.
 pub fn sample_proposal() -> Proposal {
   Proposal {
-    well: Location { x: 0.0, y: 0.0 },
+    well: origin,
     rate_m3_per_day: 1000.0,
     duration_days: 100.0,
     transmissivity_m2_per_day: 250.0,
     storage: 0.001,
   }
+}
+
+pub fn line(kind: Kind, x: F64, y: F64, bearing_deg: F64) -> Boundary {
+  Boundary { kind, through: Location { x, y }, bearing_deg }
+}
+
+// A corner 400 m south of the origin, whose first side is 10° west of north.
+pub fn wedge(first: Kind, second: Kind, angle_deg: F64) -> List<Boundary> {
+  [line(first, 0.0, -400.0, 350.0), line(second, 0.0, -400.0, angle_deg - 10.0)]
 }

@@ -1,0 +1,87 @@
+// The part of the map that a well draws from: its own side of each boundary. Places here are
+// offsets from that well.
+import json { Json }
+import ./plane { Location, Offset, rounding_slack_m }
+
+// Theis's drawdown is infinite at a well's center, so nothing is taken to be nearer than this.
+pub const well_radius_m = 0.1
+
+// This lets 180°/7 be written as a decimal. It has to be tiny, since the error grows with each of
+// thousands of reflections.
+const angle_slack_deg = 1e-9
+
+pub table Kind | sign: Int {
+  barrier      | 1
+  recharge     | -1
+}
+
+pub type Bearing = F64 where 0.0 <= it <= 360.0
+
+// An endless straight line. Its bearing is clockwise from north.
+pub data Boundary is Json { kind: Kind, through: Location, bearing_deg: Bearing }
+
+// A boundary as it's seen from the well. `outward` is the unit vector that points straight at it,
+// and `outward_deg` is that vector's bearing.
+pub data Side { kind: Kind, distance_m: F64, outward: Offset, outward_deg: F64 }
+
+// How far a place is past this side. It's negative on the well's side.
+pub fn Side.overshoot(self, at: Offset) -> F64 { @outward.dot(at) - @distance_m }
+
+// An aquifer that image wells can model. There's no way to make any other kind.
+pub type Aquifer { pub readonly sides: List<Side> }
+
+// Why some boundaries can't be modeled. Each Int is a position in their list.
+pub type BadLayout =
+  | touches_well(Int)
+  | same_side(Int, Int)
+  | bad_angle(Int, Int, F64)
+  | bad_mixed_angle(Int, Int, F64)
+
+pub fn Aquifer.around(well: Location, boundaries: [Boundary]) -> Aquifer {
+  var sides = List<Side>()
+  for index, boundary in boundaries {
+    side = seen_from(well, boundary)
+    if side.distance_m < well_radius_m - rounding_slack_m { fail BadLayout.touches_well(index) }
+    sides.push(side)
+    for earlier in 0..index { check_pair(sides, earlier, index) }
+  }
+
+  Aquifer { sides }
+}
+
+// A place that's on a boundary counts as inside, since a barrier's drawdown is greatest there.
+pub fn Aquifer.contains(self, at: Offset) -> Bool {
+  @sides.all(side => side.overshoot(at) <= rounding_slack_m)
+}
+
+fn seen_from(well: Location, boundary: Boundary) -> Side {
+  toward = boundary.through.offset_from(well)
+  is_to_the_right = Offset.at_bearing(boundary.bearing_deg + 90.0).dot(toward) > 0.0
+  outward_deg = boundary.bearing_deg + if is_to_the_right { 90.0 } else { -90.0 }
+  outward = Offset.at_bearing(outward_deg)
+  Side { kind: boundary.kind, distance_m: outward.dot(toward), outward, outward_deg }
+}
+
+// The angle of the corner that two sides make around the well. If they're parallel, it's 0 when the
+// well is between them, and otherwise 180.
+fn angle_deg(a: Side, b: Side) -> F64 {
+  turn = (a.outward_deg - b.outward_deg).abs()
+  (180.0 - if turn > 360.0 { turn - 360.0 } else { turn }).abs()
+}
+
+// Reflections of a corner only fit around it if its angle is 180°/n. At any other, some images
+// would land inside the aquifer. If the two kinds differ, n also has to be even, or one image would
+// get both signs, depending on the way round that it's reached.
+fn check_pair(sides: [Side], first: Int, second: Int) {
+  angle = angle_deg(sides[first], sides[second])
+  if angle <= angle_slack_deg { return }
+  if angle >= 180.0 - angle_slack_deg { fail BadLayout.same_side(first, second) }
+  if not divides(angle, 180.0) { fail BadLayout.bad_angle(first, second, angle) }
+  if sides[first].kind != sides[second].kind and not divides(angle, 90.0) {
+    fail BadLayout.bad_mixed_angle(first, second, angle)
+  }
+}
+
+fn divides(angle: F64, whole: F64) -> Bool {
+  (angle - whole / (whole / angle).round()).abs() <= angle_slack_deg
+}
