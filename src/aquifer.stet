@@ -27,6 +27,11 @@ pub data Side { kind: Kind, distance_m: F64, outward: Offset, outward_deg: F64 }
 // How far a place is past this side. It's negative on the well's side.
 pub fn Side.overshoot(self, at: Offset) -> F64 { @outward.dot(at) - @distance_m }
 
+pub fn Side.mirror(self, at: Offset) -> Offset {
+  shift = 2.0 * @overshoot(at)
+  Offset { x: at.x - shift * @outward.x, y: at.y - shift * @outward.y }
+}
+
 // An aquifer that image wells can model. There's no way to make any other kind.
 pub type Aquifer { pub readonly sides: List<Side> }
 

@@ -26,3 +26,10 @@ pub fn line(kind: Kind, x: F64, y: F64, bearing_deg: F64) -> Boundary {
 pub fn wedge(first: Kind, second: Kind, angle_deg: F64) -> List<Boundary> {
   [line(first, 0.0, -400.0, 350.0), line(second, 0.0, -400.0, angle_deg - 10.0)]
 }
+
+// Sides at 300 m east, 100 m west, 150 m north and 50 m south of the origin, in that order. With
+// two kinds it's a strip, with three it's closed at one end, and with four it's a rectangle.
+pub fn box(kinds: [Kind]) -> List<Boundary> {
+  places = [(300.0, 0.0, 0.0), (-100.0, 0.0, 0.0), (0.0, 150.0, 90.0), (0.0, -50.0, 90.0)]
+  List.filled_by(kinds.size, i => line(kinds[i], places[i].0, places[i].1, places[i].2))
+}
