@@ -8,6 +8,8 @@ import server/http { Created, Reply, Request, Response, SignedIn }
 import server/private_rows { Private }
 import server/verbs { Verbs }
 import ./access
+import ./aquifer { Aquifer, BadLayout }
+import ./cone { TooManyImages }
 import ./plane { Location }
 import ./policy { Policy }
 import ./prediction { Neighbor }
@@ -53,8 +55,11 @@ fn reply_for(id: Str, applicant: Str, saved: Check) -> CheckReply {
 fn submit(caller: SignedIn<Text>, request: Request, proposed: Proposal) -> Response {
   authority = settings.Given<Authority>.get()
   terms = authority.policy
+
+  // Don't spend a request to the registry on a layout that will be refused.
+  _ = Aquifer.around(proposed.well, proposed.boundaries) catch e { fail refusal_of(e) }
   answer = authority.registry.wells_near(proposed.well, terms.radius_m)
-  neighbors = request.compute(() => prediction.predict(proposed, terms, answer.wells))
+  neighbors = request.compute(() => predict_or_refuse(proposed, terms, answer))
   receipt = receipt_for(answer)
   database.write(request, caller, (state, tx) => {
     id = tx.new_id()
@@ -70,6 +75,30 @@ fn submit(caller: SignedIn<Text>, request: Request, proposed: Proposal) -> Respo
     state.registry_bodies.insert(id, Private(tx.user_id, answer.body))
     Created(reply_for(id, tx.user_id, saved)).respond()
   })
+}
+
+fn predict_or_refuse(proposed: Proposal, terms: Policy, answer: registry.Answer) -> List<Neighbor> {
+  prediction.predict(proposed, terms, answer.wells) catch e {
+    match e {
+      BadLayout(layout) => fail refusal_of(layout)
+      TooManyImages(_) => fail error.new(
+        422,
+        "The boundaries are so close together, for this duration, that there are too many image wells to sum.",
+        code: "too_many_images",
+      )
+    }
+  }
+}
+
+fn refusal_of(layout: BadLayout) -> error.Error {
+  reason: error.Sentence = match layout {
+    :touches_well(a) => "boundaries[{a}] is within {aquifer.well_radius_m} m of the well."
+    :same_side(a, b) => "boundaries[{a}] and [{b}] are parallel and on the same side of the well. Send only the nearer one."
+    :bad_angle(a, b, angle) => "boundaries[{a}] and [{b}] meet at {angle}°. Image wells need 180°/n, such as 90°, 60° or 45°."
+    :bad_mixed_angle(a, b, angle) => "boundaries[{a}] and [{b}] meet at {angle}°. A barrier and a river need 90°/n, such as 90°, 45° or 30°."
+  }
+
+  error.new(422, reason, code: "unsupported_boundaries")
 }
 
 fn receipt_for(answer: registry.Answer) -> Receipt {

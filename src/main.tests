@@ -6,11 +6,12 @@ import tasks
 import server/access_test { Customer }
 import server/request_search
 import server/scenarios {
-  FakeResponse, PeerRequest, PeerResponse, Peers, Reply, TestClient, anonymous, as_user, kill,
-  peer_address, power_loss, set_peer, start,
+  FakeResponse, PeerRequest, PeerResponse, Peers, Reply, TestClient, anonymous, as_user, checkpoint,
+  kill, peer_address, power_loss, set_peer, start,
 }
+import ./aquifer { Boundary }
 import ./proposal { Proposal }
-import ./samples { sample_proposal }
+import ./samples { line, sample_proposal, wedge }
 
 const three_wells = """
   \{"total": 3, "wells": [
@@ -67,6 +68,29 @@ test "a check flags the neighbors that are over the limit, and names its registr
     expect reply.json_at("neighbors.1.is_over_limit") == "false"
     expect reply.text_at("registry_response.url").ends_with("/wells?x=0&y=0&radius_m=1000")
     expect reply.text_at("registry_response.sha256") == codec.hex(sha256.sha256(three_wells))
+  })
+}
+
+fn submit_with(boundaries: [Boundary]) -> Reply {
+  signed_in("ann").post("/checks", json.encode(Proposal { ..sample_proposal(), boundaries }))
+}
+
+test "a barrier puts both neighbors over the limit, and a river keeps both under it" {
+  with_server(() => {
+    walled = submit_with([line(:barrier, 300.0, 0.0, 0.0)])
+    expect walled.json_at("neighbors.1.is_over_limit") == "true"
+    expect walled.text_at("proposal.boundaries.0.kind") == "barrier"
+    expect submit_with([line(:recharge, 300.0, 0.0, 0.0)]).text_at("verdict") == "within_limit"
+  })
+}
+
+test "boundaries that can't be modeled are refused before the registry is asked" {
+  with_server(() => {
+    since = checkpoint()
+    reply = submit_with(wedge(:barrier, :barrier, 70.0))
+    expect reply.status() == 422 and reply.text_at("error") == "unsupported_boundaries"
+    expect reply.text_at("message").starts_with("boundaries[0] and [1] meet at 70°.")
+    expect since.outgoing_calls("GET").is_empty()
   })
 }
 

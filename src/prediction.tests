@@ -1,13 +1,10 @@
-import ./samples { sample_proposal, sample_terms }
+import ./aquifer { Kind }
+import ./samples { is_close, line, sample_proposal, sample_terms }
 
 fn well_at(x: F64, y: F64) -> Well { Well { id: "{x},{y}", x, y } }
 
 fn neighbor_at(proposed: Proposal, x: F64, y: F64) -> Neighbor {
   predict(proposed, sample_terms, [well_at(x, y)])[0]
-}
-
-fn is_close(actual: F64, expected: F64) -> Bool {
-  (actual - expected).abs() <= 1e-9 * (1.0 + expected.abs())
 }
 
 // The expected values were worked out in 120-digit decimals.
@@ -33,6 +30,13 @@ test "rounding doesn't drop a well that's exactly on the circle" {
   expect neighbor_at(proposed, 524_288.3, 0.0).distance_m > 1000.0
 }
 
+test "a neighbor beyond a boundary is still listed, and is marked" {
+  proposed = Proposal { ..sample_proposal(), boundaries: [line(each(Kind.all), 50.0, 0.0, 0.0)] }
+  at_the_image = neighbor_at(proposed, 100.0, 0.0)
+  expect at_the_image.is_beyond_boundary and at_the_image.drawdown_m == 0.0
+  expect not neighbor_at(proposed, 50.0, 0.0).is_beyond_boundary
+}
+
 test "a drawdown that equals the limit isn't over it" {
   at_limit = neighbor_at(sample_proposal(), 100.0, 0.0).drawdown_m
   for (limit_m, is_over) in [(at_limit, false), (at_limit - 1e-12, true)] {
@@ -46,6 +50,11 @@ test "no pumping, or no time, gives no drawdown" (any_proposal: Proposal) {
     Proposal { ..any_proposal, rate_m3_per_day: 0.0 },
     Proposal { ..any_proposal, duration_days: 0.0 },
   ] {
-    expect neighbor_at(idle, idle.well.x, idle.well.y).drawdown_m == 0.0
+    found = neighbor_at(idle, idle.well.x, idle.well.y) catch _ {
+      expect not idle.boundaries.is_empty()  // Most generated boundaries can't be modeled.
+      continue
+    }
+
+    expect found.drawdown_m == 0.0
   }
 }

@@ -1,6 +1,7 @@
 // What a hydrogeologist submits. The ranges are far wider than any real well or aquifer needs. They
 // are there to keep the arithmetic finite.
 import json { Json }
+import ./aquifer { Boundary }
 import ./plane { Location }
 
 pub type Rate = F64 where 0.0 <= it <= 1e9
@@ -14,4 +15,5 @@ pub data Proposal is Json {
   duration_days: Days,
   transmissivity_m2_per_day: Transmissivity,
   storage: Storage,
+  boundaries: List<Boundary> = [],
 }

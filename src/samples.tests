@@ -33,3 +33,7 @@ pub fn box(kinds: [Kind]) -> List<Boundary> {
   places = [(300.0, 0.0, 0.0), (-100.0, 0.0, 0.0), (0.0, 150.0, 90.0), (0.0, -50.0, 90.0)]
   List.filled_by(kinds.size, i => line(kinds[i], places[i].0, places[i].1, places[i].2))
 }
+
+pub fn is_close(actual: F64, expected: F64) -> Bool {
+  (actual - expected).abs() <= 1e-9 * (1.0 + expected.abs())
+}

@@ -1,0 +1,81 @@
+// Most of these test what the water has to do at a boundary, and don't mention images at all.
+import ./aquifer { Boundary, Kind }
+import ./samples { box, is_close, line, sample_proposal, wedge }
+
+fn cone_with(boundaries: [Boundary], duration_days: F64 = 0.5) -> Cone {
+  Cone(Proposal { ..sample_proposal(), boundaries, duration_days }, 1000.0, 1)
+}
+
+test "a barrier adds its image's drawdown, and a river takes it away" {
+  // These are Theis's drawdowns at 100 m and 500 m, worked out in 120-digit decimals.
+  (real, image) = (2.748040773112264, 1.7242042230982944)
+  at = Offset { x: 100.0, y: 0.0 }
+  expect is_close(cone_with([line(:barrier, 300.0, 0.0, 0.0)], 100.0).drawdown_m(at), real + image)
+  expect is_close(cone_with([line(:recharge, 300.0, 0.0, 0.0)], 100.0).drawdown_m(at), real - image)
+}
+
+// Walks along each side, and expects no drawdown at a river and no slope across a barrier.
+fn expect_boundaries_hold(boundaries: [Boundary]) {
+  depression = cone_with(boundaries)
+  for side in depression.area.sides {
+    var tried = 0
+    for step in -12..=12 {
+      along = F64(step) * 41.0
+      (edge, inside) = (beside(side, along, 0.0), beside(side, along, 0.001))
+      if not (depression.area.contains(edge) and depression.area.contains(inside)) { continue }
+      tried += 1
+      expect match side.kind {
+        :recharge => depression.drawdown_m(edge) < 1e-10
+        :barrier => (depression.drawdown_m(edge) - depression.drawdown_m(inside)).abs() < 1e-9
+      }
+    }
+
+    expect tried > 0
+  }
+
+  expect depression.drawdown_m(Offset { x: 5.0, y: 5.0 }) > 1.0
+}
+
+fn beside(side: aquifer.Side, along: F64, inward: F64) -> Offset {
+  (out, Offset { x, y }) = (side.distance_m - inward, side.outward)
+  Offset { x: out * x - along * y, y: out * y + along * x }
+}
+
+test "the boundaries hold in a strip, a closed strip and a rectangle" {
+  expect_boundaries_hold(box(List.filled_by(each(1..=4), _ => each(Kind.all))))
+}
+
+test "the boundaries hold in a corner" {
+  expect_boundaries_hold(wedge(each(Kind.all), each(Kind.all), each(90.0, 45.0, 30.0, 18.0)))
+  expect_boundaries_hold(wedge(:recharge, :recharge, 60.0))
+  expect_boundaries_hold(wedge(:barrier, :barrier, 36.0))
+}
+
+test "the boundaries hold in a triangle" {
+  kind = each(Kind.all)
+  expect_boundaries_hold(wedge(kind, kind, 60.0) + [line(kind, 0.0, 90.0, 110.0)])
+  expect_boundaries_hold(wedge(kind, kind, 60.0) + [line(each(Kind.all), 0.0, 90.0, 80.0)])
+  expect_boundaries_hold(
+    wedge(kind, each(Kind.all), 45.0) + [line(each(Kind.all), 0.0, 90.0, 80.0)]
+  )
+}
+
+// The steady state in a strip has a closed form, which sums the whole endless row of images.
+test "between two rivers, the drawdown settles at the steady state" {
+  (width, well_x, x, y) = (400.0, 100.0, 250.0, 80.0)
+  bend = (pi * y / width).cosh()
+  ratio = (bend - (pi * (x + well_x) / width).cos()) / (bend - (pi * (x - well_x) / width).cos())
+  depression = cone_with(box([:recharge, :recharge]), 3650.0)
+  expect is_close(depression.drawdown_m(Offset { x: x - well_x, y }), ratio.ln() / pi)
+}
+
+test "a sum that's too long is refused, and not cut short" {
+  strip = Proposal {
+    ..sample_proposal(),
+    boundaries: box([:barrier, :barrier]),
+    duration_days: 1e6,
+  }
+
+  expect Cone(strip, 1000.0, 100).wells.size > 10_000
+  expect Cone(strip, 1000.0, 10_000) fails TooManyImages {}
+}
