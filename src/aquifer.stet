@@ -59,6 +59,35 @@ pub fn Aquifer.contains(self, at: Offset) -> Bool {
   @sides.all(side => side.overshoot(at) <= rounding_slack_m)
 }
 
+// An aquifer that's closed all round. `span_m` is the longest distance across it.
+pub data Basin { area_m2: F64, span_m: F64 }
+
+// Returns none if the aquifer is open in some direction. The only layouts with over two sides are a
+// triangle, a rectangle, and a strip that's closed at one end.
+pub fn Aquifer.basin(self) -> Basin? {
+  if @sides.size < 3 { return none }
+  ring = @sides.sorted_by(side => side.outward.y.atan2(side.outward.x))
+  var corners = List<Offset>()
+  for i, side in ring { corners.push(try corner_of(side, ring[(i + 1) % ring.size])) }
+
+  var area_m2 = 0.0, span_m = 0.0
+  for i, corner in corners {
+    area_m2 += corner.cross(corners[(i + 1) % corners.size]) / 2.0
+    for other in corners { span_m = max(span_m, corner.minus(other).length()) }
+  }
+
+  Basin { area_m2, span_m }
+}
+
+fn corner_of(a: Side, b: Side) -> Offset? {
+  if angle_deg(a, b) <= angle_slack_deg { return none }
+  determinant = a.outward.cross(b.outward)
+  Offset {
+    x: (a.distance_m * b.outward.y - b.distance_m * a.outward.y) / determinant,
+    y: (b.distance_m * a.outward.x - a.distance_m * b.outward.x) / determinant,
+  }
+}
+
 fn seen_from(well: Location, boundary: Boundary) -> Side {
   toward = boundary.through.offset_from(well)
   is_to_the_right = Offset.at_bearing(boundary.bearing_deg + 90.0).dot(toward) > 0.0

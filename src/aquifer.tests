@@ -1,4 +1,4 @@
-import ./samples { line, origin, wedge }
+import ./samples { box, is_close, line, origin, wedge }
 
 fn side_count(boundaries: [Boundary]) -> Int { Aquifer.around(origin, boundaries).sides.size }
 
@@ -48,4 +48,17 @@ test "the aquifer is the well's side of each boundary, and the boundary itself" 
   }
 
   expect not area.contains(Offset { x: 100.001, y: 0.0 })
+}
+
+test "only a rectangle or a triangle is a basin" {
+  rectangle = box([:barrier, :recharge, :barrier, :barrier])
+  expect Aquifer.around(origin, rectangle[..each(0..4)]).basin() is none
+  expect Aquifer.around(origin, rectangle).basin() is some(basin)
+    and is_close(basin.area_m2, 400.0 * 200.0)
+    and is_close(basin.span_m, F64(400.0).hypot(200.0))
+
+  triangle = [rectangle[1], rectangle[3], line(:barrier, 200.0, -50.0, 135.0)]
+  expect Aquifer.around(origin, triangle).basin() is some(half)
+    and is_close(half.area_m2, 300.0 * 300.0 / 2.0)
+    and is_close(half.span_m, F64(300.0).hypot(300.0))
 }

@@ -69,6 +69,34 @@ test "between two rivers, the drawdown settles at the steady state" {
   expect is_close(depression.drawdown_m(Offset { x: x - well_x, y }), ratio.ln() / pi)
 }
 
+// Compares the cone with the sum of every image, well after the basin has settled.
+fn expect_same_as_whole_sum(boundaries: [Boundary]) {
+  (settled, spread_m2) = (cone_with(boundaries, 100.0), 1e8)
+  expect settled.spread_m2 < spread_m2 / 2.0
+  wells = images.within(settled.area, 60_000.0, max_images) else panic("too many")
+  whole = Cone { ..settled, spread_m2, even_fall: 0.0, wells }
+  for at in [
+    Offset { x: 5.0, y: 5.0 },
+    Offset { x: -30.0, y: -45.0 },
+    Offset { x: 90.0, y: 40.0 },
+  ] {
+    expect whole.drawdown_m(at) > 0.0 and is_close(settled.drawdown_m(at), whole.drawdown_m(at))
+  }
+}
+
+test "a basin that has settled has the drawdown that all of its images would give" {
+  kind = each(Kind.all)
+  expect_same_as_whole_sum(box([kind, :barrier, :barrier, :barrier]))
+  expect_same_as_whole_sum(wedge(:barrier, :barrier, 60.0) + [line(kind, 0.0, 90.0, 80.0)])
+}
+
+test "in a sealed basin, all of the water comes from storage" {
+  sealed = box([:barrier, :barrier, :barrier, :barrier])
+  at = Offset { x: 200.0, y: 100.0 }
+  fall_m = cone_with(sealed, 36_500.0).drawdown_m(at) - cone_with(sealed, 5.0).drawdown_m(at)
+  expect is_close(fall_m * 400.0 * 200.0 * 0.001, 1000.0 * 36_495.0)
+}
+
 test "a sum that's too long is refused, and not cut short" {
   strip = Proposal {
     ..sample_proposal(),

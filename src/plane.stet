@@ -18,7 +18,11 @@ pub fn Location.offset_from(self, origin: Location) -> Offset {
   Offset { x: @x - origin.x, y: @y - origin.y }
 }
 
+pub fn Offset.minus(self, other: Offset) -> Offset { Offset { x: @x - other.x, y: @y - other.y } }
+
 pub fn Offset.dot(self, other: Offset) -> F64 { @x * other.x + @y * other.y }
+
+pub fn Offset.cross(self, other: Offset) -> F64 { @x * other.y - @y * other.x }
 
 pub fn Offset.length(self) -> F64 { @dot(self).sqrt() }
 
