@@ -53,7 +53,8 @@ fn main() {
     registry: registry.from_settings(),
   }
 
-  http_config = http.Config { max_body: 65_536 }
+  // Without `calls_per_tenant`, one applicant could fill the queue for the registry.
+  http_config = http.Config { max_body: 65_536, calls_per_tenant: 50 }
 
   // Check the settings first, since opening the data may upgrade it, and that can't be undone.
   http_config.validate(host)

@@ -7,7 +7,7 @@ import server/access_test { Customer }
 import server/request_search
 import server/scenarios {
   FakeResponse, PeerRequest, PeerResponse, Peers, Reply, TestClient, anonymous, as_user, checkpoint,
-  kill, peer_address, power_loss, set_peer, start,
+  kill, peer_address, power_loss, set_peer, start, wait,
 }
 import ./aquifer { Boundary }
 import ./proposal { Proposal }
@@ -21,13 +21,14 @@ const three_wells = """
   ]}
   """
 
-shared type FakeRegistry { body: Text = three_wells }
+shared type FakeRegistry { body: Text = three_wells, asked_at: List<Moment> = [] }
 
 fn FakeRegistry.answer_with(edit self, body: Str) { @body = body }
 
 FakeRegistry is Peers {
   fn respond(edit self, request: PeerRequest) -> FakeResponse {
     expect request.route == ["GET", "wells"]
+    @asked_at.push(request.at)
     FakeResponse { body: @body }
   }
 }
@@ -212,6 +213,60 @@ test "whatever fails, an acknowledged check is kept whole, and a retry doesn't s
     }
 
     expect ann.get("/checks").int_at("checks.size") == 2
+  })
+}
+
+fn most_requests_within(window: Duration) -> Int {
+  times = copy Peers.asked_at
+  times.map(first => times.count(at => first <= at < first + window)).max() else 0
+}
+
+test "checks that arrive together take turns under the registry's limit" {
+  with_server(() => {
+    clients = [signed_in("ann"), signed_in("bo")]
+    replies = simulate(only: [], () => tasks.map_index(12, i => submit(clients[i % 2])))
+    expect replies.all(reply => reply.status() == 201)
+    expect Peers.asked_at.size == 12 and most_requests_within(1s) <= 5
+    expect clients.all(client => client.get("/checks").int_at("checks.size") == 6)
+  })
+}
+
+test "a check that can't get a turn in time fails, and says when to try again" {
+  with_server(() => {
+    kill()
+    start(["REGISTRY_MAX_REQUESTS=2", "REGISTRY_WINDOW=1m"])
+    ann = signed_in("ann")
+    refused = tasks.map_index(5, _ => submit(ann)).filter(reply => reply.status() != 201)
+    expect refused.size == 3 and Peers.asked_at.size == 2
+    for reply in refused {
+      expect reply.status() == 503 and reply.text_at("error") == "registry_busy"
+      expect reply.header("retry-after") == "20"
+    }
+
+    wait(2m)
+    expect submit(ann).status() == 201
+    expect ann.get("/checks").int_at("checks.size") == 3
+  })
+}
+
+test "a registry that says it's over its limit fails the check" {
+  with_server(() => {
+    set_peer("registry", :status(429))
+    expect submit(signed_in("ann")).text_at("error") == "registry_busy"
+  })
+}
+
+test "one applicant's flood doesn't shut out another" {
+  with_server(() => {
+    (flood, other) = tasks.all(
+      () => tasks.map_index(120, _ => submit(signed_in("ann")).status()),
+      () => {
+        wait(1s)
+        submit(signed_in("bo"))
+      },
+    )
+
+    expect flood.has(429) and other.status() == 201
   })
 }
 

@@ -2,12 +2,16 @@
 // is a neighbor that's never checked.
 import error
 import json { Json }
+import rate_limit
 import settings
 import web
 import ./plane { Coordinate, Location }
 
 const max_wells = 10_000
 const max_answer_bytes = 8 << 20
+
+// This covers waiting for a turn under the request limit, and every attempt.
+const max_wait = 20s
 
 pub type Registry { api: web.Client }
 
@@ -31,11 +35,21 @@ pub fn from_settings() -> Registry {
   url = settings.url("REGISTRY_URL") else fail settings.invalid("REGISTRY_URL", "is required")
   var api = web.Client {
     site: web.site(url),
-    retry: web.Retry { max_attempts: 3, time_limit: 20s },
+    retry: web.Retry { max_attempts: 3, time_limit: max_wait },
+    max_rate: rate_from_settings(),
   }
 
   if settings.has("REGISTRY_TOKEN") { api.auth = web.bearer_from_env("REGISTRY_TOKEN", url) }
   Registry { api }
+}
+
+fn rate_from_settings() -> rate_limit.WindowLimit {
+  per = settings.duration("REGISTRY_WINDOW") else 1s
+  if not 0s < per <= 24h {
+    fail settings.invalid("REGISTRY_WINDOW", "must be over 0s and at most 24h")
+  }
+
+  rate_limit.WindowLimit { n: settings.int("REGISTRY_MAX_REQUESTS", 1, 1_000_000) else 5, per }
 }
 
 // The answer may have wells outside the radius too, as from a registry that searches a square.
@@ -44,8 +58,11 @@ pub fn Registry.wells_near(self, center: Location, radius_m: F64) -> Answer {
   response = match @api.send(path, web.Request { max_body: max_answer_bytes }) {
     :response(whole) => whole
     :too_large(_, _) => fail garbage("it has too many bytes")
+    :not_sent(:no_turn(_)) => fail busy()
     else => fail unreachable("no whole response came")
   }
+
+  if response.status == 429 { fail busy() }
 
   // Not even another 2xx will do: a 206 is a part, and a 202 or a 204 isn't a result.
   if response.status != 200 { fail unreachable("its status was {response.status}") }
@@ -66,6 +83,12 @@ fn wells_in(body: [u8]) -> List<Well> {
   }
 
   listing.wells
+}
+
+fn busy() -> error.Error {
+  failure = error.unavailable("the registry's request limit is used up", code: "registry_busy")
+  message: Literal = "Too many checks are waiting for the well registry, so no check was made."
+  error.with_retry_after(error.with_client_message(failure, message), max_wait)
 }
 
 fn unreachable(reason: error.Sentence) -> error.Error {
