@@ -52,29 +52,46 @@ fn reply_for(id: Str, applicant: Str, saved: Check) -> CheckReply {
   CheckReply { id, applicant, created_at, verdict, proposal, policy, registry_response, neighbors }
 }
 
-fn submit(caller: SignedIn<Text>, request: Request, proposed: Proposal) -> Response {
-  authority = settings.Given<Authority>.get()
-  terms = authority.policy
+// A check that has been worked out, and isn't stored yet.
+data Findings {
+  proposal: Proposal,
+  policy: Policy,
+  answer: registry.Answer,
+  neighbors: List<Neighbor>,
+}
 
-  // Don't spend a request to the registry on a layout that will be refused.
-  _ = Aquifer.around(proposed.well, proposed.boundaries) catch e { fail refusal_of(e) }
-  answer = authority.registry.wells_near(proposed.well, terms.radius_m)
-  neighbors = request.compute(() => predict_or_refuse(proposed, terms, answer))
-  receipt = receipt_for(answer)
+fn submit(caller: SignedIn<Text>, request: Request, proposed: Proposal) -> Response {
+  found = investigate(request, proposed) catch e {
+    // Failing inside the write lets a repeat of a check that was stored get its first reply.
+    return database.write(request, caller, (_, _) => fail e)
+  }
+
+  receipt = receipt_for(found.answer)
   database.write(request, caller, (state, tx) => {
     id = tx.new_id()
     saved = Check {
       created_at: tx.now,
-      proposal: proposed,
-      policy: terms,
+      proposal: found.proposal,
+      policy: found.policy,
       registry_response: receipt,
-      neighbors,
+      neighbors: found.neighbors,
     }
 
     state.checks.insert(id, Private(tx.user_id, saved))
-    state.registry_bodies.insert(id, Private(tx.user_id, answer.body))
+    state.registry_bodies.insert(id, Private(tx.user_id, found.answer.body))
     Created(reply_for(id, tx.user_id, saved)).respond()
   })
+}
+
+fn investigate(request: Request, proposed: Proposal) -> Findings {
+  // Don't spend a request to the registry on a layout that will be refused.
+  _ = Aquifer.around(proposed.well, proposed.boundaries) catch e { fail refusal_of(e) }
+
+  authority = settings.Given<Authority>.get()
+  terms = authority.policy
+  answer = authority.registry.wells_near(proposed.well, terms.radius_m)
+  neighbors = request.compute(() => predict_or_refuse(proposed, terms, answer))
+  Findings { proposal: proposed, policy: terms, answer, neighbors }
 }
 
 fn predict_or_refuse(proposed: Proposal, terms: Policy, answer: registry.Answer) -> List<Neighbor> {

@@ -53,8 +53,11 @@ fn main() {
     registry: registry.from_settings(),
   }
 
-  // Without `calls_per_tenant`, one applicant could fill the queue for the registry.
-  http_config = http.Config { max_body: 65_536, calls_per_tenant: 50 }
+  http_config = http.Config {
+    max_body: 65_536,
+    calls_per_tenant: 50,         // so that one applicant can't fill the queue for the registry
+    max_kept_response: 16 << 20,  // so that a repeat of the largest check still gets its reply
+  }
 
   // Check the settings first, since opening the data may upgrade it, and that can't be undone.
   http_config.validate(host)

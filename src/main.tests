@@ -4,6 +4,7 @@ import json
 import sha256
 import tasks
 import server/access_test { Customer }
+import server/fakes
 import server/request_search
 import server/scenarios {
   FakeResponse, PeerRequest, PeerResponse, Peers, Reply, TestClient, anonymous, as_user, checkpoint,
@@ -133,6 +134,43 @@ test "a check is stored once for each idempotency key, even across a crash" {
     start([])
     expect submit(ann).body == first.body
     expect ann.get("/checks").int_at("checks.size") == 1
+  })
+}
+
+test "a repeat gets its first reply, even if the registry has gone down since" {
+  with_server(() => {
+    ann = signed_in("ann").with_header("idempotency-key", "k")
+    first = submit(ann)
+    set_peer("registry", :down)
+    expect submit(ann).body == first.body
+    expect submit(signed_in("ann").with_header("idempotency-key", "new")).status() == 502
+  })
+}
+
+test "a request that's cut off or isn't JSON never reaches the registry" {
+  with_server(() => {
+    whole = json.encode(sample_proposal())
+    for (body, length, status) in [
+      (whole[..40], whole.size, 408),
+      ("well=1", 6, 400),
+      (whole[..], whole.size, 201),
+    ] {
+      expect Peers.asked_at.is_empty()
+      request = [
+        "POST /checks HTTP/1.1",
+        "host: 127.0.0.1",
+        "authorization: Bearer {token_of("ann")}",
+        "content-type: application/json",
+        "content-length: {length}",
+        "connection: close",
+        "",
+        "{body}",
+      ].join("\r\n")
+
+      (reply, _) =
+        fakes.send_request(8090, request, half_close: body.size < length, read_delay_ms: 0)
+      expect reply.starts_with("HTTP/1.1 {status} ")
+    }
   })
 }
 
