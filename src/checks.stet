@@ -6,6 +6,7 @@ import settings
 import sha256
 import server/http { Created, Reply, Request, Response, SignedIn }
 import server/private_rows { Private }
+import server/store
 import server/verbs { Verbs }
 import ./access
 import ./aquifer { Aquifer, BadLayout }
@@ -61,6 +62,8 @@ data Findings {
 }
 
 fn submit(caller: SignedIn<Text>, request: Request, proposed: Proposal) -> Response {
+  claim before store.Table.insert(_, _, _) { investigate returned _ }
+
   found = investigate(request, proposed) catch e {
     // Failing inside the write lets a repeat of a check that was stored get its first reply.
     return database.write(request, caller, (_, _) => fail e)
@@ -84,6 +87,14 @@ fn submit(caller: SignedIn<Text>, request: Request, proposed: Proposal) -> Respo
 }
 
 fn investigate(request: Request, proposed: Proposal) -> Findings {
+  claim if succeeds {
+    any Registry.wells_near(_, center, radius_m) returned got {
+      identical(got, result.answer)
+        and identical(center, proposed.well)
+        and identical(radius_m, result.policy.radius_m)
+    }
+  }
+
   // Don't spend a request to the registry on a layout that will be refused.
   _ = Aquifer.around(proposed.well, proposed.boundaries) catch e { fail refusal_of(e) }
 

@@ -27,6 +27,7 @@ pub type Cone {
 
 // The cone may be asked about `place_count` places, which have to be within `radius_m` of the well.
 pub fn Cone.new(proposed: Proposal, radius_m: F64, place_count: Size) -> Cone {
+  claim if succeeds { 0.0 <= result.scale_m <= 1e14 }
   claim if succeeds and proposed.rate_m3_per_day == 0.0 { result.scale_m == 0.0 }
 
   area = Aquifer.around(proposed.well, proposed.boundaries)
@@ -63,6 +64,7 @@ fn until_settled(area: Aquifer, spread_m2: F64) -> (F64, F64) {
 }
 
 pub fn Cone.drawdown_m(self, at: Offset) -> F64 {
+  claim if 0.0 <= @scale_m <= 1e14 { result >= 0.0 }
   claim if @scale_m == 0.0 { result == 0.0 }
 
   // The images stand out there, so the sum means nothing. The boundary shields such a place.

@@ -29,6 +29,10 @@ pub fn predict(proposed: Proposal, terms: Policy, wells: [Well]) -> List<Neighbo
     }
   }
 
+  claim if succeeds {
+    every neighbor in result { neighbor.drawdown_m >= 0.0 }
+  }
+
   claim if succeeds and proposed.rate_m3_per_day == 0.0 {
     every neighbor in result { neighbor.drawdown_m == 0.0 and not neighbor.is_over_limit }
   }
@@ -49,5 +53,15 @@ pub fn predict(proposed: Proposal, terms: Policy, wells: [Well]) -> List<Neighbo
 }
 
 fn is_in_radius(place: Location, center: Location, radius_m: policy.Meters) -> Bool {
+  // No well inside the circle is left out, and none that's a millimeter outside it is let in.
+  claim if squared_distance(place, center) <= radius_m * radius_m { result }
+  claim if result {
+    squared_distance(place, center) <= (radius_m + 0.001) * (radius_m + 0.001)
+  }
+
   place.offset_from(center).length() <= radius_m + rounding_slack_m
+}
+
+spec fn squared_distance(a: Location, b: Location) -> F64 {
+  (a.x - b.x) * (a.x - b.x) + (a.y - b.y) * (a.y - b.y)
 }

@@ -54,6 +54,16 @@ fn rate_from_settings() -> rate_limit.WindowLimit {
 
 // The answer may have wells outside the radius too, as from a registry that searches a square.
 pub fn Registry.wells_near(self, center: Location, radius_m: F64) -> Answer {
+  claim if succeeds {
+    any web.Client.send(_, _, _) returned sent {
+      sent is :response(got) and got.status == 200 and got.body == result.body
+    }
+  }
+
+  claim if succeeds {
+    any wells_in(body) returned listed { body == result.body and identical(listed, result.wells) }
+  }
+
   path: Url = "/wells?x={center.x}&y={center.y}&radius_m={radius_m}"
   response = match @api.send(path, web.Request { max_body: max_answer_bytes }) {
     :response(whole) => whole
@@ -71,6 +81,12 @@ pub fn Registry.wells_near(self, center: Location, radius_m: F64) -> Answer {
 }
 
 fn wells_in(body: [u8]) -> List<Well> {
+  claim if succeeds {
+    any json.decode_strict<Listing>(source, _, _) returned decoded {
+      source == body and identical(result, decoded.wells) and result.size == decoded.total
+    }
+  }
+
   listing = json.decode_strict<Listing>(body, ignores_unknown_names: true) catch e {
     fail garbage(error.any_text("{e}"))
   }
