@@ -131,7 +131,7 @@ fn refusal_of(layout: BadLayout) -> error.Error {
 
 fn receipt_for(answer: registry.Answer) -> Receipt {
   Receipt {
-    url: answer.url,
+    path: answer.path,
     received_at: answer.received_at,
     sha256: codec.hex(sha256.sha256(answer.body)),
   }

@@ -68,7 +68,7 @@ test "a check flags the neighbors that are over the limit, and names its registr
     expect reply.json_at("neighbors.0.is_over_limit") == "true"
     expect reply.text_at("neighbors.1.well.id") == "far"
     expect reply.json_at("neighbors.1.is_over_limit") == "false"
-    expect reply.text_at("registry_response.url").ends_with("/wells?x=0&y=0&radius_m=1000")
+    expect reply.text_at("registry_response.path") == "/wells?x=0&y=0&radius_m=1000"
     expect reply.text_at("registry_response.sha256") == codec.hex(sha256.sha256(three_wells))
   })
 }
@@ -134,6 +134,15 @@ test "a check is stored once for each idempotency key, even across a crash" {
     start([])
     expect submit(ann).body == first.body
     expect ann.get("/checks").int_at("checks.size") == 1
+  })
+}
+
+test "a key in the registry's address isn't shown to an applicant" {
+  with_server(() => {
+    kill()
+    start(["REGISTRY_URL={peer_address("registry")}?key=hunter2"])
+    reply = submit(signed_in("ann"))
+    expect reply.status() == 201 and not reply.contains("hunter2")
   })
 }
 

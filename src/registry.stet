@@ -25,7 +25,7 @@ data Listing is Json { total: Int, wells: List<Well> }
 
 // A response from the registry, and the wells in it. Only this module can make one.
 pub type Answer {
-  pub readonly url: Text,
+  pub readonly path: Text,  // This leaves out REGISTRY_URL, which may have a key in it.
   pub readonly received_at: Moment,
   pub readonly body: List<u8>,
   pub readonly wells: List<Well>,
@@ -77,7 +77,7 @@ pub fn Registry.wells_near(self, center: Location, radius_m: F64) -> Answer {
   // Not even another 2xx will do: a 206 is a part, and a 202 or a 204 isn't a result.
   if response.status != 200 { fail unreachable("its status was {response.status}") }
   wells = wells_in(response.body)
-  Answer { url: response.url, received_at: response.received_at, body: response.body, wells }
+  Answer { path: Str(path), received_at: response.received_at, body: response.body, wells }
 }
 
 fn wells_in(body: [u8]) -> List<Well> {

@@ -36,7 +36,7 @@ test "the registry is asked about the place and the radius, and all of its answe
   (request, answer) =
     tasks.all(() => fakes.serve_once(9000, http_reply(200, two_wells)), () => ask())
   expect request.starts_with("GET /v1/wells?x=500000.25&y=-20&radius_m=1500 ")
-  expect answer.url == "http://127.0.0.1:9000/v1/wells?x=500000.25&y=-20&radius_m=1500"
+  expect answer.path == "/wells?x=500000.25&y=-20&radius_m=1500"
   expect answer.body.utf8() == two_wells
   expect answer.wells == [Well { id: "A", x: 1.0, y: 2.5 }, Well { id: "B", x: -3.0, y: 4.0 }]
 }

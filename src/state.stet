@@ -9,7 +9,7 @@ import ./prediction { Neighbor }
 import ./proposal { Proposal }
 
 // Says which response from the registry a check used. `sha256` is its body's hash, in hex.
-pub data Receipt is Json { url: Text, received_at: Moment, sha256: Text }
+pub data Receipt is Json { path: Text, received_at: Moment, sha256: Text }
 
 // A check keeps the terms that it was made under, since the authority may change them.
 pub data Check {

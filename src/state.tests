@@ -17,7 +17,7 @@ fn sample_check() -> Check {
     created_at: Moment.epoch(),
     proposal: sample_proposal(),
     policy: sample_terms,
-    registry_response: Receipt { url: "", received_at: Moment.epoch(), sha256: "" },
+    registry_response: Receipt { path: "", received_at: Moment.epoch(), sha256: "" },
     neighbors: [],
   }
 }
