@@ -1,6 +1,6 @@
 // Most of these test what the water has to do at a boundary, and don't mention images at all.
 import ./aquifer { Boundary, Kind }
-import ./samples { box, is_close, line, sample_proposal, wedge }
+import ./samples { box, is_close, line, origin, sample_proposal, wedge }
 
 fn cone_with(boundaries: [Boundary], duration_days: F64 = 0.5) -> Cone {
   Cone(Proposal { ..sample_proposal(), boundaries, duration_days }, 1000.0, 1)
@@ -106,4 +106,18 @@ test "a sum that's too long is refused, and not cut short" {
 
   expect Cone(strip, 1000.0, 100).wells.size > 10_000
   expect Cone(strip, 1000.0, 10_000) fails TooManyImages {}
+}
+
+test "whatever the numbers, barriers raise the drawdown and rivers lower it" (numbers: Proposal) {
+  open_aquifer = Proposal { ..numbers, well: origin, boundaries: [] }
+  at = Offset { x: each(0.0, 300.0), y: 0.0 }
+  unbounded_m = Cone(open_aquifer, 1000.0, 1).drawdown_m(at)
+  kind = each(Kind.all)
+  bounded = Proposal { ..open_aquifer, boundaries: box(List.filled(each(1, 4), kind)) }
+  bounded_m = Cone(bounded, 1000.0, 1).drawdown_m(at)
+  expect 0.0 <= bounded_m < F64.infinity()
+  expect match kind {
+    :barrier => bounded_m >= unbounded_m
+    :recharge => bounded_m <= unbounded_m
+  }
 }

@@ -146,6 +146,15 @@ test "a key in the registry's address isn't shown to an applicant" {
   })
 }
 
+test "an answer that starts with a byte-order mark is kept byte for byte" {
+  with_server(() => {
+    marked = "\u{feff}{three_wells}"
+    Peers.answer_with(marked)
+    ann = signed_in("ann")
+    expect ann.get("/checks/{submit(ann).text_at("id")}/registry-response").body == marked
+  })
+}
+
 test "a repeat gets its first reply, even if the registry has gone down since" {
   with_server(() => {
     ann = signed_in("ann").with_header("idempotency-key", "k")

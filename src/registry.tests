@@ -92,3 +92,9 @@ test "an answer that's too large is refused, and not cut short" {
   expect wells_in(too_many) fails e and e.code == "registry_garbage"
   expect outcome_of("HTTP/1.1 200 X\r\ncontent-length: 9000000\r\n\r\n") == "registry_garbage"
 }
+
+test "bytes that aren't UTF-8 are garbage, even in a field that isn't used" {
+  var body = copy two_wells.bytes
+  body[body.find_bytes("farm") else panic("the sample has changed")] = 0xff
+  expect wells_in(body) fails e and e.code == "registry_garbage"
+}
