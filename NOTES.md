@@ -5,7 +5,7 @@
 2. **Who sets the radius and the allowed limit?** They aren't among the things that the hydrogeologist submits, so they are the authority's settings, with no defaults.
 3. **What about boundaries that image wells can't model?** The method only holds if each two boundaries are parallel with the well between them, or meet at 180°/n (90°/n for a barrier with a river). We refuse any other layout and say why, instead of giving a number that may be too low.
 4. **What about a neighbor on the far side of a boundary?** It's listed, marked `beyond_boundary`, with no drawdown, because the model takes every boundary to cut right through the aquifer. So a boundary that isn't real hides the neighbors behind it, and whoever grants the permit should look at that mark.
-5. **Who may see a check?** We assume the applicant who submitted it, and the authority's officers.
+5. **Who may see a check?** We assume the applicant who submitted it, and the authority's officers. That includes the registry's raw response, so if it has private fields, such as owners' names, that route should be for officers alone.
 
 ## What must always hold
 1. A check never passes with fewer neighbors. If the registry can't be reached, or any part of its answer is garbage, the check fails and nothing is stored.
@@ -15,3 +15,14 @@
 5. A neighbor is flagged exactly when its drawdown is over the limit.
 6. Every stored check has the registry response that it used, and neither is ever changed or lost.
 7. No applicant sees another's check.
+
+## Other rules
+- A well that's exactly on the radius is a neighbor, and one that's exactly on a boundary is inside the aquifer, both to within a micrometer. A drawdown that equals the limit isn't over it.
+- Neighbors are listed in the registry's order. An answer with no wells is valid, and the check is then within the limit.
+- A neighbor within 0.1 m of the proposed well gets the drawdown at 0.1 m. A boundary that near is refused.
+- Inputs range over: coordinates ±1e8 m, rate 0 to 1e9 m³/day (so no injection), duration 0 to 1e6 days, transmissivity 1e-6 to 1e8 m²/day, storage 1e-9 to 1, and bearing 0° to 360°. An angle has to be right to nine decimals.
+- A well's effect counts as zero where u ≥ 30. A check is refused if it needs over a million images, or if images times neighbors is over 100 million.
+- A registry answer is garbage if a well lacks an id or a place, an id is repeated or over 100 bytes, `total` is wrong, or it's over 10,000 wells or 8 MiB. Fields that we don't know are ignored. Any status but 200 fails the check.
+- Each check asks the registry afresh, with up to three attempts, and at most 20 s for those and its wait for a turn. The request limit is counted for each running server, and starts again at a restart.
+- A check keeps the radius and the limit that it was made under.
+- An applicant may have 50 requests open at once (then 429), and 10,000 checks in all (then 409). Officers may submit checks too, and a name that's in both lists of tokens is one person.

@@ -1,3 +1,64 @@
 # Neighbor Interference Check
 
-An HTTP service that predicts how far a proposed well would lower the water in its neighbors' wells.
+An HTTP service that predicts how far a proposed well would lower the water in its neighbors' wells. It gets the neighbors from the authority's registry, sums the Theis drawdown of the well and its images, and flags each neighbor that's over the limit. Every check is stored with the registry response that it used.
+
+## Try it
+Build it, and start it beside a stand-in registry that always answers with demo/wells:
+
+    stet build
+    python3 -m http.server 9000 --bind 127.0.0.1 --directory demo &
+    REGISTRY_URL=http://127.0.0.1:9000 RADIUS_M=1000 DRAWDOWN_LIMIT_M=2 \
+      APPLICANT_TOKENS=ann:[REDACTED] tmp/main &
+
+Then check a well that has a river 300 m to its east:
+
+    curl 127.0.0.1:8080/checks -H 'Authorization: Bearer [REDACTED]' --json '{
+      "well": {"x": 0, "y": 0}, "rate_m3_per_day": 2500, "duration_days": 100,
+      "transmissivity_m2_per_day": 250, "storage": 0.001,
+      "boundaries": [{"kind": "recharge", "through": {"x": 300, "y": 0}, "bearing_deg": 0}]}'
+
+The `verdict` is `over_limit`: W-17 falls 2.56 m and is flagged, W-23 falls 1.07 m, and W-40 is outside the radius.
+
+Places are in meters east (`x`) and north (`y`) on the registry's grid. A boundary is a `barrier` or a `recharge` river, and is an endless line through a point, at a bearing clockwise from north. Each two boundaries have to be parallel with the well between them, or meet at 180°/n, or at 90°/n if their kinds differ. That allows corners, strips, rectangles and some triangles.
+
+## Routes
+| Route | Reply |
+|-|-|
+| `POST /checks` | The new check: its `id`, its `verdict` (`within_limit` or `over_limit`), its inputs, its `registry_response` and its `neighbors`. Send an `Idempotency-Key` to retry safely |
+| `GET /checks/:id` | The same, later |
+| `GET /checks/:id/registry-response` | The registry's body, byte for byte |
+| `GET /checks?limit=50&from=NEXT` | A page of summaries, newest first, and `next` |
+| `GET /healthz` | 200, with no token |
+
+A check that fails stores nothing. It gets 400 for a bad field, 422 `unsupported_boundaries` or `too_many_images`, 502 `registry_unreachable` or `registry_garbage`, or 503 `registry_busy`.
+
+## Settings
+| Variable | Meaning |
+|-|-|
+| `REGISTRY_URL` | The registry, whose API is in NOTES.md. Required |
+| `RADIUS_M`, `DRAWDOWN_LIMIT_M` | How far to look for neighbors, and the drawdown that's allowed. Required |
+| `APPLICANT_TOKENS` | `name:token` pairs, with commas between. Each sees their own checks. Required |
+| `OFFICER_TOKENS` | The same, for those who see every check |
+| `REGISTRY_TOKEN` | A bearer token for the registry |
+| `REGISTRY_MAX_REQUESTS`, `REGISTRY_WINDOW` | The registry's request limit, by default `5` in any `1s` |
+| `HOST`, `PORT`, `DATA` | By default `127.0.0.1`, `8080` and the folder `data` |
+
+## What's proved, and what's tested
+Proved, of any prediction that's made:
+- The neighbors are exactly the given wells that are in the radius. None inside the circle is left out, and none over a millimeter outside it is let in.
+- An image's sign is the product of the signs of the boundaries that it was reflected across.
+- Zero pumping gives zero drawdown and no flags, and no drawdown is negative.
+- A neighbor is flagged exactly when its drawdown is over the limit, and the verdict is `within_limit` exactly when none is flagged.
+
+Proved of the service:
+- Submitting stores nothing unless the registry answered with 200, and that body parsed into as many wells as its `total`.
+- No check is stored without a registry response, and neither is ever changed or removed.
+- A stored check or response can only be read for its applicant or an officer.
+
+Only tested:
+- The drawdowns themselves, and that every image is found once. They're compared with high-precision values, a strip's steady state, a basin's water balance, and what the water has to do at each boundary.
+- That good checks are accepted, and which layouts and registry answers are refused.
+- That the answer's wells are the ones given to the prediction, and that what's stored and shown is that prediction and that answer.
+- Sign-in, the request limit, retries, crashes, and the largest check, which takes about 5 seconds.
+
+Checked at run time: every input's range, that a sum is finite, that a check's owner is whoever submitted it, and the quota.
