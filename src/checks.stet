@@ -122,12 +122,15 @@ fn refusal_of(layout: BadLayout) -> error.Error {
   reason: error.Sentence = match layout {
     :touches_well(a) => "boundaries[{a}] is within {aquifer.well_radius_m} m of the well."
     :same_side(a, b) => "boundaries[{a}] and [{b}] are parallel and on the same side of the well. Send only the nearer one."
-    :bad_angle(a, b, angle) => "boundaries[{a}] and [{b}] meet at {angle}°. Image wells need 180°/n, such as 90°, 60° or 45°."
-    :bad_mixed_angle(a, b, angle) => "boundaries[{a}] and [{b}] meet at {angle}°. A barrier and a river need 90°/n, such as 90°, 45° or 30°."
+    :bad_angle(a, b, angle) => "boundaries[{a}] and [{b}] meet at {tidy(angle)}°. Image wells need 180°/n, such as 90°, 60° or 45°."
+    :bad_mixed_angle(a, b, angle) => "boundaries[{a}] and [{b}] meet at {tidy(angle)}°. A barrier and a river need 90°/n, such as 90°, 45° or 30°."
   }
 
   error.new(422, reason, code: "unsupported_boundaries")
 }
+
+// Rounds to nine decimals, so that 60.1 isn't shown as 60.099999999999994.
+fn tidy(angle_deg: F64) -> F64 { (angle_deg * 1e9).round() / 1e9 }
 
 fn receipt_for(answer: registry.Answer) -> Receipt {
   Receipt {

@@ -89,9 +89,9 @@ test "a barrier puts both neighbors over the limit, and a river keeps both under
 test "boundaries that can't be modeled are refused before the registry is asked" {
   with_server(() => {
     since = checkpoint()
-    reply = submit_with(wedge(:barrier, :barrier, 70.0))
+    reply = submit_with(wedge(:barrier, :barrier, 60.1))
     expect reply.status() == 422 and reply.text_at("error") == "unsupported_boundaries"
-    expect reply.text_at("message").starts_with("boundaries[0] and [1] meet at 70°.")
+    expect reply.text_at("message").starts_with("boundaries[0] and [1] meet at 60.1°.")
     expect since.outgoing_calls("GET").is_empty()
   })
 }
