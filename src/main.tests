@@ -3,6 +3,7 @@ import codec
 import json
 import sha256
 import tasks
+import time
 import server/access_test { Customer }
 import server/fakes
 import server/request_search
@@ -11,6 +12,7 @@ import server/scenarios {
   kill, peer_address, power_loss, set_peer, start, wait,
 }
 import ./aquifer { Boundary }
+import ./plane { Location }
 import ./proposal { Proposal }
 import ./samples { line, sample_proposal, wedge }
 
@@ -22,15 +24,25 @@ const three_wells = """
   ]}
   """
 
-shared type FakeRegistry { body: Text = three_wells, asked_at: List<Moment> = [] }
+shared type FakeRegistry {
+  body: Text = three_wells,
+  delay: Duration = 0s,
+  statuses: List<Int> = [200],  // It goes round these, one for each request.
+  asked_at: List<Moment> = [],
+}
 
 fn FakeRegistry.answer_with(edit self, body: Str) { @body = body }
+
+fn FakeRegistry.answer_after(edit self, delay: Duration) { @delay = delay }
+
+fn FakeRegistry.cycle_through(edit self, statuses: [Int]) { @statuses = copy statuses }
 
 FakeRegistry is Peers {
   fn respond(edit self, request: PeerRequest) -> FakeResponse {
     expect request.route == ["GET", "wells"]
+    status = @statuses[@asked_at.size % @statuses.size]
     @asked_at.push(request.at)
-    FakeResponse { body: @body }
+    FakeResponse { status, body: @body, delay_ms: @delay.ms() }
   }
 }
 
@@ -246,6 +258,54 @@ test "an applicant sees only their own checks, and an officer sees them all, new
     newest = officer.get("/checks?limit=1")
     expect newest.text_at("checks.0.id") == bos and newest.text_at("checks.0.applicant") == "bo"
     expect officer.get("/checks?from={newest.text_at("next")}").text_at("checks.0.id") == anns
+  })
+}
+
+test "each summary in the list has its own check's verdict, well and time" {
+  with_server(() => {
+    ann = signed_in("ann")
+
+    // These flag the first neighbor, neither of the two, and the last.
+    cases = [
+      (7.5, -20.0, "over_limit"),
+      (-400.0, -100.0, "within_limit"),
+      (-290.0, 400.0, "over_limit"),
+    ]
+    made = cases.map(((x, y, _)) => {
+      wait(1m)
+      ann.post("/checks", json.encode(Proposal { ..sample_proposal(), well: Location { x, y } }))
+    })
+
+    for page in [ann.get("/checks"), signed_in("officer").get("/checks")] {
+      expect page.int_at("checks.size") == 3 and page.json_at("next") == "null"
+      for i, (x, y, verdict) in cases {
+        summary = "checks.{2 - i}"
+        expect page.text_at("{summary}.verdict") == verdict
+        expect page.json_at("{summary}.well") == json.encode(Location { x, y })
+        for field in ["id", "applicant", "created_at", "verdict"] {
+          expect page.text_at("{summary}.{field}") == made[i].text_at(field)
+        }
+      }
+    }
+  })
+}
+
+fn time_at(reply: Reply, field: Str) -> Moment {
+  time.parse(reply.text_at(field)) else panic("it isn't a time")
+}
+
+test "a check records when the answer that it used arrived, and when it was stored" {
+  with_server(() => {
+    wait(1h)
+    Peers.cycle_through([503, 200])
+    Peers.answer_after(3s)
+    reply = submit(signed_in("ann"))
+    received_at = time_at(reply, "registry_response.received_at")
+    answered_at = Peers.asked_at[1] + 3s
+    expect answered_at <= received_at < answered_at + 100ms
+
+    // The store's clock counts whole milliseconds.
+    expect received_at.ms() <= time_at(reply, "created_at").ms() <= Clock.now().ms()
   })
 }
 
