@@ -29,6 +29,7 @@ shared type FakeRegistry {
   delay: Duration = 0s,
   statuses: List<Int> = [200],  // It goes round these, one for each request.
   asked_at: List<Moment> = [],
+  answered_with: List<Int> = [],
 }
 
 fn FakeRegistry.answer_with(edit self, body: Str) { @body = body }
@@ -42,7 +43,9 @@ FakeRegistry is Peers {
     expect request.route == ["GET", "wells"]
     status = @statuses[@asked_at.size % @statuses.size]
     @asked_at.push(request.at)
-    FakeResponse { status, body: @body, delay_ms: @delay.ms() }
+    @answered_with.push(status)
+    headers: List<(Text, Text)> = if status == 307 { [("location", "/wells")] } else { [] }
+    FakeResponse { status, headers, body: @body, delay_ms: @delay.ms() }
   }
 }
 
@@ -344,6 +347,60 @@ test "checks that arrive together take turns under the registry's limit" {
     expect replies.all(reply => reply.status() == 201)
     expect Peers.asked_at.size == 12 and most_requests_within(1s) <= 5
     expect clients.all(client => client.get("/checks").int_at("checks.size") == 6)
+  })
+}
+
+// A status of 0 drops the connection.
+test "the attempts that a failing registry causes count toward its limit" {
+  with_server(() => {
+    failure = each(0, 502, 503, 504)
+    Peers.cycle_through([failure])
+    ann = signed_in("ann")
+    replies = tasks.map_index(8, _ => submit(ann))
+    expect replies.all(reply => reply.status() == 502)
+    expect Peers.asked_at.size == 8 * 3 and most_requests_within(1s) <= 5
+    expect ann.get("/checks").int_at("checks.size") == 0
+  })
+}
+
+test "under a registry that fails at times, each good answer makes one check, within the limit" {
+  with_server(() => {
+    Peers.cycle_through([503, 200, 0, 429, 200])
+    clients = [signed_in("ann"), signed_in("bo")]
+    replies = simulate(only: [], () => tasks.map_index(8, i => submit(clients[i % 2])))
+    expect Peers.asked_at.size > 8 and most_requests_within(1s) <= 5
+
+    made = replies.filter(reply => reply.status() == 201)
+    expect made.size == Peers.answered_with.count(status => status == 200)
+    expect made.all(reply => reply.int_at("neighbors.size") == 2)
+    expect signed_in("officer").get("/checks").int_at("checks.size") == made.size
+  })
+}
+
+test "a check is made on the third attempt, and there's no fourth" {
+  with_server(() => {
+    Peers.cycle_through([503, 503, 200, 503, 503, 503, 200])
+    expect submit(signed_in("ann")).status() == 201
+    expect submit(signed_in("ann")).status() == 502
+    expect Peers.asked_at.size == 6
+  })
+}
+
+test "a check gives up on a silent registry after 20 s" {
+  with_server(() => {
+    set_peer("registry", :stall)
+    began = Clock.now()
+    expect submit(signed_in("ann")).status() == 502
+    expect 19s < Clock.now() - began < 21s
+  })
+}
+
+// The request limit wouldn't count it, and the check would name a path that didn't answer.
+test "a redirect isn't followed" {
+  with_server(() => {
+    Peers.cycle_through([307, 200])
+    expect submit(signed_in("ann")).text_at("error") == "registry_unreachable"
+    expect Peers.asked_at.size == 1
   })
 }
 
