@@ -11,6 +11,7 @@ import server/scenarios {
   FakeResponse, PeerRequest, PeerResponse, Peers, Reply, TestClient, anonymous, as_user, checkpoint,
   kill, peer_address, power_loss, set_peer, start, wait,
 }
+import server/two_worlds
 import ./aquifer { Boundary }
 import ./plane { Location }
 import ./proposal { Proposal }
@@ -454,6 +455,40 @@ fn set_up_customer(name: Str) -> Customer {
 test "each route keeps applicants apart" {
   set_time_limit(5m)
   access_test.run(with_server, set_up_customer)
+}
+
+// Everyone shares the registry's limit, so a wait for a turn shows that someone else has just
+// asked, and moves a check's times. Here the limit is so high that nobody waits.
+test "an applicant can't tell that another has a check" {
+  two_worlds.run(with_server, worlds => {
+    start(["REGISTRY_MAX_REQUESTS=1000"])
+    (ann, bo) = (signed_in("ann"), signed_in("bo"))
+    expect submit(bo).status() == 201
+    _ = worlds.secretly(owner: ann, outsiders: [bo, anonymous()], () => submit(ann))
+    expect submit(bo).status() == 201
+    worlds.also_get(["/checks?limit=1", "/checks?limit=2"])
+  })
+}
+
+test "one applicant's idempotency key doesn't fetch another's check" {
+  with_server(() => {
+    anns = submit(signed_in("ann").with_header("idempotency-key", "k"))
+    bos = submit(signed_in("bo").with_header("idempotency-key", "k"))
+    expect bos.text_at("applicant") == "bo" and bos.text_at("id") != anns.text_at("id")
+  })
+}
+
+test "a name in both lists is one person, who sees others' checks only by the officer's token" {
+  with_server(() => {
+    start(["OFFICER_TOKENS=ann:{token_of("ann-at-work")}"])
+    by_officer = submit(signed_in("ann-at-work"))
+    expect by_officer.text_at("applicant") == "ann"
+    expect signed_in("ann").get("/checks/{by_officer.text_at("id")}").body == by_officer.body
+
+    bos = "/checks/{submit(signed_in("bo")).text_at("id")}"
+    expect signed_in("ann-at-work").get(bos).status() == 200
+    expect signed_in("ann").get(bos).status() == 404
+  })
 }
 
 test "no sequence of requests breaks a rule or panics" (seed: request_search.Seed) {
