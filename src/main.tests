@@ -13,7 +13,9 @@ import server/scenarios {
 }
 import server/two_worlds
 import ./aquifer { Boundary }
+import ./model
 import ./plane { Location }
+import ./prediction { Neighbor }
 import ./proposal { Proposal }
 import ./samples { line, sample_proposal, wedge }
 
@@ -86,6 +88,34 @@ test "a check flags the neighbors that are over the limit, and names its registr
     expect reply.json_at("neighbors.1.is_over_limit") == "false"
     expect reply.text_at("registry_response.path") == "/wells?x=0&y=0&radius_m=1000"
     expect reply.text_at("registry_response.sha256") == codec.hex(sha256.sha256(three_wells))
+  })
+}
+
+test "at any site, what's sent and stored is the plain model's check of the answer" (seed: u64) {
+  with_server(() => {
+    site = model.site_from(seed)
+    listing = json.object().put("total", site.wells.size).put("wells", site.wells).finish()
+    Peers.answer_with(listing)
+    start(["RADIUS_M={site.terms.radius_m}", "DRAWDOWN_LIMIT_M={site.terms.limit_m}"])
+    ann = signed_in("ann")
+    reply = ann.post("/checks", json.encode(site.proposal))
+
+    neighbors = json.decode<List<Neighbor>>(reply.json_at("neighbors"))
+    model.expect_as_modeled(neighbors, site)
+    is_over = neighbors.any(neighbor => neighbor.is_over_limit)
+    expect reply.text_at("verdict") == if is_over { "over_limit" } else { "within_limit" }
+    expect reply.json_at("proposal") == json.encode(site.proposal)
+    expect reply.json_at("policy") == json.encode(site.terms)
+
+    well = site.proposal.well
+    path = "/wells?x={well.x}&y={well.y}&radius_m={site.terms.radius_m}"
+    expect reply.text_at("registry_response.path") == path
+    expect reply.text_at("registry_response.sha256") == codec.hex(sha256.sha256(listing))
+
+    power_loss()
+    start([])
+    expect ann.get("/checks/{reply.text_at("id")}").body == reply.body
+    expect ann.get("/checks/{reply.text_at("id")}/registry-response").body == listing
   })
 }
 

@@ -1,4 +1,5 @@
 import ./aquifer { Kind }
+import ./model
 import ./samples { is_close, line, sample_proposal, sample_terms }
 
 fn well_at(x: F64, y: F64) -> Well { Well { id: "{x},{y}", x, y } }
@@ -57,4 +58,9 @@ test "no pumping, or no time, gives no drawdown" (any_proposal: Proposal) {
 
     expect found.drawdown_m == 0.0
   }
+}
+
+test "at any site, the prediction is the plain model's" (seed: u64) {
+  site = model.site_from(seed)
+  model.expect_as_modeled(predict(site.proposal, site.terms, site.wells), site)
 }

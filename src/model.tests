@@ -1,0 +1,161 @@
+// A slow, plain model of a check, and sites to try it on. It shares no arithmetic with the service:
+// it reflects by brute force, and works out the well function from its integral.
+import math { pi }
+import random
+import ./aquifer { Boundary, Kind }
+import ./plane { Location }
+import ./policy { Policy }
+import ./prediction { Neighbor }
+import ./proposal { Proposal }
+import ./registry { Well }
+
+// Each shape of aquifer that can be modeled. A side is its distance from the well, the bearing from
+// the well to it, and which of a site's kinds it has. Sides at 180°/n, for an odd n, share a kind.
+table Shape     | sides: List<(F64, F64, Int)> {
+  open          | []
+  one_side      | [(120.0, 0.0, 0)]
+  strip         | [(120.0, 0.0, 0), (300.0, 180.0, 1)]
+  square_corner | [(120.0, 0.0, 0), (45.0, 90.0, 1)]
+  corner_60     | [(120.0, 0.0, 0), (45.0, 120.0, 0)]
+  corner_15     | [(120.0, 0.0, 0), (45.0, 165.0, 1)]
+  closed_strip  | [(120.0, 0.0, 0), (300.0, 180.0, 1), (45.0, 90.0, 2)]
+  rectangle     | [(120.0, 0.0, 0), (300.0, 180.0, 1), (45.0, 90.0, 2), (500.0, 270.0, 3)]
+  equilateral   | [(120.0, 0.0, 0), (300.0, 120.0, 0), (200.0, 240.0, 0)]
+  half_square   | [(120.0, 0.0, 0), (300.0, 90.0, 1), (200.0, 225.0, 2)]
+  half_triangle | [(120.0, 0.0, 0), (300.0, 90.0, 1), (200.0, 240.0, 0)]
+}
+
+pub data Site { proposal: Proposal, terms: Policy, wells: List<Well> }
+
+fn between(edit rng: random.Rng, low: F64, high: F64) -> F64 { low + (high - low) * rng.float() }
+
+// Returns a site of any shape, anywhere on the map and turned any way, with its boundaries in any
+// order. Some of its wells are outside the radius, and some are beyond a boundary.
+pub fn site_from(seed: u64) -> Site {
+  var rng = random.new(seed)
+  well = Location { x: between(edit rng, -9e7, 9e7), y: between(edit rng, -9e7, 9e7) }
+  transmissivity = F64(10.0).pow(between(edit rng, -1.0, 4.0))
+  storage = F64(10.0).pow(between(edit rng, -6.0, -0.5))
+  cone_radius_m = between(edit rng, 50.0, 700.0)  // This is where u is 1.
+  proposal = Proposal {
+    well,
+    rate_m3_per_day: transmissivity * between(edit rng, 1.0, 50.0),
+    duration_days: cone_radius_m * cone_radius_m * storage / (4.0 * transmissivity),
+    transmissivity_m2_per_day: transmissivity,
+    storage,
+    boundaries: boundaries_around(edit rng, well),
+  }
+
+  var wells = List<Well>()
+  for i in 0..rng.below(30) {
+    Location { x, y } = moved(well, between(edit rng, 0.0, 360.0), 900.0 * rng.float().powi(2))
+    wells.push(Well { id: "W{i}", x, y })
+  }
+
+  terms = Policy { radius_m: between(edit rng, 100.0, 800.0), limit_m: between(edit rng, 0.0, 8.0) }
+  Site { proposal, terms, wells }
+}
+
+fn boundaries_around(edit rng: random.Rng, well: Location) -> List<Boundary> {
+  shape = Shape.all[rng.below(Shape.all.size)]
+  kinds = List.filled_by(4, _ => Kind.all[rng.below(2)])
+  turn_deg = between(edit rng, 0.0, 360.0)
+  var boundaries = List<Boundary>()
+  for (distance_m, toward_deg, which) in shape.sides {
+    along_deg = turn_deg + toward_deg + if rng.below(2) == 0 { 90.0 } else { 270.0 }
+    nearest = moved(well, turn_deg + toward_deg, distance_m)
+    boundaries.push(Boundary {
+      kind: kinds[which],
+      through: moved(nearest, along_deg, between(edit rng, -5000.0, 5000.0)),
+      bearing_deg: along_deg - 360.0 * (along_deg / 360.0).floor(),
+    })
+  }
+
+  rng.shuffle(edit boundaries)
+  boundaries
+}
+
+fn moved(from: Location, bearing_deg: F64, meters: F64) -> Location {
+  angle = bearing_deg * pi / 180.0
+  Location { x: from.x + meters * angle.sin(), y: from.y + meters * angle.cos() }
+}
+
+pub fn expect_as_modeled(neighbors: [Neighbor], site: Site) {
+  Site { proposal, terms, wells } = site
+  nearby = wells.filter(well => apart(place_of(well), proposal.well) <= terms.radius_m)
+  expect neighbors.map(neighbor => neighbor.well) == nearby
+
+  sources = sources_of(proposal, terms.radius_m)
+  for neighbor in neighbors {
+    at = place_of(neighbor.well)
+    is_beyond =
+      proposal.boundaries.any(line => right_of(line, at) * right_of(line, proposal.well) < 0.0)
+    drawdown_m = if is_beyond { 0.0 } else { drawdown_at(at, sources, proposal) }
+    expect (neighbor.distance_m - apart(at, proposal.well)).abs() < 1e-9
+    expect neighbor.is_beyond_boundary == is_beyond
+
+    // The model's images are on the map, where rounding moves them by up to about 1e-7 m.
+    expect (neighbor.drawdown_m - drawdown_m).abs() < 1e-6
+    expect neighbor.is_over_limit == (drawdown_m > terms.limit_m)
+  }
+}
+
+fn place_of(well: Well) -> Location { Location { x: well.x, y: well.y } }
+
+fn apart(a: Location, b: Location) -> F64 { (a.x - b.x).hypot(a.y - b.y) }
+
+// How many meters a place is to the right of a line, looking along its bearing.
+fn right_of(line: Boundary, at: Location) -> F64 {
+  angle = line.bearing_deg * pi / 180.0
+  (at.x - line.through.x) * angle.cos() - (at.y - line.through.y) * angle.sin()
+}
+
+fn u_at(distance_m: F64, proposal: Proposal) -> F64 {
+  distance_m * distance_m * proposal.storage
+    / (4.0 * proposal.transmissivity_m2_per_day * proposal.duration_days)
+}
+
+data Source { at: Location, sign: F64 }
+
+// The real well and its images, as far out as u = 40 from any neighbor.
+fn sources_of(proposal: Proposal, radius_m: F64) -> List<Source> {
+  var sources: List<Source> = [Source { at: proposal.well, sign: 1.0 }], next = 0
+  while next < sources.size {
+    source = sources[next]
+    next += 1
+    for line in proposal.boundaries {
+      at = moved(source.at, line.bearing_deg - 90.0, 2.0 * right_of(line, source.at))
+      if u_at(max(apart(at, proposal.well) - radius_m, 0.0), proposal) > 40.0 { continue }
+      sign = if line.kind is :recharge { -source.sign } else { source.sign }
+      match sources.first_where(other => apart(other.at, at) < 1.0) {
+        some(same) => expect same.sign == sign
+        none => sources.push(Source { at, sign })
+      }
+    }
+  }
+
+  sources
+}
+
+fn drawdown_at(at: Location, sources: [Source], proposal: Proposal) -> F64 {
+  var total = 0.0
+  for source in sources {
+    total += source.sign * well_integral(u_at(max(apart(at, source.at), 0.1), proposal))
+  }
+
+  total * proposal.rate_m3_per_day / (4.0 * pi * proposal.transmissivity_m2_per_day)
+}
+
+// W(u) is the integral of exp(-u eˢ) for s from 0 on. This is Simpson's rule, up to u eˢ = 40.
+fn well_integral(u: F64) -> F64 {
+  if u >= 40.0 { return 0.0 }
+  steps = 200
+  width = (40.0 / u).ln() / F64(steps)
+  var total = 0.0
+  for i in 0..=steps {
+    weight = if i == 0 or i == steps { 1.0 } else if i % 2 == 1 { 4.0 } else { 2.0 }
+    total += weight * (-u * (F64(i) * width).exp()).exp()
+  }
+
+  total * width / 3.0
+}
