@@ -39,8 +39,13 @@ pub fn Cone.new(proposed: Proposal, radius_m: F64, place_count: Size) -> Cone {
   // only the places within the real well's reach need any.
   reach_m = (theis.negligible_u * spread_m2).sqrt()
   horizon_m = min(radius_m, reach_m) + reach_m
-  wells = images.within(area, horizon_m, min(max_images, max_terms / max(place_count, 1)))
-    else fail TooManyImages {}
+  wells = if proposed.rate_m3_per_day == 0.0 {
+    List<Image>()  // There's nothing to sum, however many images the boundaries make.
+  } else {
+    images.within(area, horizon_m, min(max_images, max_terms / max(place_count, 1)))
+      else fail TooManyImages {}
+  }
+
   Cone {
     area,
     scale_m: proposed.rate_m3_per_day / (4.0 * pi * transmissivity),

@@ -60,6 +60,17 @@ test "no pumping, or no time, gives no drawdown" (any_proposal: Proposal) {
   }
 }
 
+test "a well that doesn't pump is never refused for its images" {
+  strip = Proposal {
+    ..sample_proposal(),
+    boundaries: [line(:barrier, 1.0, 0.0, 0.0), line(:barrier, -1.0, 0.0, 0.0)],
+    duration_days: 36_500.0,
+  }
+
+  expect neighbor_at(strip, 0.0, 50.0) fails cone.TooManyImages {}
+  expect neighbor_at(Proposal { ..strip, rate_m3_per_day: 0.0 }, 0.0, 50.0).drawdown_m == 0.0
+}
+
 test "at any site, the prediction is the plain model's" (seed: u64) {
   site = model.site_from(seed)
   model.expect_as_modeled(predict(site.proposal, site.terms, site.wells), site)
