@@ -42,13 +42,62 @@ pub type BadLayout =
   | bad_angle(Int, Int, F64)
   | bad_mixed_angle(Int, Int, F64)
 
+// Whether image wells can model these boundaries: none touches the well, and each two fit.
+pub spec fn can_model(well: Location, boundaries: [Boundary]) -> Bool {
+  every index in 0..boundaries.size { fits_earlier(well, boundaries, index) }
+}
+
+spec fn fits_earlier(well: Location, boundaries: [Boundary], index: Int) -> Bool {
+  require 0 <= index < boundaries.size
+
+  side = seen_from(well, boundaries[index])
+  not side.distance_m < well_radius_m - rounding_slack_m
+    and every earlier in 0..index { fit_together(seen_from(well, boundaries[earlier]), side) }
+}
+
+// Two sides fit if the well is between them and they're parallel, or they meet at 180°/n. A barrier
+// and a river have to meet at 90°/n.
+spec fn fit_together(a: Side, b: Side) -> Bool {
+  opaque
+  angle = angle_deg(a, b)
+  is_corner = angle < 180.0 - angle_slack_deg and divides(angle, 180.0)
+  angle <= angle_slack_deg or (is_corner and (a.kind == b.kind or divides(angle, 90.0)))
+}
+
+// Whether a place is on the far side of any of these boundaries from the well.
+pub spec fn is_beyond(well: Location, boundaries: [Boundary], at: Offset) -> Bool {
+  any boundary in boundaries {
+    not seen_from(well, boundary).overshoot(at) <= rounding_slack_m
+  }
+}
+
 pub fn Aquifer.around(well: Location, boundaries: [Boundary]) -> Aquifer {
+  claim succeeds == can_model(well, boundaries)
+
+  // Each boundary becomes one side, of its own kind.
+  claim if succeeds {
+    result.sides.size == boundaries.size and every i, boundary in boundaries {
+      identical(result.sides[i], seen_from(well, boundary))
+        and result.sides[i].kind == boundary.kind
+    }
+  }
+
   var sides = List<Side>()
   for index, boundary in boundaries {
+    invariant sides.size == index
+    invariant every i in 0..index { identical(sides[i], seen_from(well, boundaries[i])) }
+    invariant every i in 0..index { fits_earlier(well, boundaries, i) }
+
     side = seen_from(well, boundary)
+    prove if can_model(well, boundaries) { fits_earlier(well, boundaries, index) }
     if side.distance_m < well_radius_m - rounding_slack_m { fail BadLayout.touches_well(index) }
     sides.push(side)
-    for earlier in 0..index { check_pair(sides, earlier, index) }
+    for earlier in 0..index {
+      invariant every i in 0..earlier { fit_together(seen_from(well, boundaries[i]), side) }
+
+      prove identical(sides[earlier], seen_from(well, boundaries[earlier]))
+      check_pair(sides, earlier, index)
+    }
   }
 
   Aquifer { sides }
@@ -107,6 +156,8 @@ fn angle_deg(a: Side, b: Side) -> F64 {
 // would land inside the aquifer. If the two kinds differ, n also has to be even, or one image would
 // get both signs, depending on the way round that it's reached.
 fn check_pair(sides: [Side], first: Int, second: Int) {
+  claim succeeds == fit_together(sides[first], sides[second])
+
   angle = angle_deg(sides[first], sides[second])
   if angle <= angle_slack_deg { return }
   if angle >= 180.0 - angle_slack_deg { fail BadLayout.same_side(first, second) }

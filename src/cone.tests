@@ -108,6 +108,24 @@ test "a sum that's too long is refused, and not cut short" {
   expect Cone(strip, 1000.0, 10_000) fails TooManyImages {}
 }
 
+// A corner of 180°/n has 2n - 1 images, and here they're all in reach.
+fn corner_cone(n: Int, place_count: Size) -> Cone {
+  half_angle_deg = 90.0 / F64(n)
+  boundaries = [
+    line(:barrier, 0.0, -100_000.0, half_angle_deg),
+    line(:barrier, 0.0, -100_000.0, 360.0 - half_angle_deg),
+  ]
+
+  Cone(Proposal { ..sample_proposal(), boundaries, duration_days: 1e4 }, 1000.0, place_count)
+}
+
+test "a sum may have a million images and 100 million terms, and no more" {
+  expect corner_cone(500_000, 100).wells.size == 1_000_000
+  expect corner_cone(500_001, 1) fails TooManyImages {}
+  expect corner_cone(5000, 10_000).wells.size == 10_000
+  expect corner_cone(5001, 10_000) fails TooManyImages {}
+}
+
 test "whatever the numbers, barriers raise the drawdown and rivers lower it" (numbers: Proposal) {
   open_aquifer = Proposal { ..numbers, well: origin, boundaries: [] }
   at = Offset { x: each(0.0, 300.0), y: 0.0 }

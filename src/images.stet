@@ -34,6 +34,8 @@ fn Image.reflect(self, side: Side) -> Image {
 // nothing beyond the horizon leads back inside it. An image that's past two sides can be reached
 // across either, so it's only taken across the first, and no image is counted twice.
 pub fn within(area: Aquifer, horizon_m: F64, max_images: Size) -> List<Image>? {
+  claim if area.sides.is_empty() { result is some(alone) and alone.size == 1 }
+
   var found: List<Image> = [Image { at: Offset { x: 0.0, y: 0.0 }, sign: 1, path: proof_only([]) }]
   var next = 0
   while next < found.size {

@@ -1,7 +1,8 @@
 // Picks out a proposed well's neighbors, and predicts the drawdown at each.
 import json { Json }
+import ./aquifer { BadLayout, can_model, is_beyond }
 import ./cone { Cone }
-import ./plane { Location, rounding_slack_m }
+import ./plane { Location, Offset, rounding_slack_m }
 import ./policy { Policy }
 import ./proposal { Proposal }
 import ./registry { Well }
@@ -32,6 +33,26 @@ pub fn predict(proposed: Proposal, terms: Policy, wells: [Well]) -> List<Neighbo
   claim if succeeds {
     every neighbor in result { neighbor.drawdown_m >= 0.0 }
   }
+
+  // A neighbor's distance and its mark are those of its own place.
+  claim if succeeds {
+    every neighbor in result {
+      identical(neighbor.distance_m, offset_of(neighbor.well, proposed).length())
+    }
+  }
+
+  claim if succeeds {
+    every neighbor in result {
+      neighbor.is_beyond_boundary
+        == is_beyond(proposed.well, proposed.boundaries, offset_of(neighbor.well, proposed))
+    }
+  }
+
+  // Only a layout that can't be modeled is refused as one. Any other refusal is for too many
+  // images, which takes both pumping and boundaries.
+  claim (fails BadLayout) == not can_model(proposed.well, proposed.boundaries)
+  claim if proposed.boundaries.is_empty() { succeeds }
+  claim if proposed.rate_m3_per_day == 0.0 { succeeds or fails BadLayout }
 
   claim if succeeds and proposed.rate_m3_per_day == 0.0 {
     every neighbor in result { neighbor.drawdown_m == 0.0 and not neighbor.is_over_limit }
@@ -64,4 +85,8 @@ fn is_in_radius(place: Location, center: Location, radius_m: policy.Meters) -> B
 
 spec fn squared_distance(a: Location, b: Location) -> F64 {
   (a.x - b.x) * (a.x - b.x) + (a.y - b.y) * (a.y - b.y)
+}
+
+spec fn offset_of(well: Well, proposed: Proposal) -> Offset {
+  Offset { x: well.x - proposed.well.x, y: well.y - proposed.well.y }
 }
