@@ -71,16 +71,16 @@ pub spec fn is_beyond(well: Location, boundaries: [Boundary], at: Offset) -> Boo
   }
 }
 
+// Whether the aquifer has one side for each of these boundaries, of that boundary's kind.
+pub spec fn Aquifer.is_around(self, well: Location, boundaries: [Boundary]) -> Bool {
+  @sides.size == boundaries.size and every i, boundary in boundaries {
+    identical(@sides[i], seen_from(well, boundary)) and @sides[i].kind == boundary.kind
+  }
+}
+
 pub fn Aquifer.around(well: Location, boundaries: [Boundary]) -> Aquifer {
   claim succeeds == can_model(well, boundaries)
-
-  // Each boundary becomes one side, of its own kind.
-  claim if succeeds {
-    result.sides.size == boundaries.size and every i, boundary in boundaries {
-      identical(result.sides[i], seen_from(well, boundary))
-        and result.sides[i].kind == boundary.kind
-    }
-  }
+  claim if succeeds { result.is_around(well, boundaries) }
 
   var sides = List<Side>()
   for index, boundary in boundaries {

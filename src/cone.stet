@@ -25,10 +25,39 @@ pub type Cone {
   wells: List<Image>,
 }
 
+// Whether the cone has Theis's numbers for this proposal, and sums its well and that well's images.
+// It doesn't say that every image is there, or what the numbers of a closed basin are.
+pub spec fn Cone.is_made_for(self, proposed: Proposal) -> Bool {
+  Proposal { rate_m3_per_day, duration_days, transmissivity_m2_per_day, storage, .. } = proposed
+  spread_m2 = 4.0 * transmissivity_m2_per_day * duration_days / storage
+  @area.is_around(proposed.well, proposed.boundaries)
+    and identical(@scale_m, rate_m3_per_day / (4.0 * pi * transmissivity_m2_per_day))
+    and (@area.basin() is not none or identical((@spread_m2, @even_fall), (spread_m2, 0.0)))
+    and (rate_m3_per_day == 0.0 or images.are_of(@area, @wells))
+}
+
+// It takes three boundaries to close a basin.
+pub spec fn is_open_with_no_river(proposed: Proposal) -> Bool {
+  proposed.boundaries.size < 3 and every line in proposed.boundaries { line.kind is :barrier }
+}
+
+spec fn Cone.only_adds_to_its_well(self) -> Bool {
+  0.0 <= @scale_m <= 1e14
+    and @even_fall == 0.0
+    and @wells.size > 0
+    and identical(@wells[0].at, Offset { x: 0.0, y: 0.0 })
+    and every well in @wells { well.sign == 1 }
+}
+
 // The cone may be asked about `place_count` places, which have to be within `radius_m` of the well.
 pub fn Cone.new(proposed: Proposal, radius_m: F64, place_count: Size) -> Cone {
   claim if succeeds { 0.0 <= result.scale_m <= 1e14 }
   claim if succeeds and proposed.rate_m3_per_day == 0.0 { result.scale_m == 0.0 }
+  claim if succeeds { result.is_made_for(proposed) }
+  claim if succeeds and proposed.boundaries.is_empty() { result.wells.size <= 1 }
+  claim if succeeds and proposed.rate_m3_per_day > 0.0 and is_open_with_no_river(proposed) {
+    result.only_adds_to_its_well()
+  }
 
   area = Aquifer.around(proposed.well, proposed.boundaries)
   transmissivity = proposed.transmissivity_m2_per_day
@@ -71,20 +100,64 @@ fn until_settled(area: Aquifer, spread_m2: F64) -> (F64, F64) {
 pub fn Cone.drawdown_m(self, at: Offset) -> F64 {
   claim if 0.0 <= @scale_m <= 1e14 { result >= 0.0 }
   claim if @scale_m == 0.0 { result == 0.0 }
+  claim identical(result, if @area.contains(at) { @theis_drawdown_m(at) } else { 0.0 })
+  claim if @area.contains(at) and @only_adds_to_its_well() {
+    result >= @scale_m * w_at(at, @spread_m2)
+      and (@wells.size > 1 or result == @scale_m * w_at(at, @spread_m2))
+  }
 
   // The images stand out there, so the sum means nothing. The boundary shields such a place.
   if not @area.contains(at) { return 0.0 }
   total = @superpose(at) + @even_fall
 
   // On a river the terms cancel, and rounding can leave a little less than nothing.
-  @scale_m * Finite(if total < 0.0 { 0.0 } else { total })
+  fall = Finite(if total < 0.0 { 0.0 } else { total })
+  spec alone = w_at(at, @spread_m2)
+  prove if @only_adds_to_its_well() { fall >= alone >= 0.0 and (@wells.size > 1 or fall == alone) }
+  proof scaling_keeps_order(@scale_m, alone, fall)
+  @scale_m * fall
+}
+
+proof fn scaling_keeps_order(scale: F64, low: F64, high: Finite) {
+  claim if 0.0 <= scale <= 1e14 and 0.0 <= low <= high { scale * low <= scale * high }
+  claim if 0.0 <= scale <= 1e14 and low == high { scale * low == scale * high }
+}
+
+// Q / 4πT times the sum over the cone's wells, or zero if that's less.
+pub spec fn Cone.theis_drawdown_m(self, at: Offset) -> F64 {
+  total = (if @spread_m2 == 0.0 { 0.0 } else { sum_over(@wells, at, @spread_m2) }) + @even_fall
+  @scale_m * if total < 0.0 { 0.0 } else { total }
+}
+
+// The sum of ±W(u) over these wells.
+spec fn sum_over(wells: [Image], at: Offset, spread_m2: F64) -> F64 {
+  last = wells.last() else return 0.0
+  term = F64(last.sign) * w_at(Offset { x: at.x - last.at.x, y: at.y - last.at.y }, spread_m2)
+  sum_over(wells[..wells.size - 1], at, spread_m2) + term
+}
+
+// W(u) this far from a well, where u = r² / spread, and r is at least 0.1 m.
+pub spec fn w_at(gap: Offset, spread_m2: F64) -> F64 {
+  if spread_m2 == 0.0 { return 0.0 }
+  theis.known_value(max(gap.x * gap.x + gap.y * gap.y, 0.1 * 0.1) / spread_m2) else 0.0
 }
 
 fn Cone.superpose(self, at: Offset) -> F64 {
+  claim if @spread_m2 != 0.0 { identical(result, sum_over(@wells, at, @spread_m2)) }
+  claim if @only_adds_to_its_well() {
+    result >= w_at(at, @spread_m2) >= 0.0 and (@wells.size > 1 or result == w_at(at, @spread_m2))
+  }
+
   if @spread_m2 == 0.0 { return 0.0 }
   var total = 0.0
-  for well in @wells {
+  for done, well in @wells {
+    invariant identical(total, sum_over(@wells[..done], at, @spread_m2))
+    invariant if @only_adds_to_its_well() and done > 0 {
+      total >= w_at(at, @spread_m2) >= 0.0 and (done > 1 or total == w_at(at, @spread_m2))
+    }
+
     gap = at.minus(well.at)
+    prove if @only_adds_to_its_well() and done == 0 { identical(gap, at) }
     u = max(gap.dot(gap), well_radius_m * well_radius_m) / @spread_m2
     total += F64(well.sign) * theis.well_function(u)
   }

@@ -27,6 +27,20 @@ fn Image.reflect(self, side: Side) -> Image {
   Image { at: side.mirror(@at), sign: @sign * side.kind.sign, path: proof_only(@path + [side]) }
 }
 
+// Whether these are the real well, and then reflections of it in this aquifer's own sides.
+pub spec fn are_of(area: Aquifer, wells: [Image]) -> Bool {
+  wells.size > 0
+    and identical(wells[0].at, Offset { x: 0.0, y: 0.0 })
+    and wells[0].sign == 1
+    and every well in wells { is_reflected_in(area, well) }
+}
+
+spec fn is_reflected_in(area: Aquifer, image: Image) -> Bool {
+  every crossed in image.path {
+    any side in area.sides { identical(side, crossed) }
+  }
+}
+
 // Returns the real well, and then each of its images that's within `horizon_m` of it. Returns none
 // if there are over `max_images`.
 //
@@ -35,12 +49,21 @@ fn Image.reflect(self, side: Side) -> Image {
 // across either, so it's only taken across the first, and no image is counted twice.
 pub fn within(area: Aquifer, horizon_m: F64, max_images: Size) -> List<Image>? {
   claim if area.sides.is_empty() { result is some(alone) and alone.size == 1 }
+  claim if result is some(wells) { are_of(area, wells) }
+  claim if result is some(wells) and area.sides.all(side => side.kind is :barrier) {
+    every well in wells { well.sign == 1 }
+  }
 
   var found: List<Image> = [Image { at: Offset { x: 0.0, y: 0.0 }, sign: 1, path: proof_only([]) }]
   var next = 0
   while next < found.size {
+    invariant are_of(area, found)
+
     for index, side in area.sides {
+      invariant are_of(area, found)
+
       image = found[next].reflect(side)
+      prove is_reflected_in(area, image)
       first_passed = area.sides.find_where(other => other.overshoot(image.at) > 0.0)
       if first_passed == index and image.at.length() <= horizon_m { found.push(image) }
     }

@@ -1,5 +1,6 @@
 // Picks out a proposed well's neighbors, and predicts the drawdown at each.
 import json { Json }
+import math { pi }
 import ./aquifer { BadLayout, can_model, is_beyond }
 import ./cone { Cone }
 import ./plane { Location, Offset, rounding_slack_m }
@@ -48,6 +49,32 @@ pub fn predict(proposed: Proposal, terms: Policy, wells: [Well]) -> List<Neighbo
     }
   }
 
+  // Unless it's beyond a boundary, its drawdown is the sum for this proposal, at that place.
+  claim if succeeds {
+    Cone(proposed, terms.radius_m, result.size) returns made
+      and made.is_made_for(proposed)
+      and every neighbor in result {
+        neighbor.is_beyond_boundary
+          or identical(
+            neighbor.drawdown_m,
+            made.theis_drawdown_m(offset_of(neighbor.well, proposed)),
+          )
+      }
+  }
+
+  // With no boundaries that's Theis's drawdown, and one or two barriers never make it any less.
+  claim if succeeds and proposed.rate_m3_per_day > 0.0 and proposed.boundaries.is_empty() {
+    every neighbor in result {
+      neighbor.drawdown_m == lone_drawdown_m(proposed, neighbor.well)
+    }
+  }
+
+  claim if succeeds and proposed.rate_m3_per_day > 0.0 and cone.is_open_with_no_river(proposed) {
+    every neighbor in result {
+      neighbor.is_beyond_boundary or neighbor.drawdown_m >= lone_drawdown_m(proposed, neighbor.well)
+    }
+  }
+
   // Only a layout that can't be modeled is refused as one. Any other refusal is for too many
   // images, which takes both pumping and boundaries.
   claim (fails BadLayout) == not can_model(proposed.well, proposed.boundaries)
@@ -89,4 +116,12 @@ spec fn squared_distance(a: Location, b: Location) -> F64 {
 
 spec fn offset_of(well: Well, proposed: Proposal) -> Offset {
   Offset { x: well.x - proposed.well.x, y: well.y - proposed.well.y }
+}
+
+// Theis's drawdown in an aquifer with no boundaries.
+spec fn lone_drawdown_m(proposed: Proposal, well: Well) -> F64 {
+  transmissivity = proposed.transmissivity_m2_per_day
+  spread_m2 = 4.0 * transmissivity * proposed.duration_days / proposed.storage
+  w = cone.w_at(offset_of(well, proposed), spread_m2)
+  proposed.rate_m3_per_day / (4.0 * pi * transmissivity) * w
 }

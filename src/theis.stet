@@ -6,12 +6,17 @@ pub const negligible_u = 30.0
 
 const euler_gamma = 0.5772156649015329
 
+pub type NotNegative = F64 where it >= 0.0
+
 // W(u), the exponential integral E₁. `u` is infinite if no time has passed.
-pub fn well_function(u: F64) -> F64 {
+pub fn well_function(u: F64) -> NotNegative {
   require u > 0.0
 
   if u >= negligible_u { 0.0 } else if u > 2.0 { by_continued_fraction(u) } else { by_series(u) }
 }
+
+// W(u) for claims, to which it's none where `well_function` would panic.
+pub fn known_value(u: F64) -> NotNegative? { well_function(u) }
 
 // -γ - ln u + u - u²/(2·2!) + u³/(3·3!) - …, whose terms cancel too much once u is large.
 fn by_series(u: F64) -> F64 {
