@@ -6,6 +6,7 @@ import settings
 import sha256
 import server/http { Created, Reply, Request, Response, SignedIn }
 import server/private_rows { Private }
+import server/saved_state { Tx }
 import server/store
 import server/verbs { Verbs }
 import ./access
@@ -16,7 +17,7 @@ import ./policy { Policy }
 import ./prediction { Neighbor }
 import ./proposal { Proposal }
 import ./registry { Registry }
-import ./state { database, Check, Receipt }
+import ./state { database, Check, Receipt, State }
 
 // What main gives the routes.
 pub data Authority { policy: Policy, registry: Registry }
@@ -54,12 +55,15 @@ fn reply_for(id: Str, applicant: Str, saved: Check) -> CheckReply {
 }
 
 // A check that has been worked out, and isn't stored yet.
-data Findings {
+type Findings {
   proposal: Proposal,
   policy: Policy,
   answer: registry.Answer,
+  receipt: Receipt,
   neighbors: List<Neighbor>,
 }
+  claim @receipt.path == @answer.path and @receipt.received_at == @answer.received_at
+  claim @receipt.sha256 == codec.hex(sha256.sha256(@answer.body))
 
 fn submit(caller: SignedIn<Text>, request: Request, proposed: Proposal) -> Response {
   claim before store.Table.insert(_, _, _) { investigate returned _ }
@@ -69,21 +73,26 @@ fn submit(caller: SignedIn<Text>, request: Request, proposed: Proposal) -> Respo
     return database.write(request, caller, (_, _) => fail e)
   }
 
-  receipt = receipt_for(found.answer)
-  database.write(request, caller, (state, tx) => {
-    id = tx.new_id()
-    saved = Check {
-      created_at: tx.now,
-      proposal: found.proposal,
-      policy: found.policy,
-      registry_response: receipt,
-      neighbors: found.neighbors,
-    }
+  database.write(
+    request,
+    caller,
+    (state, tx) => Created(record(edit state, edit tx, found)).respond(),
+  )
+}
 
-    state.checks.insert(id, Private(tx.user_id, saved))
-    state.registry_bodies.insert(id, Private(tx.user_id, found.answer.body))
-    Created(reply_for(id, tx.user_id, saved)).respond()
-  })
+fn record(edit state: State, edit tx: Tx, found: Findings) -> CheckReply {
+  id = tx.new_id()
+  saved = Check {
+    created_at: tx.now,
+    proposal: found.proposal,
+    policy: found.policy,
+    registry_response: found.receipt,
+    neighbors: found.neighbors,
+  }
+
+  state.checks.insert(id, Private(tx.user_id, saved))
+  state.registry_bodies.insert(id, Private(tx.user_id, found.answer.body))
+  reply_for(id, tx.user_id, saved)
 }
 
 fn investigate(request: Request, proposed: Proposal) -> Findings {
@@ -102,7 +111,7 @@ fn investigate(request: Request, proposed: Proposal) -> Findings {
   terms = authority.policy
   answer = authority.registry.wells_near(proposed.well, terms.radius_m)
   neighbors = request.compute(() => predict_or_refuse(proposed, terms, answer))
-  Findings { proposal: proposed, policy: terms, answer, neighbors }
+  Findings { proposal: proposed, policy: terms, receipt: receipt_for(answer), answer, neighbors }
 }
 
 fn predict_or_refuse(proposed: Proposal, terms: Policy, answer: registry.Answer) -> List<Neighbor> {

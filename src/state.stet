@@ -1,6 +1,8 @@
 // The stored data, and the rules that it follows. Checks are never removed, so they're kept on
 // disk.
+import codec
 import json { Json }
+import sha256
 import server/private_rows { Private }
 import server/saved_state { Tx }
 import server/store
@@ -47,8 +49,15 @@ pub State is saved_state.Stored {
     kept_unchanged = tx.keeps_rule("nothing that's stored is changed or removed", is_unchanged)
     proved require kept_unchanged
 
-    has_response = checks.all_changes(before.checks, (id, _, _) => registry_bodies.has(id))
-    kept_response = tx.keeps_rule("a check is stored with its registry response", has_response)
+    has_response = checks.all_changes(before.checks, (id, _, added) => {
+      stored = added else return true
+      reader = private_rows.read_as(stored.owner)
+      stored.read(reader) is some(saved)
+        and registry_bodies.get(id)?.read(reader) is some(body)
+        and saved.registry_response.sha256 == codec.hex(sha256.sha256(body))
+    })
+
+    kept_response = tx.keeps_rule("a check is stored with the response that it names", has_response)
     proved require kept_response
 
     is_own = checks.all_new_values(before.checks, row => row.owner, id => id == tx.user_id)

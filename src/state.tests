@@ -12,19 +12,22 @@ fn is_allowed(make_edit: fn(edit State)) -> Bool {
   tx.broken_rule is none
 }
 
+// The SHA-256 of "abc", from FIPS 180.
+const hash_of_abc = "ba7816bf8f01cfea414140de5dae2223b00361a396177a9cb410ff61f20015ad"
+
 fn sample_check() -> Check {
   Check {
     created_at: Moment.epoch(),
     proposal: sample_proposal(),
     policy: sample_terms,
-    registry_response: Receipt { path: "", received_at: Moment.epoch(), sha256: "" },
+    registry_response: Receipt { path: "", received_at: Moment.epoch(), sha256: hash_of_abc },
     neighbors: [],
   }
 }
 
 fn add_check(edit state: State, id: Str, owner: Str) {
   state.checks.put(id, Private(owner, sample_check()))
-  put_body(edit state, id, owner, "body")
+  put_body(edit state, id, owner, "abc")
 }
 
 fn put_body(edit state: State, id: Str, owner: Str, body: Str) {
@@ -43,10 +46,23 @@ test "a check isn't stored without its registry response" {
   expect not is_allowed(state => state.checks.put("second", Private("ann", sample_check())))
 }
 
+test "a check isn't stored with a body that has another hash, or another owner" {
+  for (owner, body, is_its_own) in [
+    ("ann", "abc", true),
+    ("ann", "abd", false),
+    ("bo", "abc", false),
+  ] {
+    expect is_its_own == is_allowed(state => {
+      state.checks.put("second", Private("ann", sample_check()))
+      put_body(edit state, "second", owner, body)
+    })
+  }
+}
+
 test "a check belongs to the applicant who submitted it" {
   expect is_allowed(state => add_check(edit state, "second", "ann"))
   expect not is_allowed(state => add_check(edit state, "second", "bo"))
-  expect not is_allowed(state => put_body(edit state, "second", "bo", "body"))
+  expect not is_allowed(state => put_body(edit state, "second", "bo", "abc"))
 }
 
 test "an applicant has at most 10,000 checks" {
