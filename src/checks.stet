@@ -64,6 +64,8 @@ type Findings {
 }
   claim @receipt.path == @answer.path and @receipt.received_at == @answer.received_at
   claim @receipt.sha256 == codec.hex(sha256.sha256(@answer.body))
+  claim registry.known_path(@proposal.well, @policy.radius_m) == @answer.path
+  claim identical(prediction.predicted(@proposal, @policy, @answer.wells), some(@neighbors))
 
 fn submit(caller: SignedIn<Text>, request: Request, proposed: Proposal) -> Response {
   claim before store.Table.insert(_, _, _) { investigate returned _ }
@@ -73,11 +75,10 @@ fn submit(caller: SignedIn<Text>, request: Request, proposed: Proposal) -> Respo
     return database.write(request, caller, (_, _) => fail e)
   }
 
-  database.write(
-    request,
-    caller,
-    (state, tx) => Created(record(edit state, edit tx, found)).respond(),
-  )
+  database.write(request, caller, (state, tx) => {
+    reply = record(edit state, edit tx, found)
+    Created(reply).respond()
+  })
 }
 
 fn record(edit state: State, edit tx: Tx, found: Findings) -> CheckReply {
@@ -115,6 +116,10 @@ fn investigate(request: Request, proposed: Proposal) -> Findings {
 }
 
 fn predict_or_refuse(proposed: Proposal, terms: Policy, answer: registry.Answer) -> List<Neighbor> {
+  claim if succeeds {
+    identical(prediction.predicted(proposed, terms, answer.wells), some(result))
+  }
+
   prediction.predict(proposed, terms, answer.wells) catch e {
     match e {
       BadLayout(layout) => fail refusal_of(layout)

@@ -100,6 +100,11 @@ pub fn predict(proposed: Proposal, terms: Policy, wells: [Well]) -> List<Neighbo
   })
 }
 
+// For claims: the prediction, or none if it's refused.
+pub fn predicted(proposed: Proposal, terms: Policy, wells: [Well]) -> List<Neighbor>? {
+  predict(proposed, terms, wells) catch _ { return none }
+}
+
 fn is_in_radius(place: Location, center: Location, radius_m: policy.Meters) -> Bool {
   // No well inside the circle is left out, and none that's a millimeter outside it is let in.
   claim if squared_distance(place, center) <= radius_m * radius_m { result }

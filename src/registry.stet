@@ -30,6 +30,19 @@ pub type Answer {
   pub readonly body: List<u8>,
   pub readonly wells: List<Well>,
 }
+  claim identical(listed_in(@body), some(@wells))
+
+// For claims: all of the wells in a body, or none if it's garbage.
+pub fn listed_in(body: [u8]) -> List<Well>? {
+  wells_in(body) catch _ { return none }
+}
+
+// For claims: the path that asks for these wells.
+pub fn known_path(center: Location, radius_m: F64) -> Text? { Str(path_for(center, radius_m)) }
+
+fn path_for(center: Location, radius_m: F64) -> Url {
+  "/wells?x={center.x}&y={center.y}&radius_m={radius_m}"
+}
 
 pub fn from_settings() -> Registry {
   url = settings.url("REGISTRY_URL") else fail settings.invalid("REGISTRY_URL", "is required")
@@ -54,9 +67,14 @@ fn rate_from_settings() -> rate_limit.WindowLimit {
 
 // The answer may have wells outside the radius too, as from a registry that searches a square.
 pub fn Registry.wells_near(self, center: Location, radius_m: F64) -> Answer {
+  claim if succeeds { known_path(center, radius_m) == result.path }
   claim if succeeds {
-    any web.Client.send(_, _, _) returned sent {
-      sent is :response(got) and got.status == 200 and got.body == result.body
+    any web.Client.send(_, asked, _) returned sent {
+      Str(asked) == result.path
+        and sent is :response(got)
+        and got.status == 200
+        and got.body == result.body
+        and got.received_at == result.received_at
     }
   }
 
@@ -64,7 +82,7 @@ pub fn Registry.wells_near(self, center: Location, radius_m: F64) -> Answer {
     any wells_in(body) returned listed { body == result.body and identical(listed, result.wells) }
   }
 
-  path: Url = "/wells?x={center.x}&y={center.y}&radius_m={radius_m}"
+  path = path_for(center, radius_m)
   response = match @api.send(path, web.Request { max_body: max_answer_bytes }) {
     :response(whole) => whole
     :too_large(_, _) => fail garbage("it has too many bytes")

@@ -9,6 +9,7 @@ import server/store
 import ./policy { Policy }
 import ./prediction { Neighbor }
 import ./proposal { Proposal }
+import ./registry
 
 // Says which response from the registry a check used. `sha256` is its body's hash, in hex.
 pub data Receipt is Json { path: Text, received_at: Moment, sha256: Text }
@@ -59,6 +60,23 @@ pub State is saved_state.Stored {
 
     kept_response = tx.keeps_rule("a check is stored with the response that it names", has_response)
     proved require kept_response
+
+    // A new check names a request for its own place and radius. Its neighbors are those that its
+    // own proposal and terms give, from all of the wells in its stored response. This is proved and
+    // never run, since that would mean predicting again while other writers wait.
+    if not tx.skips_proof {
+      proved require every id: Text {
+        if before.checks.row(id) is none and checks.row(id) is some(stored) {
+          stored.read(private_rows.read_as(stored.owner)) is some(saved)
+            and registry_bodies.row(id)?.read(private_rows.read_as(stored.owner)) is some(body)
+            and registry.listed_in(body) is some(wells)
+            and registry.known_path(saved.proposal.well, saved.policy.radius_m)
+              == saved.registry_response.path
+            and prediction.predicted(saved.proposal, saved.policy, wells) is some(neighbors)
+            and identical(neighbors, saved.neighbors)
+        }
+      }
+    }
 
     is_own = checks.all_new_values(before.checks, row => row.owner, id => id == tx.user_id)
       and registry_bodies.all_new_values(
