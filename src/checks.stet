@@ -48,7 +48,18 @@ data CheckReply is Json {
   neighbors: List<Neighbor>,
 }
 
+spec fn CheckReply.shows(self, saved: Check) -> Bool {
+  @created_at == saved.created_at
+    and @verdict == verdict_on(saved.neighbors)
+    and identical(@proposal, saved.proposal)
+    and identical(@policy, saved.policy)
+    and @registry_response == saved.registry_response
+    and identical(@neighbors, saved.neighbors)
+}
+
 fn reply_for(id: Str, applicant: Str, saved: Check) -> CheckReply {
+  claim result.id == id and result.applicant == applicant and result.shows(saved)
+
   Check { created_at, proposal, policy, registry_response, neighbors } = saved
   verdict = verdict_on(neighbors)
   CheckReply { id, applicant, created_at, verdict, proposal, policy, registry_response, neighbors }
@@ -69,6 +80,11 @@ type Findings {
 
 fn submit(caller: SignedIn<Text>, request: Request, proposed: Proposal) -> Response {
   claim before store.Table.insert(_, _, _) { investigate returned _ }
+  claim before record(_, _, recorded) {
+    any investigate(_, asked) returned made {
+      identical(asked, proposed) and identical(made, recorded)
+    }
+  }
 
   found = investigate(request, proposed) catch e {
     // Failing inside the write lets a repeat of a check that was stored get its first reply.
@@ -82,6 +98,21 @@ fn submit(caller: SignedIn<Text>, request: Request, proposed: Proposal) -> Respo
 }
 
 fn record(edit state: State, edit tx: Tx, found: Findings) -> CheckReply {
+  // What's stored is what was found, and the reply shows that.
+  claim if succeeds {
+    state.checks.row(result.id) is some(stored)
+      and stored.read(private_rows.read_as(tx.user_id)) is some(kept)
+      and identical(kept.proposal, found.proposal)
+      and identical(kept.policy, found.policy)
+      and kept.registry_response == found.receipt
+      and identical(kept.neighbors, found.neighbors)
+      and result.shows(kept)
+  }
+
+  claim if succeeds {
+    identical(state.registry_bodies.row(result.id), some(Private(tx.user_id, found.answer.body)))
+  }
+
   id = tx.new_id()
   saved = Check {
     created_at: tx.now,
@@ -97,6 +128,11 @@ fn record(edit state: State, edit tx: Tx, found: Findings) -> CheckReply {
 }
 
 fn investigate(request: Request, proposed: Proposal) -> Findings {
+  claim if succeeds { identical(result.proposal, proposed) }
+  claim if succeeds {
+    any settings.Given<Authority>.get() returned given { identical(given.policy, result.policy) }
+  }
+
   claim if succeeds {
     any Registry.wells_near(_, center, radius_m) returned got {
       identical(got, result.answer)
@@ -186,6 +222,15 @@ data Page { checks: List<Summary>, next: Text? }
 Page is Json { writes_null = true }
 
 fn summary_of(caller: SignedIn<Text>, id: Str, stored: Private<Check>) -> Summary? {
+  claim (result is none) == (access.read(caller, stored) is none)
+  claim if result is some(summary) and access.read(caller, stored) is some(kept) {
+    summary.id == id
+      and summary.applicant == stored.owner
+      and summary.created_at == kept.created_at
+      and summary.verdict == verdict_on(kept.neighbors)
+      and identical(summary.well, kept.proposal.well)
+  }
+
   saved = try access.read(caller, stored)
   verdict = verdict_on(saved.neighbors)
   Summary {
