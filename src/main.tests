@@ -262,6 +262,53 @@ test "a number that's out of range is refused by name" {
   })
 }
 
+test "each end of an input's range is accepted, and nothing past it" {
+  with_server(() => {
+    sample =
+      json.encode(Proposal { ..sample_proposal(), boundaries: [line(:barrier, 300.0, 7.0, 0.0)] })
+    for (field, usual, ends, past) in [
+      ("x", "300", ["-1e8", "1e8"], ["-100000001", "100000001"]),
+      ("rate_m3_per_day", "1000", ["0", "1e9"], ["-1e-9", "1000000001"]),
+      ("duration_days", "100", ["0", "1e6"], ["-1e-9", "1000001"]),
+      ("transmissivity_m2_per_day", "250", ["1e-6", "1e8"], ["0.99e-6", "100000001"]),
+      ("storage", "0.001", ["1e-9", "1"], ["0.99e-9", "1.000001"]),
+      ("bearing_deg", "0", ["0", "360"], ["-1e-9", "360.000001"]),
+    ] {
+      for (values, status) in [(ends, 201), (past, 400)] {
+        for value in values {
+          body = sample.replace("\"{field}\":{usual}", "\"{field}\":{value}")
+          expect signed_in("ann").post("/checks", body).status() == status
+        }
+      }
+    }
+  })
+}
+
+// If it were ignored, a misspelled list of barriers would understate the drawdown.
+test "a field that isn't known is refused, so an applicant can't set the terms either" {
+  with_server(() => {
+    field = each(`"boundary":[]`, `"radius_m":1`, `"policy":{"radius_m":1,"limit_m":99}`)
+    body = json.encode(sample_proposal()).replace(`"storage"`, "{field},\"storage\"")
+    expect signed_in("ann").post("/checks", body).status() == 400
+  })
+}
+
+test "the server doesn't start without a radius and a limit that it can use" {
+  terms: [Str] = each(
+    ["RADIUS_M=", "DRAWDOWN_LIMIT_M=2"],
+    ["RADIUS_M=0", "DRAWDOWN_LIMIT_M=2"],
+    ["RADIUS_M=1000", "DRAWDOWN_LIMIT_M="],
+    ["RADIUS_M=1000", "DRAWDOWN_LIMIT_M=NaN"],
+  )
+
+  with_server(() => {
+    kill()
+    since = checkpoint()
+    start(terms.map(term => copy term))
+    expect since.exit_codes() == [2]
+  })
+}
+
 test "a stored check keeps its own registry response and terms when those change" {
   with_server(() => {
     ann = signed_in("ann")
@@ -470,7 +517,9 @@ test "one applicant's flood doesn't shut out another" {
       },
     )
 
-    expect flood.has(429) and other.status() == 201
+    expect flood.count(status => status == 201) == 50
+      and flood.count(status => status == 429) == 70
+      and other.status() == 201
   })
 }
 

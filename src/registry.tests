@@ -93,6 +93,16 @@ test "an answer that's too large is refused, and not cut short" {
   expect outcome_of("HTTP/1.1 200 X\r\ncontent-length: 9000000\r\n\r\n") == "registry_garbage"
 }
 
+test "an id may have 100 bytes, and no more" {
+  expect wells_in(two_wells.replace("B", "é".repeat(50))).size == 2
+  expect wells_in(two_wells.replace("B", "é".repeat(50) + "B")) fails e
+    and e.code == "registry_garbage"
+}
+
+test "wells that share a place are all kept" {
+  expect wells_in(two_wells.replace(`"x":-3,"y":4`, `"x":1,"y":2.5`)).size == 2
+}
+
 test "bytes that aren't UTF-8 are garbage, even in a field that isn't used" {
   var body = copy two_wells.bytes
   body[body.find_bytes("farm") else panic("the sample has changed")] = 0xff
