@@ -112,6 +112,8 @@ pub fn Cone.drawdown_m(self, at: Offset) -> F64 {
 
   // On a river the terms cancel, and rounding can leave a little less than nothing.
   fall = Finite(if total < 0.0 { 0.0 } else { total })
+
+  // With only barriers, the sum is at least its first term, and scaling it doesn't change that.
   spec alone = w_at(at, @spread_m2)
   prove if @only_adds_to_its_well() { fall >= alone >= 0.0 and (@wells.size > 1 or fall == alone) }
   proof scaling_keeps_order(@scale_m, alone, fall)

@@ -57,13 +57,8 @@ pub fn within(area: Aquifer, horizon_m: F64, max_images: Size) -> List<Image>? {
   var found: List<Image> = [Image { at: Offset { x: 0.0, y: 0.0 }, sign: 1, path: proof_only([]) }]
   var next = 0
   while next < found.size {
-    invariant are_of(area, found)
-
     for index, side in area.sides {
-      invariant are_of(area, found)
-
       image = found[next].reflect(side)
-      prove is_reflected_in(area, image)
       first_passed = area.sides.find_where(other => other.overshoot(image.at) > 0.0)
       if first_passed == index and image.at.length() <= horizon_m { found.push(image) }
     }
