@@ -9,11 +9,11 @@
 
 ## What must always hold
 1. A check never passes with fewer neighbors. If the registry can't be reached, or any part of its answer is garbage, the check fails and nothing is stored.
-2. The neighbors are exactly the registry's wells that are within the radius.
+2. The neighbors are exactly the registry's wells that are within the radius, and each has the drawdown at its own place.
 3. An image well's sign is the product of the signs of the boundaries that it's reflected across: plus for a barrier, minus for recharge.
 4. Zero pumping predicts zero drawdown everywhere.
 5. A neighbor is flagged exactly when its drawdown is over the limit.
-6. Every stored check has the registry response that it used, and neither is ever changed or lost.
+6. Every stored check has the registry response that it used, whose hash is the check's `sha256`, and neither is ever changed or lost.
 7. No applicant sees another's check.
 
 ## Other rules
@@ -22,7 +22,8 @@
 - A neighbor within 0.1 m of the proposed well gets the drawdown at 0.1 m. A boundary that near is refused.
 - Inputs range over: coordinates ±1e8 m, rate 0 to 1e9 m³/day (so no injection), duration 0 to 1e6 days, transmissivity 1e-6 to 1e8 m²/day, storage 1e-9 to 1, and bearing 0° to 360°. An angle has to be right to nine decimals.
 - A well's effect counts as zero where u ≥ 30. A check is refused if it needs over a million images, or if images times neighbors is over 100 million. A well that doesn't pump needs no images, though its boundaries still have to be ones that can be modeled.
-- A registry answer is garbage if a well lacks an id or a place, an id is repeated or over 100 bytes, `total` is wrong, or it's over 10,000 wells or 8 MiB. Fields that we don't know are ignored. Any status but 200 fails the check.
+- A registry answer is garbage if a well lacks an id or a place, an id is repeated or over 100 bytes, `total` is wrong, or it's over 10,000 wells or 8 MiB. Fields that we don't know are ignored. Any status but 200 fails the check, and a redirect isn't followed.
 - Each check asks the registry afresh, with up to three attempts, and at most 20 s for those and its wait for a turn. The request limit is counted for each running server, and starts again at a restart.
-- A check keeps the radius and the limit that it was made under.
+- A check keeps the radius and the limit that it was made under. A proposal with a field that we don't know is refused.
+- `created_at` is cut to a whole millisecond and `received_at` isn't, so a check can seem to be stored up to a millisecond before its response arrived.
 - An applicant may have 50 requests open at once (then 429), and 10,000 checks in all (then 409). Officers may submit checks too, and a name that's in both lists of tokens is one person.

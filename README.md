@@ -46,19 +46,31 @@ A check that fails stores nothing. It gets 400 for a bad field, 422 `unsupported
 ## What's proved, and what's tested
 Proved, of any prediction that's made:
 - The neighbors are exactly the given wells that are in the radius. None inside the circle is left out, and none over a millimeter outside it is let in.
-- An image's sign is the product of the signs of the boundaries that it was reflected across.
+- A neighbor is marked as beyond a boundary exactly when its own place is past one that was submitted.
+- Any other neighbor's drawdown is Q / 4πT times the sum of ±W(u) at its own place, over the real well and the images that were found, or zero if that's less. A closed basin that has settled is summed for a shorter time, and may have an even fall added.
+- With no boundaries, that's Theis's drawdown. With just one or two barriers, it's never less than that.
+- Each image is a reflection in the submitted boundaries, and its sign is the product of their signs.
 - Zero pumping gives zero drawdown and no flags, and no drawdown is negative.
 - A neighbor is flagged exactly when its drawdown is over the limit, and the verdict is `within_limit` exactly when none is flagged.
 
+Proved, of when a prediction is refused:
+- The boundaries are refused exactly when one touches the well, or two are neither parallel around it nor at an allowed angle.
+- The only other refusal is for too many images, and that never happens to a well that has no boundaries or doesn't pump.
+
 Proved of the service:
-- Submitting stores nothing unless the registry answered with 200, and that body parsed into as many wells as its `total`.
-- No check is stored without a registry response, and neither is ever changed or removed.
-- A stored check or response can only be read for its applicant or an officer.
+- Submitting stores nothing unless the registry answered with 200, and that body parsed into as many wells as its `total`. It stores the submitted proposal, the authority's terms, that body and the time that it arrived, and the reply has the same values as the stored check.
+- Whichever route stores a check, it's stored with a body that has its `sha256`, and names the request for its own place and radius. Its neighbors are the prediction for its own proposal and terms, from all of the wells in that body.
+- No check or response is ever changed or removed.
+- A summary has its own check's verdict, well, applicant and time.
+- A stored check or response can only be read for its applicant or an officer, or by the store's rules as it's saved.
 
-Only tested:
-- The drawdowns themselves, and that every image is found once. They're compared with high-precision values, a strip's steady state, a basin's water balance, and what the water has to do at each boundary.
-- That good checks are accepted, and which layouts and registry answers are refused.
-- That the answer's wells are the ones given to the prediction, and that what's stored and shown is that prediction and that answer.
-- Sign-in, the request limit, retries, crashes, and the largest check, which takes about 5 seconds.
+These proofs stop at the following, which are only tested:
+- **The numbers.** That covers the values of W(u), the geometry (where a boundary lies, where a reflection lands and the angle between two), that every image is found once, and a settled basin's time and even fall. They're compared with a plain model at generated sites, both directly and through the server. They're also compared with high-precision values, a strip's steady state, a basin's water balance, and what the water has to do at each boundary.
+- **That good checks are accepted.** That covers how many images are too many, which registry answers are garbage, and the ends of each input's range.
+- **The edges.** That covers reading the settings, reading and writing JSON, how the registry's path is spelled, which stored rows a `GET` picks, and sign-in.
+- **That no status, list or page tells an applicant about another's checks.** A wait for a turn at the registry does show that others are asking it.
+- **Failures and load.** That covers the request limit, including the attempts that a failing registry causes, repeated requests, crashes, and the largest check, which takes about 5 seconds.
 
-Checked at run time: every input's range, that a sum is finite, that a check's owner is whoever submitted it, and the quota.
+The proofs are about calls that don't panic, and take Stet's store and HTTP client on trust. They say nothing of checks that an earlier version stored.
+
+Checked at run time: every input's range, that W(u) isn't negative, that a sum is finite, that a check's owner is whoever submitted it, and the quota.
