@@ -151,6 +151,45 @@ test "a well that doesn't pump is within the limit" {
   })
 }
 
+// Thirty years of pumping from a confined aquifer, in a valley that's 100 m wide.
+fn in_valley(ends: [Boundary]) -> Text {
+  json.encode(Proposal {
+    ..sample_proposal(),
+    duration_days: 10_950.0,
+    transmissivity_m2_per_day: 1000.0,
+    storage: 1e-4,
+    boundaries: ends + [line(:recharge, -50.0, 0.0, 0.0), line(:barrier, 50.0, 0.0, 0.0)],
+  })
+}
+
+test "a well with no neighbors is within the limit, however many images it has" {
+  with_server(() => {
+    ann = signed_in("ann")
+    closed = in_valley([line(:barrier, 0.0, -15_000.0, 90.0), line(:barrier, 0.0, 15_000.0, 90.0)])
+    Peers.answer_with(`{"total":1,"wells":[{"id":"A","x":10,"y":100}]}`)
+    expect ann.post("/checks", closed).text_at("error") == "too_many_images"
+
+    Peers.answer_with(`{"total":0,"wells":[]}`)
+    reply = ann.post("/checks", closed)
+    expect reply.status() == 201 and reply.text_at("verdict") == "within_limit"
+  })
+}
+
+test "wells outside a valley don't stop a check of the one that's in it" {
+  with_server(() => {
+    wells = List.filled_by(2000, i => {
+      registry.Well { id: "W{i}", x: if i == 0 { 10.0 } else { 500.0 }, y: 100.0 }
+    })
+
+    Peers.answer_with(json.object().put("total", wells.size).put("wells", wells).finish())
+    reply = signed_in("ann").post("/checks", in_valley([]))
+    expect reply.status() == 201 and reply.int_at("neighbors.size") == 2000
+
+    // This is the strip's steady state, from its closed form.
+    expect reply.json_at("neighbors.0.drawdown_m").starts_with("0.076157938")
+  })
+}
+
 test "a check fails if the registry does, even just after a good answer" {
   with_server(() => {
     ann = signed_in("ann")
