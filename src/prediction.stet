@@ -76,10 +76,11 @@ pub fn predict(proposed: Proposal, terms: Policy, wells: [Well]) -> List<Neighbo
   }
 
   // Only a layout that can't be modeled is refused as one. Any other refusal is for too many
-  // images, which takes both pumping and boundaries.
+  // images, which takes pumping, boundaries and a neighbor on the well's side of them.
   claim (fails BadLayout) == not can_model(proposed.well, proposed.boundaries)
   claim if proposed.boundaries.is_empty() { succeeds }
   claim if proposed.rate_m3_per_day == 0.0 { succeeds or fails BadLayout }
+  claim if not wells.any(well => is_exposed(well, proposed, terms)) { succeeds or fails BadLayout }
 
   claim if succeeds and proposed.rate_m3_per_day == 0.0 {
     every neighbor in result { neighbor.drawdown_m == 0.0 and not neighbor.is_over_limit }
@@ -113,6 +114,12 @@ fn is_in_radius(place: Location, center: Location, radius_m: policy.Meters) -> B
   }
 
   place.offset_from(center).length() <= radius_m + rounding_slack_m
+}
+
+// Whether a well is in the radius, and no boundary shields it.
+spec fn is_exposed(well: Well, proposed: Proposal, terms: Policy) -> Bool {
+  is_in_radius(well.location(), proposed.well, terms.radius_m)
+    and not is_beyond(proposed.well, proposed.boundaries, offset_of(well, proposed))
 }
 
 spec fn squared_distance(a: Location, b: Location) -> F64 {

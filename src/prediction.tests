@@ -71,6 +71,28 @@ test "a well that doesn't pump is never refused for its images" {
   expect neighbor_at(Proposal { ..strip, rate_m3_per_day: 0.0 }, 0.0, 50.0).drawdown_m == 0.0
 }
 
+// The site's cone is so wide that a strip has some 50,000 images, which is too many for 10,000
+// wells.
+test "wells that are shielded or too far away never change the check of the others" (seed: u64) {
+  model.Site { proposal, terms, wells } = model.site_from(seed)
+  lasting = Proposal {
+    ..proposal,
+    duration_days: 10_000.0,
+    transmissivity_m2_per_day: 1000.0,
+    storage: 1e-5,
+  }
+
+  exposed = predict(lasting, terms, wells).filter(neighbor => not neighbor.is_beyond_boundary)
+  exposed_wells = exposed.map(neighbor => neighbor.well)
+  expect predict(lasting, terms, exposed_wells) == exposed
+
+  others = wells.filter(well => not exposed_wells.has(well))
+  if others.is_empty() { return }
+  crowd = List.filled_by(10_000 - exposed.size, i => Well { ..others[i % others.size], id: "X{i}" })
+  crowded = predict(lasting, terms, crowd + exposed_wells)
+  expect crowded.filter(neighbor => not neighbor.is_beyond_boundary) == exposed
+}
+
 test "at any site, the prediction is the plain model's" (seed: u64) {
   site = model.site_from(seed)
   model.expect_as_modeled(predict(site.proposal, site.terms, site.wells), site)
