@@ -55,7 +55,7 @@ Proved, of any prediction that's made:
 
 Proved, of when a prediction is refused:
 - The boundaries are refused exactly when one touches the well, or two are neither parallel around it nor at an allowed angle.
-- The only other refusal is for too many images, and that never happens to a well that has no boundaries or doesn't pump.
+- The only other refusal is for too many images, and that never happens to a well that doesn't pump, has no boundaries, or has no neighbor on its side of them.
 
 Proved of the service:
 - Submitting stores nothing unless the registry answered with 200, and that body parsed into as many wells as its `total`. It stores the submitted proposal, the authority's terms, that body and the time that it arrived, and the reply has the same values as the stored check.

@@ -108,6 +108,12 @@ pub fn Aquifer.contains(self, at: Offset) -> Bool {
   @sides.all(side => side.overshoot(at) <= rounding_slack_m)
 }
 
+pub proof fn outside_is_beyond(area: Aquifer, well: Location, boundaries: [Boundary], at: Offset) {
+  claim if area.is_around(well, boundaries) {
+    area.contains(at) == not is_beyond(well, boundaries, at)
+  }
+}
+
 // An aquifer that's closed all round. `span_m` is the longest distance across it.
 pub data Basin { area_m2: F64, span_m: F64 }
 

@@ -41,7 +41,7 @@ pub spec fn is_open_with_no_river(proposed: Proposal) -> Bool {
   proposed.boundaries.size < 3 and every line in proposed.boundaries { line.kind is :barrier }
 }
 
-spec fn Cone.only_adds_to_its_well(self) -> Bool {
+pub spec fn Cone.only_adds_to_its_well(self) -> Bool {
   0.0 <= @scale_m <= 1e14
     and @even_fall == 0.0
     and @wells.size > 0
@@ -49,14 +49,16 @@ spec fn Cone.only_adds_to_its_well(self) -> Bool {
     and every well in @wells { well.sign == 1 }
 }
 
-// The cone may be asked about `place_count` places, which have to be within `radius_m` of the well.
+// The cone may be asked about `place_count` places inside the aquifer, which have to be within
+// `radius_m` of the well. Places beyond a boundary need no sum, so they don't count.
 pub fn Cone.new(proposed: Proposal, radius_m: F64, place_count: Size) -> Cone {
   claim if succeeds { 0.0 <= result.scale_m <= 1e14 }
   claim if succeeds and proposed.rate_m3_per_day == 0.0 { result.scale_m == 0.0 }
-  claim if succeeds { result.is_made_for(proposed) }
+  claim if succeeds { result.area.is_around(proposed.well, proposed.boundaries) }
+  claim if succeeds and place_count > 0 { result.is_made_for(proposed) }
   claim if succeeds and proposed.boundaries.is_empty() { result.wells.size <= 1 }
   claim if succeeds and proposed.rate_m3_per_day > 0.0 and is_open_with_no_river(proposed) {
-    result.only_adds_to_its_well()
+    place_count == 0 or result.only_adds_to_its_well()
   }
 
   area = Aquifer.around(proposed.well, proposed.boundaries)
@@ -68,10 +70,10 @@ pub fn Cone.new(proposed: Proposal, radius_m: F64, place_count: Size) -> Cone {
   // only the places within the real well's reach need any.
   reach_m = (theis.negligible_u * spread_m2).sqrt()
   horizon_m = min(radius_m, reach_m) + reach_m
-  wells = if proposed.rate_m3_per_day == 0.0 {
+  wells = if proposed.rate_m3_per_day == 0.0 or place_count == 0 {
     List<Image>()  // There's nothing to sum, however many images the boundaries make.
   } else {
-    images.within(area, horizon_m, min(max_images, max_terms / max(place_count, 1)))
+    images.within(area, horizon_m, min(max_images, max_terms / place_count))
       else fail TooManyImages {}
   }
 

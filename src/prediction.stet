@@ -1,7 +1,7 @@
 // Picks out a proposed well's neighbors, and predicts the drawdown at each.
 import json { Json }
 import math { pi }
-import ./aquifer { BadLayout, can_model, is_beyond }
+import ./aquifer { Aquifer, BadLayout, can_model, is_beyond }
 import ./cone { Cone }
 import ./plane { Location, Offset, rounding_slack_m }
 import ./policy { Policy }
@@ -51,15 +51,16 @@ pub fn predict(proposed: Proposal, terms: Policy, wells: [Well]) -> List<Neighbo
 
   // Unless it's beyond a boundary, its drawdown is the sum for this proposal, at that place.
   claim if succeeds {
-    Cone(proposed, terms.radius_m, result.size) returns made
-      and made.is_made_for(proposed)
-      and every neighbor in result {
+    any Cone.new(_, radius_m, _) returned made {
+      identical(radius_m, terms.radius_m) and every neighbor in result {
         neighbor.is_beyond_boundary
-          or identical(
-            neighbor.drawdown_m,
-            made.theis_drawdown_m(offset_of(neighbor.well, proposed)),
-          )
+          or (made.is_made_for(proposed)
+            and identical(
+              neighbor.drawdown_m,
+              made.theis_drawdown_m(offset_of(neighbor.well, proposed)),
+            ))
       }
+    }
   }
 
   // With no boundaries that's Theis's drawdown, and one or two barriers never make it any less.
@@ -87,10 +88,18 @@ pub fn predict(proposed: Proposal, terms: Policy, wells: [Well]) -> List<Neighbo
   }
 
   nearby = wells.filter(well => is_in_radius(well.location(), proposed.well, terms.radius_m))
-  depression = Cone(proposed, terms.radius_m, nearby.size)
+  depression = Cone(proposed, terms.radius_m, count_inside(nearby, proposed))
   nearby.map(well => {
     at = well.location().offset_from(proposed.well)
+    proof aquifer.outside_is_beyond(depression.area, proposed.well, proposed.boundaries, at)
     drawdown_m = depression.drawdown_m(at)
+    prove if depression.area.contains(at) { depression.is_made_for(proposed) }
+    spec is_raised = proposed.rate_m3_per_day > 0.0
+      and cone.is_open_with_no_river(proposed)
+      and depression.area.contains(at)
+    prove if is_raised { depression.only_adds_to_its_well() }
+    prove if is_raised { depression.area.basin() is none }
+    prove if is_raised { drawdown_m >= lone_drawdown_m(proposed, well) }
     Neighbor {
       well,
       distance_m: at.length(),
@@ -99,6 +108,19 @@ pub fn predict(proposed: Proposal, terms: Policy, wells: [Well]) -> List<Neighbo
       is_beyond_boundary: not depression.area.contains(at),
     }
   })
+}
+
+// How many of these wells are on the proposed well's side of every boundary.
+fn count_inside(wells: [Well], proposed: Proposal) -> Size {
+  claim succeeds == can_model(proposed.well, proposed.boundaries)
+  claim if succeeds {
+    (result == 0) == every well in wells {
+      is_beyond(proposed.well, proposed.boundaries, offset_of(well, proposed))
+    }
+  }
+
+  area = Aquifer.around(proposed.well, proposed.boundaries)
+  wells.count(well => area.contains(well.location().offset_from(proposed.well)))
 }
 
 // For claims: the prediction, or none if it's refused.
