@@ -41,7 +41,7 @@ pub spec fn is_open_with_no_river(proposed: Proposal) -> Bool {
   proposed.boundaries.size < 3 and every line in proposed.boundaries { line.kind is :barrier }
 }
 
-pub spec fn Cone.only_adds_to_its_well(self) -> Bool {
+spec fn Cone.only_adds_to_its_well(self) -> Bool {
   0.0 <= @scale_m <= 1e14
     and @even_fall == 0.0
     and @wells.size > 0

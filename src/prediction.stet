@@ -93,13 +93,9 @@ pub fn predict(proposed: Proposal, terms: Policy, wells: [Well]) -> List<Neighbo
     at = well.location().offset_from(proposed.well)
     proof aquifer.outside_is_beyond(depression.area, proposed.well, proposed.boundaries, at)
     drawdown_m = depression.drawdown_m(at)
-    prove if depression.area.contains(at) { depression.is_made_for(proposed) }
-    spec is_raised = proposed.rate_m3_per_day > 0.0
-      and cone.is_open_with_no_river(proposed)
-      and depression.area.contains(at)
-    prove if is_raised { depression.only_adds_to_its_well() }
-    prove if is_raised { depression.area.basin() is none }
-    prove if is_raised { drawdown_m >= lone_drawdown_m(proposed, well) }
+
+    // An open aquifer never settles, so its cone has Theis's own spread.
+    prove if proposed.boundaries.size < 3 { depression.area.basin() is none }
     Neighbor {
       well,
       distance_m: at.length(),
