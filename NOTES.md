@@ -23,7 +23,9 @@
 - Inputs range over: coordinates ±1e8 m, rate 0 to 1e9 m³/day (so no injection), duration 0 to 1e6 days, transmissivity 1e-6 to 1e8 m²/day, storage 1e-9 to 1, and bearing 0° to 360°. An angle has to be right to nine decimals.
 - A well's effect counts as zero where u ≥ 30. A check is refused if it needs over a million images, or if images times neighbors is over 100 million, not counting neighbors beyond a boundary. A well that doesn't pump, or has no neighbor on its side of the boundaries, needs no images, though its boundaries still have to be ones that can be modeled.
 - A registry answer is garbage if a well lacks an id or a place, an id is repeated or over 100 bytes, `total` is wrong, or it's over 10,000 wells or 8 MiB. Fields that we don't know are ignored. Any status but 200 fails the check, and a redirect isn't followed.
-- Each check asks the registry afresh, with up to three attempts, and at most 20 s for those and its wait for a turn. The request limit is counted for each running server, and starts again at a restart.
+- Each check asks the registry afresh, with up to three attempts of 10 s each, and at most 20 s for those and its wait for a turn. The request limit is counted for each running server, and starts again at a restart.
+- If the registry sends `Retry-After` with a 429 or a 503, nobody's check asks it again for that long, up to a day. A check that can't wait that out gets `registry_busy`, whose own `Retry-After` is always 20.
+- An `Idempotency-Key` lasts for a day. A repeat gets its first reply, but still takes a turn at the registry.
 - A check keeps the radius and the limit that it was made under. A proposal with a field that we don't know is refused.
 - `created_at` is cut to a whole millisecond and `received_at` isn't, so a check can seem to be stored up to a millisecond before its response arrived.
 - An applicant may have 50 requests open at once (then 429), and 10,000 checks in all (then 409). Officers may submit checks too, and a name that's in both lists of tokens is one person.

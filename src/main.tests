@@ -30,7 +30,8 @@ const three_wells = """
 shared type FakeRegistry {
   body: Text = three_wells,
   delay: Duration = 0s,
-  statuses: List<Int> = [200],  // It goes round these, one for each request.
+  statuses: List<Int> = [200],    // It goes round these, one for each request.
+  retry_after: Duration? = none,  // This is sent with any status but 200.
   asked_at: List<Moment> = [],
   answered_with: List<Int> = [],
 }
@@ -41,13 +42,19 @@ fn FakeRegistry.answer_after(edit self, delay: Duration) { @delay = delay }
 
 fn FakeRegistry.cycle_through(edit self, statuses: [Int]) { @statuses = copy statuses }
 
+fn FakeRegistry.ask_to_wait(edit self, pause: Duration) { @retry_after = pause }
+
 FakeRegistry is Peers {
   fn respond(edit self, request: PeerRequest) -> FakeResponse {
     expect request.route == ["GET", "wells"]
     status = @statuses[@asked_at.size % @statuses.size]
     @asked_at.push(request.at)
     @answered_with.push(status)
-    headers: List<(Text, Text)> = if status == 307 { [("location", "/wells")] } else { [] }
+    var headers: List<(Text, Text)> = if status == 307 { [("location", "/wells")] } else { [] }
+    if status != 200 and @retry_after is some(pause) {
+      headers.push(("retry-after", "{pause.seconds()}"))
+    }
+
     FakeResponse { status, headers, body: @body, delay_ms: @delay.ms() }
   }
 }
@@ -247,6 +254,17 @@ test "a repeat gets its first reply, even if the registry has gone down since" {
     set_peer("registry", :down)
     expect submit(ann).body == first.body
     expect submit(signed_in("ann").with_header("idempotency-key", "new")).status() == 502
+  })
+}
+
+test "an idempotency key lasts for a day" {
+  with_server(() => {
+    ann = signed_in("ann").with_header("idempotency-key", "k")
+    first = submit(ann)
+    wait(23h)
+    expect submit(ann).body == first.body
+    wait(3h)
+    expect submit(ann).text_at("id") != first.text_at("id")
   })
 }
 
@@ -509,6 +527,29 @@ test "a check gives up on a silent registry after 20 s" {
     began = Clock.now()
     expect submit(signed_in("ann")).status() == 502
     expect 19s < Clock.now() - began < 21s
+  })
+}
+
+test "each attempt has 10 s" {
+  with_server(() => {
+    Peers.answer_after(9s)
+    expect submit(signed_in("ann")).status() == 201
+    Peers.answer_after(11s)
+    expect submit(signed_in("ann")).text_at("error") == "registry_unreachable"
+  })
+}
+
+test "a registry that asks for a pause isn't asked again until that's over, or a day has passed" {
+  with_server(() => {
+    (asked, obeyed) = each((2m, 2m), (1000h, 24h))
+    Peers.cycle_through([each(429, 503), 200])
+    Peers.ask_to_wait(asked)
+    expect submit(signed_in("ann")).status() != 201
+
+    wait(obeyed - 1m)
+    expect submit(signed_in("bo")).text_at("error") == "registry_busy" and Peers.asked_at.size == 1
+    wait(1m)
+    expect submit(signed_in("bo")).status() == 201
   })
 }
 
