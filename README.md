@@ -21,6 +21,8 @@ The `verdict` is `over_limit`: W-17 falls 2.56 m and is flagged, W-23 falls 1.07
 
 Places are in meters east (`x`) and north (`y`) on the registry's grid. A boundary is a `barrier` or a `recharge` river, and is an endless line through a point, at a bearing clockwise from north. Each two boundaries have to be parallel with the well between them, or meet at 180°/n, or at 90°/n if their kinds differ. That allows corners, strips, rectangles and some triangles.
 
+The boundaries are taken on the applicant's word. A neighbor beyond one gets a drawdown of 0 and is never flagged, so look for `is_beyond_boundary` before you rely on `within_limit`.
+
 ## Routes
 | Route | Reply |
 |-|-|
@@ -47,7 +49,7 @@ A check that fails stores nothing. It gets 400 for a bad field, 422 `unsupported
 Proved, of any prediction that's made:
 - The neighbors are exactly the given wells that are in the radius. None inside the circle is left out, and none over a millimeter outside it is let in.
 - A neighbor is marked as beyond a boundary exactly when its own place is past one that was submitted.
-- Any other neighbor's drawdown is Q / 4πT times the sum of ±W(u) at its own place, over the real well and the images that were found, or zero if that's less. A closed basin that has settled is summed for a shorter time, and may have an even fall added.
+- Any other neighbor's drawdown is Q / 4πT times the sum of ±W(u) at its own place, over the real well and the images that were found, or zero if that's less. In a closed basin, the sum may be for a shorter time, with an even fall added.
 - With no boundaries, that's Theis's drawdown. With just one or two barriers, it's never less than that.
 - Each image is a reflection in the submitted boundaries, and its sign is the product of their signs.
 - Zero pumping gives zero drawdown and no flags, and no drawdown is negative.
@@ -65,11 +67,11 @@ Proved of the service:
 - A stored check or response can only be read for its applicant or an officer, or by the store's rules as it's saved.
 
 These proofs stop at the following, which are only tested:
-- **The numbers.** That covers the values of W(u), the geometry (where a boundary lies, where a reflection lands and the angle between two), that every image is found once, and a settled basin's time and even fall. They're compared with a plain model at generated sites, both directly and through the server. They're also compared with high-precision values, a strip's steady state, a basin's water balance, and what the water has to do at each boundary.
+- **The numbers.** That covers the values of W(u), the geometry (where a boundary lies, where a reflection lands, the angle between two and whether that's an allowed one), that every image is found once, and a closed basin's time and even fall. They're compared with a plain model at generated sites, both directly and through the server. They're also compared with high-precision values, a strip's steady state, a basin's water balance, and what the water has to do at each boundary.
 - **That good checks are accepted.** That covers how many images are too many, which registry answers are garbage, and the ends of each input's range.
-- **The edges.** That covers reading the settings, reading and writing JSON, how the registry's path is spelled, which stored rows a `GET` picks, and sign-in.
+- **The edges.** That covers reading the settings, reading and writing JSON, how the registry's path is spelled, which stored rows a `GET` picks, that a route sends the reply that was made for it, and sign-in.
 - **That no status, list or page tells an applicant about another's checks.** A wait for a turn at the registry does show that others are asking it.
-- **Failures and load.** That covers the request limit, including the attempts that a failing registry causes, repeated requests, crashes, and the largest check, which takes about 5 seconds.
+- **Failures and load.** That covers the request limit, including the attempts that a failing registry causes, repeated requests, crashes, and the largest check, which takes 5 to 12 seconds.
 
 The proofs are about calls that don't panic, and take Stet's store and HTTP client on trust. They say nothing of checks that an earlier version stored.
 
