@@ -139,6 +139,69 @@ test "a barrier puts both neighbors over the limit, and a river keeps both under
   })
 }
 
+const two_wells = `{"total":2,"wells":[{"id":"W-17","x":100,"y":0},{"id":"W-23","x":-300,"y":400}]}`
+
+// At 2500 m³/day and with no boundaries, W-17 falls 6.8701 m and W-23 falls 4.3105 m.
+fn submit_near_two_wells(rate_m3_per_day: F64, boundaries: [Boundary]) -> Reply {
+  Peers.answer_with(two_wells)
+  proposed = Proposal { ..sample_proposal(), rate_m3_per_day, boundaries }
+  signed_in("ann").post("/checks", json.encode(proposed))
+}
+
+fn of_both(reply: Reply, field: Str) -> List<Text> {
+  List.filled_by(2, i => reply.json_at("neighbors.{i}.{field}"))
+}
+
+fn meters_of_both(reply: Reply, field: Str) -> List<Text> {
+  of_both(reply, field).map(text => (text.to_float() else panic("it isn't a number")).to_fixed(4))
+}
+
+// The newest check has this verdict wherever it's shown.
+fn expect_verdict(created: Reply, verdict: Str) {
+  expect created.status() == 201 and created.text_at("verdict") == verdict
+  for reader in [signed_in("ann"), signed_in("officer")] {
+    expect reader.get("/checks/{created.text_at("id")}").body == created.body
+    expect reader.get("/checks").text_at("checks.0.verdict") == verdict
+  }
+}
+
+test "barriers that hide the neighbors get a check reviewed, unless it would pass without them" {
+  with_server(() => {
+    barriers = [line(:barrier, 50.0, 0.0, 0.0), line(:barrier, -50.0, 0.0, 0.0)]
+    for (rate, verdict, first, second) in [
+      (2500.0, "needs_review", "6.8701", "4.3105"),
+      (500.0, "within_limit", "1.3740", "0.8621"),
+      (0.0, "within_limit", "0.0000", "0.0000"),
+    ] {
+      reply = submit_near_two_wells(rate, barriers)
+      expect_verdict(reply, verdict)
+      expect of_both(reply, "is_beyond_boundary") == ["true", "true"]
+      expect of_both(reply, "is_over_limit") == ["false", "false"]
+      expect of_both(reply, "drawdown_m") == ["0", "0"]
+      expect meters_of_both(reply, "drawdown_without_boundaries_m") == [first, second]
+    }
+  })
+}
+
+test "a river that keeps the neighbors under the limit gets a check reviewed" {
+  with_server(() => {
+    reply = submit_near_two_wells(2500.0, [line(:recharge, 101.0, 0.0, 0.0)])
+    expect_verdict(reply, "needs_review")
+    expect of_both(reply, "is_beyond_boundary") == ["false", "false"]
+    expect meters_of_both(reply, "drawdown_m") == ["0.0315", "0.3963"]
+  })
+}
+
+test "one flagged neighbor puts a check over the limit, even if a barrier hides another" {
+  with_server(() => {
+    reply = submit_near_two_wells(2500.0, [line(:barrier, 50.0, 0.0, 0.0)])
+    expect_verdict(reply, "over_limit")
+    expect of_both(reply, "is_beyond_boundary") == ["true", "false"]
+    expect of_both(reply, "is_over_limit") == ["false", "true"]
+    expect meters_of_both(reply, "drawdown_m") == ["0.0000", "8.4251"]
+  })
+}
+
 test "boundaries that can't be modeled are refused before the registry is asked" {
   with_server(() => {
     since = checkpoint()
