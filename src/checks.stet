@@ -113,6 +113,13 @@ fn record(edit state: State, edit tx: Tx, found: Findings) -> CheckReply {
     identical(state.registry_bodies.row(result.id), some(Private(tx.user_id, found.answer.body)))
   }
 
+  // No boundary gets a well through: without any, it would have no flags either.
+  claim if succeeds and result.verdict is :within_limit {
+    prediction.predicted(found.proposal.without_boundaries(), found.policy, found.answer.wells)
+        is some(unbounded)
+      and every neighbor in unbounded { not neighbor.is_over_limit }
+  }
+
   id = tx.new_id()
   saved = Check {
     created_at: tx.now,

@@ -126,6 +126,23 @@ test "at any site, what's sent and stored is the plain model's check of the answ
   })
 }
 
+test "at any site, no boundaries get a well through that wouldn't pass without them" (seed: u64) {
+  with_server(() => {
+    model.Site { proposal, terms, wells } = model.site_from(seed)
+    start(["RADIUS_M={terms.radius_m}", "DRAWDOWN_LIMIT_M={terms.limit_m}"])
+    ann = signed_in("ann")
+
+    // Each well is checked alone, so that another's flag doesn't settle the verdict.
+    for well in wells.first_items(5) {
+      Peers.answer_with(json.object().put("total", 1).put("wells", [well]).finish())
+      if ann.post("/checks", json.encode(proposal)).text_at("verdict") == "within_limit" {
+        unbounded = json.encode(Proposal { ..proposal, boundaries: [] })
+        expect ann.post("/checks", unbounded).text_at("verdict") == "within_limit"
+      }
+    }
+  })
+}
+
 fn submit_with(boundaries: [Boundary]) -> Reply {
   signed_in("ann").post("/checks", json.encode(Proposal { ..sample_proposal(), boundaries }))
 }

@@ -17,3 +17,5 @@ pub data Proposal is Json {
   storage: Storage,
   boundaries: List<Boundary> = [],
 }
+
+pub fn Proposal.without_boundaries(self) -> Proposal { Proposal { ..self, boundaries: [] } }
