@@ -21,12 +21,23 @@ The `verdict` is `over_limit`: W-17 falls 2.56 m and is flagged, W-23 falls 1.07
 
 Places are in meters east (`x`) and north (`y`) on the registry's grid. A boundary is a `barrier` or a `recharge` river, and is an endless line through a point, at a bearing clockwise from north. Each two boundaries have to be parallel with the well between them, or meet at 180°/n, or at 90°/n if their kinds differ. That allows corners, strips, rectangles and some triangles.
 
-The boundaries are taken on the applicant's word. A neighbor beyond one gets a drawdown of 0 and is never flagged, so look for `is_beyond_boundary` before you rely on `within_limit`.
+## The verdict
+A neighbor beyond a boundary has `is_beyond_boundary`, gets a drawdown of 0 and is never flagged. The service can't tell which boundaries are real, so every neighbor also gets `drawdown_without_boundaries_m`, its drawdown for the same proposal with none.
+
+| `verdict` | When |
+|-|-|
+| `over_limit` | A neighbor is flagged |
+| `needs_review` | None is flagged, but one's `drawdown_without_boundaries_m` is over the limit |
+| `within_limit` | Neither |
+
+That rule has a limit: it only catches a boundary that's made up, and not a real barrier that's left out, moved or called a river. Such a barrier can make the true drawdown larger than either figure. A true river that keeps a neighbor under the limit gets `needs_review` too. The rate, the duration and the aquifer's numbers are still taken on the applicant's word.
+
+A check that was stored before this rule has no `drawdown_without_boundaries_m` and keeps its verdict, so look at its boundaries before you rely on its `within_limit`.
 
 ## Routes
 | Route | Reply |
 |-|-|
-| `POST /checks` | The new check: its `id`, its `verdict` (`within_limit` or `over_limit`), its inputs, its `registry_response` and its `neighbors`. Send an `Idempotency-Key` to retry safely |
+| `POST /checks` | The new check: its `id`, its `verdict`, its inputs, its `registry_response` and its `neighbors`. Send an `Idempotency-Key` to retry safely |
 | `GET /checks/:id` | The same, later |
 | `GET /checks/:id/registry-response` | The registry's body, byte for byte |
 | `GET /checks?limit=50&from=NEXT` | A page of summaries, newest first, and `next` |
@@ -53,7 +64,8 @@ Proved, of any prediction that's made:
 - With no boundaries, that's Theis's drawdown. With just one or two barriers, it's never less than that.
 - Each image is a reflection in the submitted boundaries, and its sign is the product of their signs.
 - Zero pumping gives zero drawdown and no flags, and no drawdown is negative.
-- A neighbor is flagged exactly when its drawdown is over the limit, and the verdict is `within_limit` exactly when none is flagged.
+- Every neighbor's `drawdown_without_boundaries_m` is Theis's drawdown at its own place.
+- A neighbor is flagged exactly when its drawdown is over the limit, and the verdict is the one in the table above.
 
 Proved, of when a prediction is refused:
 - The boundaries are refused exactly when one touches the well, or two are neither parallel around it nor at an allowed angle.
@@ -61,6 +73,7 @@ Proved, of when a prediction is refused:
 
 Proved of the service:
 - Submitting stores nothing unless the registry answered with 200, and that body parsed into as many wells as its `total`. It stores the submitted proposal, the authority's terms, that body and the time that it arrived, and the reply has the same values as the stored check.
+- A new check is `within_limit` only if the same proposal with no boundaries would have no flags either.
 - Whichever route stores a check, it's stored with a body that has its `sha256`, and names the request for its own place and radius. Its neighbors are the prediction for its own proposal and terms, from all of the wells in that body.
 - No check or response is ever changed or removed.
 - A summary has its own check's verdict, well, applicant and time.
@@ -73,6 +86,6 @@ These proofs stop at the following, which are only tested:
 - **That no status, list or page tells an applicant about another's checks.** A wait for a turn at the registry does show that others are asking it.
 - **Failures and load.** That covers the request limit, including the attempts that a failing registry causes, repeated requests, crashes, and the largest check, which takes 5 to 12 seconds.
 
-The proofs are about calls that don't panic, and take Stet's store and HTTP client on trust. They say nothing of checks that an earlier version stored.
+The proofs are about calls that don't panic, and take Stet's store and HTTP client on trust. They say nothing of how an earlier version's checks were made, and that those still read as they did is only tested.
 
 Checked at run time: every input's range, that W(u) isn't negative, that a sum is finite, that a check's owner is whoever submitted it, and the quota.

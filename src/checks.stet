@@ -29,12 +29,23 @@ pub fn add_routes(edit router: http.Router<Text>) {
   router.read("GET /checks/:id/registry-response", show_registry_response)
 }
 
-type Verdict = within_limit | over_limit
+type Verdict = within_limit | needs_review | over_limit
 
-fn verdict_on(neighbors: [Neighbor]) -> Verdict {
-  claim (result is :within_limit) == every neighbor in neighbors { not neighbor.is_over_limit }
+// Nothing here can tell whether a boundary is real, so a check that only passes because of one goes
+// to an officer. The verdict isn't stored, so a change to this rule has to leave old checks alone.
+fn verdict_on(neighbors: [Neighbor], terms: Policy) -> Verdict {
+  claim (result is :over_limit) == any neighbor in neighbors { neighbor.is_over_limit }
+  claim (result is :within_limit) == every neighbor in neighbors {
+    not neighbor.is_over_limit
+      and not (neighbor.drawdown_without_boundaries_m is some(fall_m) and fall_m > terms.limit_m)
+  }
 
-  if neighbors.any(neighbor => neighbor.is_over_limit) { :over_limit } else { :within_limit }
+  if neighbors.any(neighbor => neighbor.is_over_limit) { return :over_limit }
+  relies_on_boundaries = neighbors.any(neighbor => {
+    neighbor.drawdown_without_boundaries_m is some(fall_m) and fall_m > terms.limit_m
+  })
+
+  if relies_on_boundaries { :needs_review } else { :within_limit }
 }
 
 data CheckReply is Json {
@@ -50,7 +61,7 @@ data CheckReply is Json {
 
 spec fn CheckReply.shows(self, saved: Check) -> Bool {
   @created_at == saved.created_at
-    and @verdict == verdict_on(saved.neighbors)
+    and @verdict == verdict_on(saved.neighbors, saved.policy)
     and identical(@proposal, saved.proposal)
     and identical(@policy, saved.policy)
     and @registry_response == saved.registry_response
@@ -61,7 +72,7 @@ fn reply_for(id: Str, applicant: Str, saved: Check) -> CheckReply {
   claim result.id == id and result.applicant == applicant and result.shows(saved)
 
   Check { created_at, proposal, policy, registry_response, neighbors } = saved
-  verdict = verdict_on(neighbors)
+  verdict = verdict_on(neighbors, policy)
   CheckReply { id, applicant, created_at, verdict, proposal, policy, registry_response, neighbors }
 }
 
@@ -115,9 +126,13 @@ fn record(edit state: State, edit tx: Tx, found: Findings) -> CheckReply {
 
   // No boundary gets a well through: without any, it would have no flags either.
   claim if succeeds and result.verdict is :within_limit {
-    prediction.predicted(found.proposal.without_boundaries(), found.policy, found.answer.wells)
-        is some(unbounded)
-      and every neighbor in unbounded { not neighbor.is_over_limit }
+    if prediction.predicted(
+      found.proposal.without_boundaries(),
+      found.policy,
+      found.answer.wells,
+    ) returns outcome {
+      outcome is some(unbounded) and every neighbor in unbounded { not neighbor.is_over_limit }
+    }
   }
 
   id = tx.new_id()
@@ -234,12 +249,12 @@ fn summary_of(caller: SignedIn<Text>, id: Str, stored: Private<Check>) -> Summar
     summary.id == id
       and summary.applicant == stored.owner
       and summary.created_at == kept.created_at
-      and summary.verdict == verdict_on(kept.neighbors)
+      and summary.verdict == verdict_on(kept.neighbors, kept.policy)
       and identical(summary.well, kept.proposal.well)
   }
 
   saved = try access.read(caller, stored)
-  verdict = verdict_on(saved.neighbors)
+  verdict = verdict_on(saved.neighbors, saved.policy)
   Summary {
     id,
     applicant: stored.owner,

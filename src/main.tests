@@ -109,8 +109,7 @@ test "at any site, what's sent and stored is the plain model's check of the answ
 
     neighbors = json.decode<List<Neighbor>>(reply.json_at("neighbors"))
     model.expect_as_modeled(neighbors, site)
-    is_over = neighbors.any(neighbor => neighbor.is_over_limit)
-    expect reply.text_at("verdict") == if is_over { "over_limit" } else { "within_limit" }
+    expect reply.text_at("verdict") == model.verdict_at(site)
     expect reply.json_at("proposal") == json.encode(site.proposal)
     expect reply.json_at("policy") == json.encode(site.terms)
 
@@ -152,7 +151,9 @@ test "a barrier puts both neighbors over the limit, and a river keeps both under
     walled = submit_with([line(:barrier, 300.0, 0.0, 0.0)])
     expect walled.json_at("neighbors.1.is_over_limit") == "true"
     expect walled.text_at("proposal.boundaries.0.kind") == "barrier"
-    expect submit_with([line(:recharge, 300.0, 0.0, 0.0)]).text_at("verdict") == "within_limit"
+    beside_river = submit_with([line(:recharge, 300.0, 0.0, 0.0)])
+    expect of_both(beside_river, "is_over_limit") == ["false", "false"]
+    expect beside_river.text_at("verdict") == "needs_review"
   })
 }
 
@@ -216,6 +217,20 @@ test "one flagged neighbor puts a check over the limit, even if a barrier hides 
     expect of_both(reply, "is_beyond_boundary") == ["true", "false"]
     expect of_both(reply, "is_over_limit") == ["false", "true"]
     expect meters_of_both(reply, "drawdown_m") == ["0.0000", "8.4251"]
+  })
+}
+
+test "a drawdown without boundaries that equals the limit needs no review, whatever the limit is later" {
+  with_server(() => {
+    river = [line(:recharge, 101.0, 0.0, 0.0)]
+    reviewed = submit_near_two_wells(2500.0, river)
+    start(["DRAWDOWN_LIMIT_M={reviewed.json_at("neighbors.0.drawdown_without_boundaries_m")}"])
+    expect_verdict(reviewed, "needs_review")
+
+    passed = submit_near_two_wells(2500.0, river)
+    expect_verdict(passed, "within_limit")
+    start(["DRAWDOWN_LIMIT_M=2"])
+    expect_verdict(passed, "within_limit")
   })
 }
 

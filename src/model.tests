@@ -88,8 +88,7 @@ pub fn expect_as_modeled(neighbors: [Neighbor], site: Site) {
   sources = sources_of(proposal, terms.radius_m)
   for neighbor in neighbors {
     at = place_of(neighbor.well)
-    is_beyond =
-      proposal.boundaries.any(line => right_of(line, at) * right_of(line, proposal.well) < 0.0)
+    is_beyond = is_shielded(at, proposal)
     drawdown_m = if is_beyond { 0.0 } else { drawdown_at(at, sources, proposal) }
     expect (neighbor.distance_m - apart(at, proposal.well)).abs() < 1e-9
     expect neighbor.is_beyond_boundary == is_beyond
@@ -97,7 +96,30 @@ pub fn expect_as_modeled(neighbors: [Neighbor], site: Site) {
     // The model's images are on the map, where rounding moves them by up to about 1e-7 m.
     expect (neighbor.drawdown_m - drawdown_m).abs() < 1e-6
     expect neighbor.is_over_limit == (drawdown_m > terms.limit_m)
+    expect neighbor.drawdown_without_boundaries_m is some(unbounded_m)
+      and (unbounded_m - drawdown_from_well_alone(at, proposal)).abs() < 1e-6
   }
+}
+
+pub fn verdict_at(site: Site) -> Text {
+  Site { proposal, terms, wells } = site
+  places = wells.map(place_of).filter(at => apart(at, proposal.well) <= terms.radius_m)
+  sources = sources_of(proposal, terms.radius_m)
+  exposed = places.filter(at => not is_shielded(at, proposal))
+  if exposed.any(at => drawdown_at(at, sources, proposal) > terms.limit_m) { return "over_limit" }
+  if places.any(at => drawdown_from_well_alone(at, proposal) > terms.limit_m) {
+    return "needs_review"
+  }
+
+  "within_limit"
+}
+
+fn is_shielded(at: Location, proposal: Proposal) -> Bool {
+  proposal.boundaries.any(line => right_of(line, at) * right_of(line, proposal.well) < 0.0)
+}
+
+fn drawdown_from_well_alone(at: Location, proposal: Proposal) -> F64 {
+  drawdown_at(at, [Source { at: proposal.well, sign: 1.0 }], proposal)
 }
 
 fn place_of(well: Well) -> Location { Location { x: well.x, y: well.y } }

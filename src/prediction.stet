@@ -12,6 +12,7 @@ pub data Neighbor is Json {
   well: Well,
   distance_m: F64,
   drawdown_m: F64,
+  drawdown_without_boundaries_m: F64? = none,  // Only checks from an earlier version lack this.
   is_over_limit: Bool,
   is_beyond_boundary: Bool,
 }
@@ -76,6 +77,19 @@ pub fn predict(proposed: Proposal, terms: Policy, wells: [Well]) -> List<Neighbo
     }
   }
 
+  // Beyond a boundary or not, each also has the drawdown that it would have with none.
+  claim if succeeds {
+    every neighbor in result {
+      neighbor.drawdown_without_boundaries_m is some(unbounded_m)
+        and unbounded_m
+          == if proposed.rate_m3_per_day == 0.0 {
+            0.0
+          } else {
+            lone_drawdown_m(proposed, neighbor.well)
+          }
+    }
+  }
+
   // Only a layout that can't be modeled is refused as one. Any other refusal is for too many
   // images, which takes pumping, boundaries and a neighbor on the well's side of them.
   claim (fails BadLayout) == not can_model(proposed.well, proposed.boundaries)
@@ -89,6 +103,7 @@ pub fn predict(proposed: Proposal, terms: Policy, wells: [Well]) -> List<Neighbo
 
   nearby = wells.filter(well => is_in_radius(well.location(), proposed.well, terms.radius_m))
   depression = Cone(proposed, terms.radius_m, count_inside(nearby, proposed))
+  unbounded = Cone(proposed.without_boundaries(), terms.radius_m, nearby.size)
   nearby.map(well => {
     at = well.location().offset_from(proposed.well)
     proof aquifer.outside_is_beyond(depression.area, proposed.well, proposed.boundaries, at)
@@ -96,10 +111,15 @@ pub fn predict(proposed: Proposal, terms: Policy, wells: [Well]) -> List<Neighbo
 
     // An open aquifer never settles, so its cone has Theis's own spread.
     prove if proposed.boundaries.size < 3 { depression.area.basin() is none }
+    prove if proposed.rate_m3_per_day > 0.0 and cone.is_open_with_no_river(proposed) {
+      not depression.area.contains(at) or drawdown_m >= lone_drawdown_m(proposed, well)
+    }
+
     Neighbor {
       well,
       distance_m: at.length(),
       drawdown_m,
+      drawdown_without_boundaries_m: unbounded.drawdown_m(at),
       is_over_limit: drawdown_m > terms.limit_m,
       is_beyond_boundary: not depression.area.contains(at),
     }
