@@ -311,6 +311,35 @@ test "a check fails if the registry does, even just after a good answer" {
   })
 }
 
+test "a registry's error fails the check, whatever wells come with it" {
+  with_server(() => {
+    Peers.answer_with(
+      each(
+        `{"total":0,"wells":[],"error":"database offline"}`,
+        two_wells.replace("]}", `],"error":{"code":7}}`),
+      )
+    )
+
+    reply = submit(signed_in("ann"))
+    expect reply.status() == 502 and reply.text_at("error") == "registry_garbage"
+    expect signed_in("officer").get("/checks").int_at("checks.size") == 0
+  })
+}
+
+test "an error that's null or false, or is inside a well, is no error" {
+  with_server(() => {
+    Peers.answer_with(
+      each(
+        `{"total":0,"wells":[],"error":null}`,
+        `{"total":0,"wells":[],"error":false}`,
+        `{"total":1,"wells":[{"id":"A","x":900,"y":0,"error":"not surveyed"}]}`,
+      )
+    )
+
+    expect_verdict(submit(signed_in("ann")), "within_limit")
+  })
+}
+
 test "a check is stored once for each idempotency key, even across a crash" {
   with_server(() => {
     ann = signed_in("ann").with_header("idempotency-key", "k")
