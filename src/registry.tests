@@ -58,6 +58,8 @@ test "an answer with any garbage in it is refused whole" {
     `{"total":0,"wells":[{"id":"A","x":1,"y":2}]}`,
     `{"total":0,"wells":[{"id":"A","x":1,"y":2}],"wells":[]}`,
     `{"total":0,"wells":[]}{"total":1}`,
+    `{"total":0,"wells":[],"error":"offline","error":null}`,
+    `{"total":0,"wells":[],"\u0065rror":"offline"}`,
     `{"total":2,"wells":[{"id":"A","x":1,"y":2},null]}`,
     `{"total":2,"wells":[{"id":"A","x":1,"y":2},{"id":"B","x":1}]}`,
     `{"total":2,"wells":[{"id":"A","x":1,"y":2},{"id":"A","x":3,"y":4}]}`,
@@ -68,6 +70,39 @@ test "an answer with any garbage in it is refused whole" {
   )
 
   expect outcome_of(http_reply(200, body)) == "registry_garbage"
+}
+
+test "whatever an answer's error is, and wherever it stands, only null and false are accepted" (
+  drawn: json.Tree,
+) {
+  // Other languages take most of these for false.
+  for value in [
+    drawn.json(),
+    "null",
+    "false",
+    "true",
+    "0",
+    `""`,
+    `"false"`,
+    `"null"`,
+    "[]",
+    "\{}",
+  ] {
+    member = "\"error\" : {value} "
+    for listing in [`{"total":0,"wells":[]}`, two_wells] {
+      for body in [
+        "\{{member},{listing[1..]}",
+        listing.replace(`"wells"`, "{member},\"wells\""),
+        "{listing[..listing.size - 1]},{member}}",
+      ] {
+        if value == "null" or value == "false" {
+          expect wells_in(body) == wells_in(listing)
+        } else {
+          expect wells_in(body) fails e and e.code == "registry_garbage"
+        }
+      }
+    }
+  }
 }
 
 test "an answer that's cut off anywhere is refused, whether or not it gave its length" {
