@@ -1,7 +1,7 @@
 # Notes
 
 ## Open questions
-1. **What is the registry's API?** SPEC.md doesn't say. We assume `GET /wells?x=&y=&radius_m=`, answered in one piece by `{"total": N, "wells": [{"id", "x", "y"}]}`. `total` is required, since without it one page of a longer list would pass for the whole list. Other fields are ignored, so if the registry can answer 200 with `{"total": 0, "wells": [], "error": "…"}`, that passes as having no neighbors. So do wells on another grid, since they all fall outside the radius.
+1. **What is the registry's API?** SPEC.md doesn't say. We assume `GET /wells?x=&y=&radius_m=`, answered in one piece by `{"total": N, "wells": [{"id", "x", "y"}]}`. `total` is required, since without it one page of a longer list would pass for the whole list. Wells on another grid pass as no neighbors, since they all fall outside the radius.
 2. **Who sets the radius and the allowed limit?** They aren't among the things that the hydrogeologist submits, so they are the authority's settings, with no defaults.
 3. **What about boundaries that image wells can't model?** The method only holds if each two boundaries are parallel with the well between them, or meet at 180°/n (90°/n for a barrier with a river). We refuse any other layout and say why, instead of giving a number that may be too low. We also refuse a basin that needs too many images, which can be a real one: a closed valley of 100 m by 30 km, pumped for 30 years.
 4. **Who may see a check?** We assume the applicant who submitted it, and the authority's officers. That includes the registry's raw response, for any place that they care to submit. So if it has private fields, such as owners' names, that route should be for officers alone.
@@ -24,7 +24,7 @@
 - A neighbor within 0.1 m of the proposed well gets the drawdown at 0.1 m. A boundary that near is refused.
 - Inputs range over: coordinates ±1e8 m, rate 0 to 1e9 m³/day (so no injection), duration 0 to 1e6 days, transmissivity 1e-6 to 1e8 m²/day, storage 1e-9 to 1, and bearing 0° to 360°. An angle has to be right to nine decimals.
 - A well's effect counts as zero where u ≥ 30. A check is refused if it needs over a million images, or if images times neighbors is over 100 million, not counting neighbors beyond a boundary. A well that doesn't pump, or has no neighbor on its side of the boundaries, needs no images, though its boundaries still have to be ones that can be modeled.
-- A registry answer is garbage if a well lacks an id or a place, an id is repeated or over 100 bytes, `total` is wrong, or it's over 10,000 wells or 8 MiB. Fields that we don't know are ignored. Any status but 200 fails the check, and a redirect isn't followed.
+- A registry answer is garbage if it has a top-level `error` that's anything but `null` or `false`, a well lacks an id or a place, an id is repeated or over 100 bytes, `total` is wrong, or it's over 10,000 wells or 8 MiB. Other fields are ignored, including an `error` inside a well. Any status but 200 fails the check, and a redirect isn't followed.
 - Each check asks the registry afresh, with up to three attempts of 10 s each, and at most 20 s for those and its wait for a turn. The request limit is counted for each running server, and starts again at a restart.
 - If the registry sends `Retry-After` with a 429 or a 503, nobody's check asks it again for that long, up to a day. A check that can't wait that out gets `registry_busy`, whose own `Retry-After` is always 20.
 - An `Idempotency-Key` lasts for a day. A repeat gets its first reply, but still takes a turn at the registry.

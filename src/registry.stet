@@ -21,7 +21,7 @@ pub data Well is Json { id: WellId, x: Coordinate, y: Coordinate }
 pub fn Well.location(self) -> Location { Location { x: @x, y: @y } }
 
 // `total` is how many wells matched, so it gives away a list that's only a first page.
-data Listing is Json { total: Int, wells: List<Well> }
+data Listing is Json { total: Int, wells: List<Well>, error: json.RawJson? = none }
 
 // A response from the registry, and the wells in it. Only this module can make one.
 pub type Answer {
@@ -107,6 +107,10 @@ fn wells_in(body: [u8]) -> List<Well> {
 
   listing = json.decode_strict<Listing>(body, ignores_unknown_names: true) catch e {
     fail garbage(error.any_text("{e}"))
+  }
+
+  if listing.error is some(reported) and reported.text() is not "null" | "false" {
+    fail garbage("it reports an error")
   }
 
   count = listing.wells.size

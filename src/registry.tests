@@ -73,21 +73,13 @@ test "an answer with any garbage in it is refused whole" {
 }
 
 test "whatever an answer's error is, and wherever it stands, only null and false are accepted" (
-  drawn: json.Tree,
+  text: Text,
+  number: Int,
 ) {
-  // Other languages take most of these for false.
-  for value in [
-    drawn.json(),
-    "null",
-    "false",
-    "true",
-    "0",
-    `""`,
-    `"false"`,
-    `"null"`,
-    "[]",
-    "\{}",
-  ] {
+  detail = json.object().put(text, number).finish()
+  drawn: List<Text> = [json.quote(text), "{number}", detail, "[{detail}]"]
+  nearly_false: List<Text> = ["true", "0", `""`, `"false"`, `"null"`, "[]", `{}`, "[null]"]
+  for value in drawn + nearly_false + ["null", "false"] {
     member = "\"error\" : {value} "
     for listing in [`{"total":0,"wells":[]}`, two_wells] {
       for body in [
