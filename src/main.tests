@@ -523,6 +523,26 @@ test "an applicant sees only their own checks, and an officer sees them all, new
   })
 }
 
+test "only an officer gets the registry's own answer, with its private fields" {
+  with_server(() => {
+    (ann, bo, officer) = (signed_in("ann"), signed_in("bo"), signed_in("officer"))
+    private = three_wells.replace(`"id": "near"`, `"id": "near", "owner": "Wilma Waters"`)
+    Peers.answer_with(private)
+    created = submit(ann)
+    path = "/checks/{created.text_at("id")}/registry-response"
+    expect [ann, bo, officer, anonymous()].map(it => it.get(path).status()) == [403, 404, 200, 401]
+    expect officer.get(path).body == private
+
+    shown = ann.get("/checks/{created.text_at("id")}")
+    expect shown.text_at("registry_response.sha256") == codec.hex(sha256.sha256(private))
+    expect [created, shown, ann.get(path), ann.get("/checks")].all(it => not it.contains("Wilma"))
+
+    missing = "/checks/missing/registry-response"
+    expect [ann, bo, officer].all(it => it.get(missing).status() == 404)
+    expect bo.get(path).body == bo.get(missing).body
+  })
+}
+
 test "each summary in the list has its own check's verdict, well and time" {
   with_server(() => {
     ann = signed_in("ann")
