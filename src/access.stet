@@ -1,14 +1,24 @@
 // Who may see what. Handlers look inside stored rows only through this module.
+import error
 import server/http { SignedIn }
 import server/private_rows { Private }
+import ./state { Check }
 
 pub const officer_role = 1
 
 pub fn is_officer(caller: SignedIn<Text>) -> Bool { caller.role == officer_role }
 
 // An applicant sees their own checks, and an officer sees everyone's.
-pub fn read<T: Copy + Owned>(caller: SignedIn<Text>, stored: Private<T>) -> T? {
+pub fn read_check(caller: SignedIn<Text>, stored: Private<Check>) -> Check? {
   claim (result is not none) == (stored.owner == caller.id or caller.role == officer_role)
 
   stored.read(private_rows.read_as(if is_officer(caller) { stored.owner } else { caller.id }))
+}
+
+// The registry's own answer may have private fields, such as owners' names.
+pub fn read_registry_body(caller: SignedIn<Text>, stored: Private<List<u8>>) -> List<u8> {
+  claim succeeds == (caller.role == officer_role)
+
+  reader = private_rows.read_as(if is_officer(caller) { stored.owner } else { caller.id })
+  error.found(stored.read(reader))
 }

@@ -216,14 +216,14 @@ fn receipt_for(answer: registry.Answer) -> Receipt {
 fn show(caller: SignedIn<Text>, request: Request, id: Str) -> CheckReply {
   database.read(request, state => {
     stored = error.found(state.checks.get(id))
-    reply_for(id, stored.owner, error.found(access.read(caller, stored)))
+    reply_for(id, stored.owner, error.found(access.read_check(caller, stored)))
   })
 }
 
 // Sends the body byte for byte, so that it has the hash that's in its check.
 fn show_registry_response(caller: SignedIn<Text>, request: Request, id: Str) -> Response {
   body = database.read(request, state => {
-    error.found(access.read(caller, error.found(state.registry_bodies.get(id))))
+    access.read_registry_body(caller, error.found(state.registry_bodies.get(id)))
   })
 
   http.json(200, body.into_text() else panic("a body is only stored if it's JSON"))
@@ -244,8 +244,8 @@ data Page { checks: List<Summary>, next: Text? }
 Page is Json { writes_null = true }
 
 fn summary_of(caller: SignedIn<Text>, id: Str, stored: Private<Check>) -> Summary? {
-  claim (result is none) == (access.read(caller, stored) is none)
-  claim if result is some(summary) and access.read(caller, stored) is some(kept) {
+  claim (result is none) == (access.read_check(caller, stored) is none)
+  claim if result is some(summary) and access.read_check(caller, stored) is some(kept) {
     summary.id == id
       and summary.applicant == stored.owner
       and summary.created_at == kept.created_at
@@ -253,7 +253,7 @@ fn summary_of(caller: SignedIn<Text>, id: Str, stored: Private<Check>) -> Summar
       and identical(summary.well, kept.proposal.well)
   }
 
-  saved = try access.read(caller, stored)
+  saved = try access.read_check(caller, stored)
   verdict = verdict_on(saved.neighbors, saved.policy)
   Summary {
     id,

@@ -17,9 +17,13 @@ import ./policy
 import ./registry
 import ./state { database }
 
-// Whichever route asks, a stored row is only shown to those whom `access.read` lets see it. The
+// Whichever route asks, a stored row is only shown to those whom access.stet lets see it. The
 // rules look inside a row as it's stored, and can only allow or refuse that.
-claim never uses private_rows.read_as except [access.read, state.State.rules]
+claim never uses private_rows.read_as except [
+  access.read_check,
+  access.read_registry_body,
+  state.State.rules,
+]
 
 fn add_routes(edit router: http.Router<Text>) {
   checks.add_routes(edit router)

@@ -752,7 +752,11 @@ fn set_up_customer(name: Str) -> Customer {
   Peers.answer_with(three_wells.replace("near", name))  // A leak is recognized by this name.
   expect submit(applicant).status() == 201
   Peers.answer_with(three_wells)
-  Customer { people: [applicant], staff: [signed_in("officer")] }
+  Customer {
+    people: [applicant],
+    staff: [signed_in("officer")],
+    staff_only: ["/checks/:id/registry-response"],
+  }
 }
 
 test "each route keeps applicants apart" {
