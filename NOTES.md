@@ -4,8 +4,7 @@
 1. **What is the registry's API?** SPEC.md doesn't say. We assume `GET /wells?x=&y=&radius_m=`, answered in one piece by `{"total": N, "wells": [{"id", "x", "y"}]}`. `total` is required, since without it one page of a longer list would pass for the whole list. Wells on another grid pass as no neighbors, since they all fall outside the radius.
 2. **Who sets the radius and the allowed limit?** They aren't among the things that the hydrogeologist submits, so they are the authority's settings, with no defaults.
 3. **What about boundaries that image wells can't model?** The method only holds if each two boundaries are parallel with the well between them, or meet at 180°/n (90°/n for a barrier with a river). We refuse any other layout and say why, instead of giving a number that may be too low. We also refuse a basin that needs too many images, which can be a real one: a closed valley of 100 m by 30 km, pumped for 30 years.
-4. **Who may see a check?** We assume the applicant who submitted it, and the authority's officers. That includes the registry's raw response, for any place that they care to submit. So if it has private fields, such as owners' names, that route should be for officers alone.
-5. **How fast is the registry, and what is its request limit?** Our times suit one that answers in a second or two, five times a second. If it takes over 10 s, every check fails. If it allows under about three requests a second, one applicant's 50 open checks can shut out the others for 20 s at a time. And a check that spends nearly all of its 20 s waiting for a turn gets `registry_unreachable`, though the registry is well. The alternatives are longer waits, or a smaller share of the queue for each applicant.
+4. **How fast is the registry, and what is its request limit?** Our times suit one that answers in a second or two, five times a second. If it takes over 10 s, every check fails. If it allows under about three requests a second, one applicant's 50 open checks can shut out the others for 20 s at a time. And a check that spends nearly all of its 20 s waiting for a turn gets `registry_unreachable`, though the registry is well. The alternatives are longer waits, or a smaller share of the queue for each applicant.
 
 ## What must always hold
 1. A check never passes with fewer neighbors. If the registry can't be reached, or any part of its answer is garbage, the check fails and nothing is stored.
@@ -14,7 +13,7 @@
 4. Zero pumping predicts zero drawdown everywhere.
 5. A neighbor is flagged exactly when its drawdown is over the limit.
 6. Every stored check has the registry response that it used, whose hash is the check's `sha256`, and neither is ever changed or lost.
-7. No applicant sees another's check.
+7. No applicant gets the registry's raw answer, or sees another's check.
 8. A new check is `within_limit` only if the same proposal with no boundaries would be too.
 9. A stored check's verdict never changes.
 

@@ -39,7 +39,7 @@ A check that was stored before this rule has no `drawdown_without_boundaries_m` 
 |-|-|
 | `POST /checks` | The new check: its `id`, its `verdict`, its inputs, its `registry_response` and its `neighbors`. Send an `Idempotency-Key` to retry safely |
 | `GET /checks/:id` | The same, later |
-| `GET /checks/:id/registry-response` | The registry's body, byte for byte |
+| `GET /checks/:id/registry-response` | The registry's body, byte for byte. It's for officers alone: an applicant gets 403 for their own check, and 404 for any other |
 | `GET /checks?limit=50&from=NEXT` | A page of summaries, newest first, and `next` |
 | `GET /healthz` | 200, with no token |
 
@@ -77,7 +77,7 @@ Proved of the service:
 - Whichever route stores a check, it's stored with a body that has its `sha256`, and names the request for its own place and radius. Its neighbors are the prediction for its own proposal and terms, from all of the wells in that body.
 - No check or response is ever changed or removed.
 - A summary has its own check's verdict, well, applicant and time.
-- A stored check or response can only be read for its applicant or an officer, or by the store's rules as it's saved.
+- A stored check can only be read for its applicant or an officer, and a stored response only for an officer, apart from by the store's rules as they're saved.
 
 These proofs stop at the following, which are only tested:
 - **The numbers.** That covers the values of W(u), the geometry (where a boundary lies, where a reflection lands, the angle between two and whether that's an allowed one), that every image is found once, and a closed basin's time and even fall. They're compared with a plain model at generated sites, both directly and through the server. They're also compared with high-precision values, a strip's steady state, a basin's water balance, and what the water has to do at each boundary.

@@ -19,6 +19,11 @@ pub fn read_check(caller: SignedIn<Text>, stored: Private<Check>) -> Check? {
 pub fn read_registry_body(caller: SignedIn<Text>, stored: Private<List<u8>>) -> List<u8> {
   claim succeeds == (caller.role == officer_role)
 
-  reader = private_rows.read_as(if is_officer(caller) { stored.owner } else { caller.id })
-  error.found(stored.read(reader))
+  if not is_officer(caller) {
+    // Someone else's gets 404, as if it didn't exist.
+    if stored.owner != caller.id { fail error.not_found() }
+    fail error.forbidden("Only an officer may see the registry's own answer.")
+  }
+
+  stored.read(private_rows.read_as(stored.owner)) else panic("a row's owner can read it")
 }

@@ -83,6 +83,10 @@ fn with_server(scene: fn()) {
 
 fn submit(client: TestClient) -> Reply { client.post("/checks", json.encode(sample_proposal())) }
 
+fn registry_body_of(created: Reply) -> Text {
+  signed_in("officer").get("/checks/{created.text_at("id")}/registry-response").body
+}
+
 test "a check flags the neighbors that are over the limit, and names its registry response" {
   with_server(() => {
     reply = submit(signed_in("ann"))
@@ -121,7 +125,7 @@ test "at any site, what's sent and stored is the plain model's check of the answ
     power_loss()
     start([])
     expect ann.get("/checks/{reply.text_at("id")}").body == reply.body
-    expect ann.get("/checks/{reply.text_at("id")}/registry-response").body == listing
+    expect registry_body_of(reply) == listing
   })
 }
 
@@ -367,7 +371,7 @@ test "an answer that starts with a byte-order mark is kept byte for byte" {
     marked = "\u{feff}{three_wells}"
     Peers.answer_with(marked)
     ann = signed_in("ann")
-    expect ann.get("/checks/{submit(ann).text_at("id")}/registry-response").body == marked
+    expect registry_body_of(submit(ann)) == marked
   })
 }
 
@@ -502,8 +506,8 @@ test "a stored check keeps its own registry response and terms when those change
     expect second.int_at("neighbors.size") == 0 and second.json_at("policy.limit_m") == "5"
 
     expect ann.get("/checks/{first.text_at("id")}").body == first.body
-    expect ann.get("/checks/{first.text_at("id")}/registry-response").body == three_wells
-    expect ann.get("/checks/{second.text_at("id")}/registry-response").body == no_wells
+    expect registry_body_of(first) == three_wells
+    expect registry_body_of(second) == no_wells
   })
 }
 
@@ -511,10 +515,8 @@ test "an applicant sees only their own checks, and an officer sees them all, new
   with_server(() => {
     (ann, bo, officer) = (signed_in("ann"), signed_in("bo"), signed_in("officer"))
     (anns, bos) = (submit(ann).text_at("id"), submit(bo).text_at("id"))
-    for path in ["/checks/{anns}", "/checks/{anns}/registry-response"] {
-      expect [ann, officer, bo, anonymous()].map(it => it.get(path).status())
-        == [200, 200, 404, 401]
-    }
+    expect [ann, officer, bo, anonymous()].map(it => it.get("/checks/{anns}").status())
+      == [200, 200, 404, 401]
 
     expect bo.get("/checks").contains(bos) and not bo.get("/checks").contains(anns)
     newest = officer.get("/checks?limit=1")
@@ -607,7 +609,7 @@ test "whatever fails, an acknowledged check is kept whole, and a retry doesn't s
     for client in tries {
       retry = submit(client)
       expect retry.status() == 201 and retry.int_at("neighbors.size") == 2
-      expect ann.get("/checks/{retry.text_at("id")}/registry-response").body == three_wells
+      expect registry_body_of(retry) == three_wells
     }
 
     expect ann.get("/checks").int_at("checks.size") == 2
@@ -795,6 +797,10 @@ test "a name in both lists is one person, who sees others' checks only by the of
     bos = "/checks/{submit(signed_in("bo")).text_at("id")}"
     expect signed_in("ann-at-work").get(bos).status() == 200
     expect signed_in("ann").get(bos).status() == 404
+
+    own_body = "/checks/{by_officer.text_at("id")}/registry-response"
+    expect signed_in("ann-at-work").get(own_body).status() == 200
+    expect signed_in("ann").get(own_body).status() == 403
   })
 }
 

@@ -12,6 +12,7 @@ import urllib.request
 from concurrent.futures import ThreadPoolExecutor
 
 APPLICANT_TOKEN = "0123456789abcdef-ann"
+OFFICER_TOKEN = "0123456789abcdef-olga"
 REGISTRY_TOKEN = "0123456789abcdef-registry"
 
 
@@ -39,6 +40,7 @@ class Registry(http.server.BaseHTTPRequestHandler):
 def start_server(registry_port):
     settings = {
         "APPLICANT_TOKENS": f"ann:{APPLICANT_TOKEN}",
+        "OFFICER_TOKENS": f"olga:{OFFICER_TOKEN}",
         "REGISTRY_URL": f"http://127.0.0.1:{registry_port}",
         "REGISTRY_TOKEN": REGISTRY_TOKEN,
         "RADIUS_M": "1000",
@@ -49,8 +51,8 @@ def start_server(registry_port):
     return server
 
 
-def call(path, body=None, expected=200):
-    headers = {"authorization": f"Bearer {APPLICANT_TOKEN}", "content-type": "application/json"}
+def call(path, body=None, expected=200, token=APPLICANT_TOKEN):
+    headers = {"authorization": f"Bearer {token}", "content-type": "application/json"}
     request = urllib.request.Request(os.environ["URL"] + path, body and json.dumps(body).encode(), headers)
     began = time.monotonic()
     try:
@@ -99,7 +101,8 @@ try:
     server.wait()
     server = start_server(registry.server_port)
     assert call(f"/checks/{check['id']}") == created
-    assert call(f"/checks/{check['id']}/registry-response") == largest
+    assert call(f"/checks/{check['id']}/registry-response", token=OFFICER_TOKEN) == largest
+    call(f"/checks/{check['id']}/registry-response", expected=403)
 
     server.terminate()
     assert server.wait(30) == 0
