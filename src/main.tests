@@ -804,6 +804,25 @@ test "a name in both lists is one person, who sees others' checks only by the of
   })
 }
 
+test "the server doesn't start if a token is in both lists, and its message leaves that out" {
+  token = token_of("same")
+  applicants = each(
+    "ann:{token}",
+    "bo:{token_of("bo")},olga:{token}",
+    json.object().put(token, "ann").finish(),
+  )
+  officers = each("olga:{token}", "otto:{token_of("otto")},olga:{token}")
+  with_server(() => {
+    kill()
+    since = checkpoint()
+    start(["APPLICANT_TOKENS={applicants}", "OFFICER_TOKENS={officers}"])
+    expect since.exit_codes() == [2]
+    expect since.log_lines()
+      .any(it => it.contains("APPLICANT_TOKENS") and it.contains("OFFICER_TOKENS"))
+    expect not since.was_logged(token) and not since.output().contains(token)
+  })
+}
+
 test "no sequence of requests breaks a rule or panics" (seed: request_search.Seed) {
   request_search.run(with_server, seed, set_up_customer)
 }
