@@ -29,4 +29,4 @@
 - An `Idempotency-Key` lasts for a day. A repeat gets its first reply, but still takes a turn at the registry.
 - A check keeps the radius and the limit that it was made under. A proposal with a field that we don't know is refused.
 - `created_at` is cut to a whole millisecond and `received_at` isn't, so a check can seem to be stored up to a millisecond before its response arrived.
-- An applicant may have 50 requests open at once (then 429), and 10,000 checks in all (then 409). Officers may submit checks too, and a name that's in both lists of tokens is one person.
+- An applicant may have 50 requests open at once (then 429), and 10,000 checks in all (then 409). Officers may submit checks too, and a name that's in both lists, with a different token in each, is one person.

@@ -51,7 +51,7 @@ A check that fails stores nothing. It gets 400 for a bad field, 422 `unsupported
 | `REGISTRY_URL` | The registry, whose API is in NOTES.md. Required |
 | `RADIUS_M`, `DRAWDOWN_LIMIT_M` | How far to look for neighbors, and the drawdown that's allowed. Required |
 | `APPLICANT_TOKENS` | `name:token` pairs, with commas between. Each sees their own checks. Required |
-| `OFFICER_TOKENS` | The same, for those who see every check |
+| `OFFICER_TOKENS` | The same, for those who see every check. If a token is in both lists, the service doesn't start |
 | `REGISTRY_TOKEN` | A bearer token for the registry |
 | `REGISTRY_MAX_REQUESTS`, `REGISTRY_WINDOW` | The registry's request limit, by default `5` in any `1s` |
 | `HOST`, `PORT`, `DATA` | By default `127.0.0.1`, `8080` and the folder `data` |

@@ -53,6 +53,10 @@ fn main() {
     config.empty_tokens()
   }
 
+  if officers.overlaps(applicants) {
+    fail settings.invalid("OFFICER_TOKENS", "has a token that's also in APPLICANT_TOKENS")
+  }
+
   authority = checks.Authority {
     policy: policy.from_settings(),
     registry: registry.from_settings(),
