@@ -671,7 +671,8 @@ test "a check gives up on a silent registry after 20 s" {
   with_server(() => {
     set_peer("registry", :stall)
     began = Clock.now()
-    expect submit(signed_in("ann")).status() == 502
+    reply = submit(signed_in("ann"))
+    expect reply.status() == 502 and reply.text_at("error") == "registry_unreachable"
     expect 19s < Clock.now() - began < 21s
   })
 }
@@ -746,6 +747,29 @@ test "one applicant's flood doesn't shut out another" {
     expect flood.count(status => status == 201) == 50
       and flood.count(status => status == 429) == 70
       and other.status() == 201
+  })
+}
+
+fn stored_count() -> Int {
+  var count = 0, from = ""
+  loop {
+    page = signed_in("officer").get("/checks?from={from}")
+    count += page.int_at("checks.size")
+    if page.json_at("next") == "null" { return count }
+    from = page.text_at("next")
+  }
+}
+
+test "a crowd of checks never gets a healthy registry reported as unreachable" {
+  with_server(() => {
+    Peers.answer_after(1500ms)
+    clients = [signed_in("ann"), signed_in("bo"), signed_in("officer")]
+    replies = tasks.map_index(150, i => submit(clients[i % 3]))
+    for reply in replies.filter(reply => reply.status() != 201) {
+      expect reply.status() == 503 and reply.text_at("error") == "registry_busy"
+    }
+
+    expect stored_count() == replies.count(reply => reply.status() == 201)
   })
 }
 
