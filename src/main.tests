@@ -773,6 +773,48 @@ test "a crowd of checks never gets a healthy registry reported as unreachable" {
   })
 }
 
+type AnswerMs = Int where 0 <= it <= 9900
+type CrowdSize = Int where 1 <= it <= 30
+type GapMs = Int where 0 <= it <= 1500
+type WindowSeconds = Int where 1 <= it <= 12
+
+test "in any crowd, each request to a healthy registry makes a check, and the others are busy" (
+  answer_ms: AnswerMs,
+  crowd_size: CrowdSize,
+  gap_ms: GapMs,
+  window_seconds: WindowSeconds,
+) {
+  with_server(() => {
+    start(["REGISTRY_MAX_REQUESTS=1", "REGISTRY_WINDOW={window_seconds}s"])
+    Peers.answer_after(Duration.from_ms(answer_ms))
+    replies = tasks.map_index(crowd_size, i => {
+      wait(Duration.from_ms(gap_ms * i))
+      began = Clock.now()
+      reply = submit(signed_in("ann"))
+      expect Clock.now() - began < 20_100ms + Duration.from_ms(answer_ms)
+      reply
+    })
+
+    refused = replies.filter(reply => reply.status() != 201)
+    expect refused.all(reply => reply.status() == 503 and reply.text_at("error") == "registry_busy")
+    expect refused.size < crowd_size
+    expect Peers.asked_at.size == crowd_size - refused.size
+      and stored_count() == Peers.asked_at.size
+    expect most_requests_within(Duration.from_seconds(window_seconds)) == 1
+  })
+}
+
+// Each of these has to wait for a turn, and has no time left for another.
+test "a check whose only attempt really fails is told so, however long it waited for its turn" {
+  with_server(() => {
+    start(["REGISTRY_MAX_REQUESTS=1", "REGISTRY_WINDOW=15s"])
+    ann = signed_in("ann")
+    expect submit(ann).status() == 201
+    set_peer("registry", each(PeerResponse.down, :stall, :drop, :status(502), :slow(11s)))
+    expect submit(ann).text_at("error") == "registry_unreachable"
+  })
+}
+
 fn set_up_customer(name: Str) -> Customer {
   applicant = signed_in(name)
   Peers.answer_with(three_wells.replace("near", name))  // A leak is recognized by this name.
