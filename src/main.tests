@@ -700,6 +700,62 @@ test "a registry that asks for a pause isn't asked again until that's over, or a
   })
 }
 
+test "a 429 that names no pause holds every check back for a second" {
+  with_server(() => {
+    Peers.cycle_through([429, 200, 200])
+    statuses = tasks.map_index(2, i => {
+      wait(300ms * i)
+      submit(signed_in("ann")).status()
+    })
+
+    expect statuses == [201, 201] and 1s <= Peers.asked_at[1] - Peers.asked_at[0] < 1200ms
+  })
+}
+
+test "a check waits out a Retry-After that ends in its 20 s, and fails at once on a longer one" {
+  with_server(() => {
+    (status, code) =
+      each((429, "registry_busy"), (503, "registry_unreachable"), (502, "registry_unreachable"))
+    Peers.cycle_through([status, 200])
+    Peers.ask_to_wait(15s)
+    expect submit(signed_in("ann")).status() == 201
+    expect 15s <= Peers.asked_at[1] - Peers.asked_at[0] < 16s
+
+    Peers.ask_to_wait(25s)
+    began = Clock.now()
+    expect submit(signed_in("ann")).text_at("error") == code and Clock.now() - began < 1s
+  })
+}
+
+test "a retry doesn't go to the back of the queue" {
+  with_server(() => {
+    start(["REGISTRY_MAX_REQUESTS=1", "REGISTRY_WINDOW=5s"])
+    Peers.cycle_through([502, 200, 200, 200])
+    statuses = tasks.map_index(6, i => {
+      wait(10ms * i)
+      submit(signed_in("ann")).status()
+    })
+
+    expect statuses[0] == 201 and statuses.count(status => status == 503) == 3
+  })
+}
+
+test "a long outage gets fewer retries" {
+  with_server(() => {
+    start(["REGISTRY_MAX_REQUESTS=1000"])
+    Peers.cycle_through([502])
+    ann = signed_in("ann")
+    tasks.each_index(120, i => {
+      wait(500ms * i)
+      expect submit(ann).text_at("error") == "registry_unreachable"
+    })
+
+    // The last 30 s have 60 checks, which would otherwise make 180 attempts.
+    recent = Peers.asked_at.count(at => at >= Peers.asked_at[0] + 30s)
+    expect 60 < recent < 150
+  })
+}
+
 // The request limit wouldn't count it, and the check would name a path that didn't answer.
 test "a redirect isn't followed" {
   with_server(() => {
