@@ -4,7 +4,7 @@
 1. **What is the registry's API?** SPEC.md doesn't say. We assume `GET /wells?x=&y=&radius_m=`, answered in one piece by `{"total": N, "wells": [{"id", "x", "y"}]}`. `total` is required, since without it one page of a longer list would pass for the whole list. Wells on another grid pass as no neighbors, since they all fall outside the radius.
 2. **Who sets the radius and the allowed limit?** They aren't among the things that the hydrogeologist submits, so they are the authority's settings, with no defaults.
 3. **What about boundaries that image wells can't model?** The method only holds if each two boundaries are parallel with the well between them, or meet at 180°/n (90°/n for a barrier with a river). We refuse any other layout and say why, instead of giving a number that may be too low. We also refuse a basin that needs too many images, which can be a real one: a closed valley of 100 m by 30 km, pumped for 30 years.
-4. **How fast is the registry, and what is its request limit?** Our times suit one that answers in a second or two, five times a second. If it takes over 10 s, every check fails. If it allows under about three requests a second, one applicant's 50 open checks can shut out the others for 20 s at a time. And a check that spends nearly all of its 20 s waiting for a turn gets `registry_unreachable`, though the registry is well. The alternatives are longer waits, or a smaller share of the queue for each applicant.
+4. **How fast is the registry, and what is its request limit?** Our times suit one that answers in a second or two, five times a second. If it takes over 10 s, every check fails. If it allows under about three requests a second, one applicant's 50 open checks can shut out the others for 20 s at a time. The alternatives are longer waits, or a smaller share of the queue for each applicant.
 
 ## What must always hold
 1. A check never passes with fewer neighbors. If the registry can't be reached, or any part of its answer is garbage, the check fails and nothing is stored.
@@ -24,8 +24,9 @@
 - Inputs range over: coordinates ±1e8 m, rate 0 to 1e9 m³/day (so no injection), duration 0 to 1e6 days, transmissivity 1e-6 to 1e8 m²/day, storage 1e-9 to 1, and bearing 0° to 360°. An angle has to be right to nine decimals.
 - A well's effect counts as zero where u ≥ 30. A check is refused if it needs over a million images, or if images times neighbors is over 100 million, not counting neighbors beyond a boundary. A well that doesn't pump, or has no neighbor on its side of the boundaries, needs no images, though its boundaries still have to be ones that can be modeled.
 - A registry answer is garbage if it has a top-level `error` that's anything but `null` or `false`, a well lacks an id or a place, an id is repeated or over 100 bytes, `total` is wrong, or it's over 10,000 wells or 8 MiB. Other fields are ignored, including an `error` inside a well. Any status but 200 fails the check, and a redirect isn't followed.
-- Each check asks the registry afresh, with up to three attempts of 10 s each, and at most 20 s for those and its wait for a turn. The request limit is counted for each running server, and starts again at a restart.
-- If the registry sends `Retry-After` with a 429 or a 503, nobody's check asks it again for that long, up to a day. A check that can't wait that out gets `registry_busy`, whose own `Retry-After` is always 20.
+- Each check asks the registry afresh, with up to three attempts, or fewer in a long outage. Each waits for a turn, none starts after 20 s, and one that has started has its whole 10 s. A check that gets no turn, or whose last attempt gets a 429, is `registry_busy`. One whose attempts fail in any other way, or go unanswered, is `registry_unreachable`.
+- The request limit is counted for each running server, and starts again at a restart.
+- If the registry sends `Retry-After` with a 429 or a 503, nobody's check asks it again for that long, up to a day. A 429 without one pauses them for a second. A check whose first attempt can't wait that out gets `registry_busy`, whose own `Retry-After` is always 20.
 - An `Idempotency-Key` lasts for a day. A repeat gets its first reply, but still takes a turn at the registry.
 - A check keeps the radius and the limit that it was made under. A proposal with a field that we don't know is refused.
 - `created_at` is cut to a whole millisecond and `received_at` isn't, so a check can seem to be stored up to a millisecond before its response arrived.

@@ -84,7 +84,7 @@ These proofs stop at the following, which are only tested:
 - **That good checks are accepted.** That covers how many images are too many, which registry answers are garbage, and the ends of each input's range.
 - **The edges.** That covers reading the settings, reading and writing JSON, how the registry's path is spelled, which stored rows a `GET` picks, that a route sends the reply that was made for it, and sign-in.
 - **That no status, list or page tells an applicant about another's checks.** A wait for a turn at the registry does show that others are asking it.
-- **Failures and load.** That covers the request limit, including the attempts that a failing registry causes, repeated requests, crashes, and the largest check, which takes 5 to 12 seconds.
+- **Failures and load.** That covers the request limit, including the attempts that a failing registry causes, whether a failed check is called busy or unreachable, repeated requests, crashes, and the largest check, which takes 5 to 12 seconds.
 
 The proofs are about calls that don't panic, and take Stet's store and HTTP client on trust. They say nothing of how an earlier version's checks were made, and that those still read as they did is only tested.
 

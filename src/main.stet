@@ -16,6 +16,7 @@ import ./checks
 import ./policy
 import ./registry
 import ./state { database }
+import ./turns
 
 // Whichever route asks, a stored row is only shown to those whom access.stet lets see it. The
 // rules look inside a row as it's stored, and can only allow or refuse that.
@@ -62,6 +63,7 @@ fn main() {
     registry: registry.from_settings(),
   }
 
+  request_limit = registry.limit_from_settings()
   http_config = http.Config {
     max_body: 65_536,
     calls_per_tenant: 50,         // so that one applicant can't fill the queue for the registry
@@ -71,7 +73,8 @@ fn main() {
   // Check the settings first, since opening the data may upgrade it, and that can't be undone.
   http_config.validate(host)
   with saved_state.Store = saved_state_disk.open(database),
-      settings.Given = settings.give(authority) {
+      settings.Given = settings.give(authority),
+      turns.RequestLimit = take request_limit {
     cores.each(config.core_count(port), _ => {
       with Http = client.new_pool() {
         http.serve(

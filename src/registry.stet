@@ -6,11 +6,12 @@ import rate_limit
 import settings
 import web
 import ./plane { Coordinate, Location }
+import ./turns { InTurn }
 
 const max_wells = 10_000
 const max_answer_bytes = 8 << 20
 
-// This covers waiting for a turn under the request limit, and every attempt.
+// No attempt starts after this long.
 const max_wait = 20s
 
 pub type Registry { api: web.Client }
@@ -46,23 +47,20 @@ fn path_for(center: Location, radius_m: F64) -> Url {
 
 pub fn from_settings() -> Registry {
   url = settings.url("REGISTRY_URL") else fail settings.invalid("REGISTRY_URL", "is required")
-  var api = web.Client {
-    site: web.site(url),
-    retry: web.Retry { max_attempts: 3, time_limit: max_wait },
-    max_rate: rate_from_settings(),
-  }
-
+  retry = web.Retry { max_attempts: 3, respect_retry_after: false }  // InTurn waits for that.
+  var api = web.Client { site: web.site(url), retry }
   if settings.has("REGISTRY_TOKEN") { api.auth = web.bearer_from_env("REGISTRY_TOKEN", url) }
   Registry { api }
 }
 
-fn rate_from_settings() -> rate_limit.WindowLimit {
+pub fn limit_from_settings() -> rate_limit.Limiter {
   per = settings.duration("REGISTRY_WINDOW") else 1s
   if not 0s < per <= 24h {
     fail settings.invalid("REGISTRY_WINDOW", "must be over 0s and at most 24h")
   }
 
-  rate_limit.WindowLimit { n: settings.int("REGISTRY_MAX_REQUESTS", 1, 1_000_000) else 5, per }
+  n = settings.int("REGISTRY_MAX_REQUESTS", 1, 1_000_000) else 5
+  rate_limit.Limiter.new(rate_limit.WindowLimit { n, per })
 }
 
 // The answer may have wells outside the radius too, as from a registry that searches a square.
@@ -83,10 +81,15 @@ pub fn Registry.wells_near(self, center: Location, radius_m: F64) -> Answer {
   }
 
   path = path_for(center, radius_m)
-  response = match @api.send(path, web.Request { max_body: max_answer_bytes }) {
+  var attempts = InTurn(max_wait)
+  outcome = with web.Http = edit attempts {
+    @api.send(path, web.Request { max_body: max_answer_bytes })
+  }
+
+  if not attempts.has_had_turn { fail busy() }
+  response = match outcome {
     :response(whole) => whole
     :too_large(_, _) => fail garbage("it has too many bytes")
-    :not_sent(:no_turn(_)) => fail busy()
     else => fail unreachable("no whole response came")
   }
 
