@@ -13,6 +13,18 @@ test "any other angle is refused" {
     and found == angle
 }
 
+test "every allowed angle may be off by under a billionth of a degree, and by no more" {
+  direction = each(1.0, -1.0)
+  (second, whole) = each((Kind.barrier, 180.0), (Kind.recharge, 90.0))
+  for n in 2..=7 {
+    angle = whole / F64(n)
+    expect side_count(wedge(:barrier, second, angle + direction * 0.9e-9)) == 2
+    for off in [1.1e-9, 1e-8, 0.005] {
+      expect side_count(wedge(:barrier, second, angle + direction * off)) fails :bad_angle(0, 1, _)
+    }
+  }
+}
+
 test "a barrier and a river may only meet at 90°/n" {
   expect side_count(wedge(:barrier, :recharge, each(90.0, 45.0, 30.0, 22.5))) == 2
   expect side_count(wedge(:barrier, :recharge, each(60.0, 36.0))) fails :bad_mixed_angle(0, 1, _)

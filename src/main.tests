@@ -248,6 +248,20 @@ test "boundaries that can't be modeled are refused before the registry is asked"
   })
 }
 
+test "a corner has to be square to nine decimals" {
+  with_server(() => {
+    east = line(:barrier, 300.0, 0.0, 0.0)
+    for bearing_deg in [90.005, 89.995, 90.00000001] {
+      reply = submit_near_two_wells(2500.0, [east, line(:barrier, 0.0, 600.0, bearing_deg)])
+      expect reply.status() == 422 and reply.text_at("error") == "unsupported_boundaries"
+    }
+
+    square = submit_near_two_wells(2500.0, [east, line(:barrier, 0.0, 600.0, 90.0)])
+    expect_verdict(square, "over_limit")
+    expect meters_of_both(square, "drawdown_m") == ["16.9029", "13.9305"]
+  })
+}
+
 test "a well that doesn't pump is within the limit" {
   with_server(() => {
     idle = Proposal { ..sample_proposal(), rate_m3_per_day: 0.0 }
