@@ -1,11 +1,5 @@
 # Notes
 
-## Open questions
-1. **What is the registry's API?** SPEC.md doesn't say. We assume `GET /wells?x=&y=&radius_m=`, answered in one piece by `{"total": N, "wells": [{"id", "x", "y"}]}`. `total` is required, since without it one page of a longer list would pass for the whole list. Wells on another grid pass as no neighbors, since they all fall outside the radius.
-2. **Who sets the radius and the allowed limit?** They aren't among the things that the hydrogeologist submits, so they are the authority's settings, with no defaults.
-3. **What about boundaries that image wells can't model?** The method only holds if each two boundaries are parallel with the well between them, or meet at 180°/n (90°/n for a barrier with a river). We refuse any other layout and say why, instead of giving a number that may be too low. We also refuse a basin that needs too many images, which can be a real one: a closed valley of 100 m by 30 km, pumped for 30 years.
-4. **How fast is the registry, and what is its request limit?** Our times suit one that answers in a second or two, five times a second. If it takes over 10 s, every check fails. If it allows under about three requests a second, one applicant's 50 open checks can shut out the others for 20 s at a time. The alternatives are longer waits, or a smaller share of the queue for each applicant.
-
 ## What must always hold
 1. A check never passes with fewer neighbors. If the registry can't be reached, or any part of its answer is garbage, the check fails and nothing is stored.
 2. The neighbors are exactly the registry's wells that are within the radius, and each has the drawdown at its own place.
@@ -18,6 +12,10 @@
 9. A stored check's verdict never changes.
 
 ## Other rules
+- The registry's API is `GET /wells?x=&y=&radius_m=`, answered in one piece by `{"total": N, "wells": [{"id", "x", "y"}]}`. `total` is required, since without it one page of a longer list would pass for the whole list.
+- The radius and the limit are the authority's settings, with no defaults, and an applicant can't choose them.
+- A layout that image wells can't model is refused with the reason, instead of getting a number that may be too low. So is a basin that needs too many images, even a real one, such as a closed valley of 100 m by 30 km that's pumped for 30 years.
+- A check is seen by the applicant who submitted it, and by the authority's officers.
 - A well that's exactly on the radius is a neighbor, and one that's exactly on a boundary is inside the aquifer, both to within a micrometer. A drawdown that equals the limit isn't over it, with boundaries or without.
 - Neighbors are listed in the registry's order. An answer with no wells is valid, and the check is then within the limit.
 - A neighbor within 0.1 m of the proposed well gets the drawdown at 0.1 m. A boundary that near is refused.
@@ -25,6 +23,7 @@
 - A well's effect counts as zero where u ≥ 30. A check is refused if it needs over a million images, or if images times neighbors is over 100 million, not counting neighbors beyond a boundary. A well that doesn't pump, or has no neighbor on its side of the boundaries, needs no images, though its boundaries still have to be ones that can be modeled.
 - A registry answer is garbage if it has a top-level `error` that's anything but `null` or `false`, a well lacks an id or a place, an id is repeated or over 100 bytes, `total` is wrong, or it's over 10,000 wells or 8 MiB. Other fields are ignored, including an `error` inside a well. Any status but 200 fails the check, and a redirect isn't followed.
 - Each check asks the registry afresh, with up to three attempts, or fewer in a long outage. Each waits for a turn, none starts after 20 s, and one that has started has its whole 10 s. A check that gets no turn, or whose last attempt gets a 429, is `registry_busy`. One whose attempts fail in any other way, or go unanswered, is `registry_unreachable`.
+- A registry that takes over 10 s fails every check. If it allows under about three requests a second, one applicant's 50 open checks can shut out the others for 20 s at a time.
 - The request limit is counted for each running server, and starts again at a restart.
 - If the registry sends `Retry-After` with a 429 or a 503, nobody's check asks it again for that long, up to a day. A 429 without one pauses them for a second. A check whose first attempt can't wait that out gets `registry_busy`, whose own `Retry-After` is always 20.
 - An `Idempotency-Key` lasts for a day. A repeat gets its first reply, but still takes a turn at the registry.

@@ -19,7 +19,9 @@ Then check a well that has a river 300 m to its east:
 
 The `verdict` is `over_limit`: W-17 falls 2.56 m and is flagged, W-23 falls 1.07 m, and W-40 is outside the radius.
 
-Places are in meters east (`x`) and north (`y`) on the registry's grid. A boundary is a `barrier` or a `recharge` river, and is an endless line through a point, at a bearing clockwise from north. Each two boundaries have to be parallel with the well between them, or meet at 180°/n, or at 90°/n if their kinds differ. That allows corners, strips, rectangles and some triangles.
+Places are in meters east (`x`) and north (`y`) on the registry's grid. The service can't tell when the well and the registry are on different grids: every registered well then falls outside the radius, and the check is `within_limit` with no neighbors.
+
+A boundary is a `barrier` or a `recharge` river, and is an endless line through a point, at a bearing clockwise from north. Each two boundaries have to be parallel with the well between them, or meet at 180°/n, or at 90°/n if their kinds differ. That allows corners, strips, rectangles and some triangles.
 
 ## The verdict
 A neighbor beyond a boundary has `is_beyond_boundary`, gets a drawdown of 0 and is never flagged. The service can't tell which boundaries are real, so every neighbor also gets `drawdown_without_boundaries_m`, its drawdown for the same proposal with none.
