@@ -10,6 +10,11 @@
 7. No applicant gets the registry's raw answer, or sees another's check.
 8. A new check is `within_limit` only if the same proposal with no boundaries would be too.
 9. A stored check's verdict never changes.
+10. For a schedule, no judged day has a larger drawdown at a neighbor than its `drawdown_m`, and it's flagged exactly when `days_over_limit` is above 0.
+11. The same daily rates get the same figures and verdict, however they're cut into periods and cycles.
+12. A schedule is never answered from fewer days, images or neighbors. One that's too much work is refused.
+
+Rules 1 to 9 hold for a schedule as they do for a steady proposal.
 
 ## Other rules
 - The registry's API is `GET /wells?x=&y=&radius_m=`, answered in one piece by `{"total": N, "wells": [{"id", "x", "y"}]}`. `total` is required, since without it one page of a longer list would pass for the whole list.
@@ -21,6 +26,13 @@
 - A neighbor within 0.1 m of the proposed well gets the drawdown at 0.1 m. A boundary that near is refused.
 - Inputs range over: coordinates ±1e8 m, rate 0 to 1e9 m³/day (so no injection), duration 0 to 1e6 days, transmissivity 1e-6 to 1e8 m²/day, storage 1e-9 to 1, and bearing 0° to 360°. An angle has to be right to nine decimals.
 - A well's effect counts as zero where u ≥ 30. A check is refused if it needs over a million images, or if images times neighbors is over 100 million, not counting neighbors beyond a boundary. A well that doesn't pump, or has no neighbor on its side of the boundaries, needs no images, though its boundaries still have to be ones that can be modeled.
+- For a schedule, those limits on images apply to the time from its first pumping to its last judged day, and are tested before its work is.
+- A schedule is `schedule_too_large` if its work is over 30 billion steps. Each neighbor takes one series of days without boundaries, and a second if there are boundaries and it isn't beyond one. A series takes:
+  - 200 steps for each well or image on each day since the first pumping, but for no day after a closed basin's cone has stopped changing shape
+  - 1 step for each change of rate on each later day, or 50 if the change is under 1e-200 m³/day, since processors are slow with such numbers
+  - 20 steps for each judged day after day 0.
+- Rests at the end of a schedule count toward its 36,500 days, but add no judged days and no work.
+- A 400 names the steady field that's beside a `schedule`, `rate_m3_per_day` if there's neither form, and `cycles` if the list only passes 36,500 days by being repeated. A `null` isn't a field that's left out, and is refused. `days` may be written 120 or 120.0, but not 1.2e2.
 - A registry answer is garbage if it has a top-level `error` that's anything but `null` or `false`, a well lacks an id or a place, an id is repeated or over 100 bytes, `total` is wrong, or it's over 10,000 wells or 8 MiB. Other fields are ignored, including an `error` inside a well. Any status but 200 fails the check, and a redirect isn't followed.
 - Each check asks the registry afresh, with up to three attempts, or fewer in a long outage. Each waits for a turn, none starts after 20 s, and one that has started has its whole 10 s. A check that gets no turn, or whose last attempt gets a 429, is `registry_busy`. One whose attempts fail in any other way, or go unanswered, is `registry_unreachable`.
 - A registry that takes over 10 s fails every check. If it allows under about three requests a second, one applicant's 50 open checks can shut out the others for 20 s at a time.
