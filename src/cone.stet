@@ -3,7 +3,7 @@ import math { pi }
 import ./aquifer { Aquifer, well_radius_m }
 import ./images { Image }
 import ./plane { Offset }
-import ./proposal { Proposal }
+import ./proposal { Ground, Steady }
 import ./theis
 
 const max_images = 1_000_000
@@ -25,20 +25,21 @@ pub type Cone {
   wells: List<Image>,
 }
 
-// Whether the cone has Theis's numbers for this proposal, and sums its well and that well's images.
+// Whether the cone has Theis's numbers for this pumping, and sums its well and that well's images.
 // It doesn't say that every image is there, or what the numbers of a closed basin are.
-pub spec fn Cone.is_made_for(self, proposed: Proposal) -> Bool {
-  Proposal { rate_m3_per_day, duration_days, transmissivity_m2_per_day, storage, .. } = proposed
+pub spec fn Cone.is_made_for(self, ground: Ground, pumping: Steady) -> Bool {
+  Ground { transmissivity_m2_per_day, storage, .. } = ground
+  Steady { rate_m3_per_day, duration_days } = pumping
   spread_m2 = 4.0 * transmissivity_m2_per_day * duration_days / storage
-  @area.is_around(proposed.well, proposed.boundaries)
+  @area.is_around(ground.well, ground.boundaries)
     and identical(@scale_m, rate_m3_per_day / (4.0 * pi * transmissivity_m2_per_day))
     and (@area.basin() is not none or identical((@spread_m2, @even_fall), (spread_m2, 0.0)))
     and (rate_m3_per_day == 0.0 or images.are_of(@area, @wells))
 }
 
 // It takes three boundaries to close a basin.
-pub spec fn is_open_with_no_river(proposed: Proposal) -> Bool {
-  proposed.boundaries.size < 3 and every line in proposed.boundaries { line.kind is :barrier }
+pub spec fn is_open_with_no_river(ground: Ground) -> Bool {
+  ground.boundaries.size < 3 and every line in ground.boundaries { line.kind is :barrier }
 }
 
 spec fn Cone.only_adds_to_its_well(self) -> Bool {
@@ -51,26 +52,26 @@ spec fn Cone.only_adds_to_its_well(self) -> Bool {
 
 // The cone may be asked about `place_count` places inside the aquifer, which have to be within
 // `radius_m` of the well. Places beyond a boundary need no sum, so they don't count.
-pub fn Cone.new(proposed: Proposal, radius_m: F64, place_count: Size) -> Cone {
+pub fn Cone.new(ground: Ground, pumping: Steady, radius_m: F64, place_count: Size) -> Cone {
   claim if succeeds { 0.0 <= result.scale_m <= 1e14 }
-  claim if succeeds and proposed.rate_m3_per_day == 0.0 { result.scale_m == 0.0 }
-  claim if succeeds { result.area.is_around(proposed.well, proposed.boundaries) }
-  claim if succeeds and place_count > 0 { result.is_made_for(proposed) }
-  claim if succeeds and proposed.boundaries.is_empty() { result.wells.size <= 1 }
-  claim if succeeds and proposed.rate_m3_per_day > 0.0 and is_open_with_no_river(proposed) {
+  claim if succeeds and pumping.rate_m3_per_day == 0.0 { result.scale_m == 0.0 }
+  claim if succeeds { result.area.is_around(ground.well, ground.boundaries) }
+  claim if succeeds and place_count > 0 { result.is_made_for(ground, pumping) }
+  claim if succeeds and ground.boundaries.is_empty() { result.wells.size <= 1 }
+  claim if succeeds and pumping.rate_m3_per_day > 0.0 and is_open_with_no_river(ground) {
     place_count == 0 or result.only_adds_to_its_well()
   }
 
-  area = Aquifer.around(proposed.well, proposed.boundaries)
-  transmissivity = proposed.transmissivity_m2_per_day
+  area = Aquifer.around(ground.well, ground.boundaries)
+  transmissivity = ground.transmissivity_m2_per_day
   (spread_m2, even_fall) =
-    until_settled(area, 4.0 * transmissivity * proposed.duration_days / proposed.storage)
+    until_settled(area, 4.0 * transmissivity * pumping.duration_days / ground.storage)
 
   // A well has no effect beyond its reach. No image is nearer to a place than the real well is, so
   // only the places within the real well's reach need any.
   reach_m = (theis.negligible_u * spread_m2).sqrt()
   horizon_m = min(radius_m, reach_m) + reach_m
-  wells = if proposed.rate_m3_per_day == 0.0 or place_count == 0 {
+  wells = if pumping.rate_m3_per_day == 0.0 or place_count == 0 {
     List<Image>()  // There's nothing to sum, however many images the boundaries make.
   } else {
     images.within(area, horizon_m, min(max_images, max_terms / place_count))
@@ -79,7 +80,7 @@ pub fn Cone.new(proposed: Proposal, radius_m: F64, place_count: Size) -> Cone {
 
   Cone {
     area,
-    scale_m: proposed.rate_m3_per_day / (4.0 * pi * transmissivity),
+    scale_m: pumping.rate_m3_per_day / (4.0 * pi * transmissivity),
     spread_m2,
     even_fall,
     wells,

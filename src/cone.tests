@@ -2,8 +2,9 @@
 import ./aquifer { Boundary, Kind }
 import ./samples { box, is_close, line, origin, sample_proposal, wedge }
 
-fn cone_with(boundaries: [Boundary], duration_days: F64 = 0.5) -> Cone {
-  Cone(Proposal { ..sample_proposal(), boundaries, duration_days }, 1000.0, 1)
+fn cone_with(boundaries: [Boundary], duration_days: F64 = 0.5, place_count: Size = 1) -> Cone {
+  ground = Ground { ..sample_proposal().ground(), boundaries }
+  Cone(ground, Steady { rate_m3_per_day: 1000.0, duration_days }, 1000.0, place_count)
 }
 
 test "a barrier adds its image's drawdown, and a river takes it away" {
@@ -98,14 +99,9 @@ test "in a sealed basin, all of the water comes from storage" {
 }
 
 test "a sum that's too long is refused, and not cut short" {
-  strip = Proposal {
-    ..sample_proposal(),
-    boundaries: box([:barrier, :barrier]),
-    duration_days: 1e6,
-  }
-
-  expect Cone(strip, 1000.0, 100).wells.size > 10_000
-  expect Cone(strip, 1000.0, 10_000) fails TooManyImages {}
+  strip = box([:barrier, :barrier])
+  expect cone_with(strip, 1e6, 100).wells.size > 10_000
+  expect cone_with(strip, 1e6, 10_000) fails TooManyImages {}
 }
 
 // A corner of 180°/n has 2n - 1 images, and here they're all in reach.
@@ -116,7 +112,7 @@ fn corner_cone(n: Int, place_count: Size) -> Cone {
     line(:barrier, 0.0, -100_000.0, 360.0 - half_angle_deg),
   ]
 
-  Cone(Proposal { ..sample_proposal(), boundaries, duration_days: 1e4 }, 1000.0, place_count)
+  cone_with(boundaries, 1e4, place_count)
 }
 
 test "a sum may have a million images and 100 million terms, and no more" {
@@ -126,13 +122,16 @@ test "a sum may have a million images and 100 million terms, and no more" {
   expect corner_cone(5001, 10_000) fails TooManyImages {}
 }
 
-test "whatever the numbers, barriers raise the drawdown and rivers lower it" (numbers: Proposal) {
-  open_aquifer = Proposal { ..numbers, well: origin, boundaries: [] }
+test "whatever the numbers, barriers raise the drawdown and rivers lower it" (
+  numbers: Ground,
+  pumping: Steady,
+) {
+  open_aquifer = Ground { ..numbers, well: origin, boundaries: [] }
   at = Offset { x: each(0.0, 300.0), y: 0.0 }
-  unbounded_m = Cone(open_aquifer, 1000.0, 1).drawdown_m(at)
+  unbounded_m = Cone(open_aquifer, pumping, 1000.0, 1).drawdown_m(at)
   kind = each(Kind.all)
-  bounded = Proposal { ..open_aquifer, boundaries: box(List.filled(each(1, 4), kind)) }
-  bounded_m = Cone(bounded, 1000.0, 1).drawdown_m(at)
+  bounded = Ground { ..open_aquifer, boundaries: box(List.filled(each(1, 4), kind)) }
+  bounded_m = Cone(bounded, pumping, 1000.0, 1).drawdown_m(at)
   expect 0.0 <= bounded_m < F64.infinity()
   expect match kind {
     :barrier => bounded_m >= unbounded_m

@@ -5,7 +5,7 @@ import ./aquifer { Aquifer, BadLayout, can_model, is_beyond }
 import ./cone { Cone }
 import ./plane { Location, Offset, rounding_slack_m }
 import ./policy { Policy }
-import ./proposal { Proposal }
+import ./proposal { Ground, Proposal, Steady }
 import ./registry { Well }
 
 pub data Neighbor is Json {
@@ -19,10 +19,14 @@ pub data Neighbor is Json {
 
 // The neighbors are in the registry's order.
 pub fn predict(proposed: Proposal, terms: Policy, wells: [Well]) -> List<Neighbor> {
+  predict_steady(proposed.ground(), proposed.pumping(), terms, wells)
+}
+
+fn predict_steady(ground: Ground, pumping: Steady, terms: Policy, wells: [Well]) -> List<Neighbor> {
   claim if succeeds {
     identical(
       result.map(neighbor => neighbor.well),
-      wells.filter(well => is_in_radius(well.location(), proposed.well, terms.radius_m)),
+      wells.filter(well => is_in_radius(well.location(), ground.well, terms.radius_m)),
     )
   }
 
@@ -39,41 +43,42 @@ pub fn predict(proposed: Proposal, terms: Policy, wells: [Well]) -> List<Neighbo
   // A neighbor's distance and its mark are those of its own place.
   claim if succeeds {
     every neighbor in result {
-      identical(neighbor.distance_m, offset_of(neighbor.well, proposed).length())
+      identical(neighbor.distance_m, offset_of(neighbor.well, ground).length())
     }
   }
 
   claim if succeeds {
     every neighbor in result {
       neighbor.is_beyond_boundary
-        == is_beyond(proposed.well, proposed.boundaries, offset_of(neighbor.well, proposed))
+        == is_beyond(ground.well, ground.boundaries, offset_of(neighbor.well, ground))
     }
   }
 
   // Unless it's beyond a boundary, its drawdown is the sum for this proposal, at that place.
   claim if succeeds {
-    any Cone.new(_, radius_m, _) returned made {
+    any Cone.new(_, _, radius_m, _) returned made {
       identical(radius_m, terms.radius_m) and every neighbor in result {
         neighbor.is_beyond_boundary
-          or (made.is_made_for(proposed)
+          or (made.is_made_for(ground, pumping)
             and identical(
               neighbor.drawdown_m,
-              made.theis_drawdown_m(offset_of(neighbor.well, proposed)),
+              made.theis_drawdown_m(offset_of(neighbor.well, ground)),
             ))
       }
     }
   }
 
   // With no boundaries that's Theis's drawdown, and one or two barriers never make it any less.
-  claim if succeeds and proposed.rate_m3_per_day > 0.0 and proposed.boundaries.is_empty() {
+  claim if succeeds and pumping.rate_m3_per_day > 0.0 and ground.boundaries.is_empty() {
     every neighbor in result {
-      neighbor.drawdown_m == lone_drawdown_m(proposed, neighbor.well)
+      neighbor.drawdown_m == lone_drawdown_m(ground, pumping, neighbor.well)
     }
   }
 
-  claim if succeeds and proposed.rate_m3_per_day > 0.0 and cone.is_open_with_no_river(proposed) {
+  claim if succeeds and pumping.rate_m3_per_day > 0.0 and cone.is_open_with_no_river(ground) {
     every neighbor in result {
-      neighbor.is_beyond_boundary or neighbor.drawdown_m >= lone_drawdown_m(proposed, neighbor.well)
+      neighbor.is_beyond_boundary
+        or neighbor.drawdown_m >= lone_drawdown_m(ground, pumping, neighbor.well)
     }
   }
 
@@ -82,37 +87,37 @@ pub fn predict(proposed: Proposal, terms: Policy, wells: [Well]) -> List<Neighbo
     every neighbor in result {
       neighbor.drawdown_without_boundaries_m is some(unbounded_m)
         and unbounded_m
-          == if proposed.rate_m3_per_day == 0.0 {
+          == if pumping.rate_m3_per_day == 0.0 {
             0.0
           } else {
-            lone_drawdown_m(proposed, neighbor.well)
+            lone_drawdown_m(ground, pumping, neighbor.well)
           }
     }
   }
 
   // Only a layout that can't be modeled is refused as one. Any other refusal is for too many
   // images, which takes pumping, boundaries and a neighbor on the well's side of them.
-  claim (fails BadLayout) == not can_model(proposed.well, proposed.boundaries)
-  claim if proposed.boundaries.is_empty() { succeeds }
-  claim if proposed.rate_m3_per_day == 0.0 { succeeds or fails BadLayout }
-  claim if not wells.any(well => is_exposed(well, proposed, terms)) { succeeds or fails BadLayout }
+  claim (fails BadLayout) == not can_model(ground.well, ground.boundaries)
+  claim if ground.boundaries.is_empty() { succeeds }
+  claim if pumping.rate_m3_per_day == 0.0 { succeeds or fails BadLayout }
+  claim if not wells.any(well => is_exposed(well, ground, terms)) { succeeds or fails BadLayout }
 
-  claim if succeeds and proposed.rate_m3_per_day == 0.0 {
+  claim if succeeds and pumping.rate_m3_per_day == 0.0 {
     every neighbor in result { neighbor.drawdown_m == 0.0 and not neighbor.is_over_limit }
   }
 
-  nearby = wells.filter(well => is_in_radius(well.location(), proposed.well, terms.radius_m))
-  depression = Cone(proposed, terms.radius_m, count_inside(nearby, proposed))
-  unbounded = Cone(proposed.without_boundaries(), terms.radius_m, nearby.size)
+  nearby = wells.filter(well => is_in_radius(well.location(), ground.well, terms.radius_m))
+  depression = Cone(ground, pumping, terms.radius_m, count_inside(nearby, ground))
+  unbounded = Cone(ground.without_boundaries(), pumping, terms.radius_m, nearby.size)
   nearby.map(well => {
-    at = well.location().offset_from(proposed.well)
-    proof aquifer.outside_is_beyond(depression.area, proposed.well, proposed.boundaries, at)
+    at = well.location().offset_from(ground.well)
+    proof aquifer.outside_is_beyond(depression.area, ground.well, ground.boundaries, at)
     drawdown_m = depression.drawdown_m(at)
 
     // An open aquifer never settles, so its cone has Theis's own spread.
-    prove if proposed.boundaries.size < 3 { depression.area.basin() is none }
-    prove if proposed.rate_m3_per_day > 0.0 and cone.is_open_with_no_river(proposed) {
-      not depression.area.contains(at) or drawdown_m >= lone_drawdown_m(proposed, well)
+    prove if ground.boundaries.size < 3 { depression.area.basin() is none }
+    prove if pumping.rate_m3_per_day > 0.0 and cone.is_open_with_no_river(ground) {
+      not depression.area.contains(at) or drawdown_m >= lone_drawdown_m(ground, pumping, well)
     }
 
     Neighbor {
@@ -127,16 +132,16 @@ pub fn predict(proposed: Proposal, terms: Policy, wells: [Well]) -> List<Neighbo
 }
 
 // How many of these wells are on the proposed well's side of every boundary.
-fn count_inside(wells: [Well], proposed: Proposal) -> Size {
-  claim succeeds == can_model(proposed.well, proposed.boundaries)
+fn count_inside(wells: [Well], ground: Ground) -> Size {
+  claim succeeds == can_model(ground.well, ground.boundaries)
   claim if succeeds {
     (result == 0) == every well in wells {
-      is_beyond(proposed.well, proposed.boundaries, offset_of(well, proposed))
+      is_beyond(ground.well, ground.boundaries, offset_of(well, ground))
     }
   }
 
-  area = Aquifer.around(proposed.well, proposed.boundaries)
-  wells.count(well => area.contains(well.location().offset_from(proposed.well)))
+  area = Aquifer.around(ground.well, ground.boundaries)
+  wells.count(well => area.contains(well.location().offset_from(ground.well)))
 }
 
 // For claims: the prediction, or none if it's refused.
@@ -155,23 +160,23 @@ fn is_in_radius(place: Location, center: Location, radius_m: policy.Meters) -> B
 }
 
 // Whether a well is in the radius, and no boundary shields it.
-spec fn is_exposed(well: Well, proposed: Proposal, terms: Policy) -> Bool {
-  is_in_radius(well.location(), proposed.well, terms.radius_m)
-    and not is_beyond(proposed.well, proposed.boundaries, offset_of(well, proposed))
+spec fn is_exposed(well: Well, ground: Ground, terms: Policy) -> Bool {
+  is_in_radius(well.location(), ground.well, terms.radius_m)
+    and not is_beyond(ground.well, ground.boundaries, offset_of(well, ground))
 }
 
 spec fn squared_distance(a: Location, b: Location) -> F64 {
   (a.x - b.x) * (a.x - b.x) + (a.y - b.y) * (a.y - b.y)
 }
 
-spec fn offset_of(well: Well, proposed: Proposal) -> Offset {
-  Offset { x: well.x - proposed.well.x, y: well.y - proposed.well.y }
+spec fn offset_of(well: Well, ground: Ground) -> Offset {
+  Offset { x: well.x - ground.well.x, y: well.y - ground.well.y }
 }
 
 // Theis's drawdown in an aquifer with no boundaries.
-spec fn lone_drawdown_m(proposed: Proposal, well: Well) -> F64 {
-  transmissivity = proposed.transmissivity_m2_per_day
-  spread_m2 = 4.0 * transmissivity * proposed.duration_days / proposed.storage
-  w = cone.w_at(offset_of(well, proposed), spread_m2)
-  proposed.rate_m3_per_day / (4.0 * pi * transmissivity) * w
+spec fn lone_drawdown_m(ground: Ground, pumping: Steady, well: Well) -> F64 {
+  transmissivity = ground.transmissivity_m2_per_day
+  spread_m2 = 4.0 * transmissivity * pumping.duration_days / ground.storage
+  w = cone.w_at(offset_of(well, ground), spread_m2)
+  pumping.rate_m3_per_day / (4.0 * pi * transmissivity) * w
 }

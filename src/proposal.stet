@@ -19,3 +19,24 @@ pub data Proposal is Json {
 }
 
 pub fn Proposal.without_boundaries(self) -> Proposal { Proposal { ..self, boundaries: [] } }
+
+// Where the well stands, and what it draws from.
+pub data Ground {
+  well: Location,
+  transmissivity_m2_per_day: Transmissivity,
+  storage: Storage,
+  boundaries: List<Boundary>,
+}
+
+pub fn Ground.without_boundaries(self) -> Ground { Ground { ..self, boundaries: [] } }
+
+pub fn Proposal.ground(self) -> Ground {
+  Proposal { well, transmissivity_m2_per_day, storage, boundaries, .. } = self
+  Ground { well, transmissivity_m2_per_day, storage, boundaries }
+}
+
+pub data Steady { rate_m3_per_day: Rate, duration_days: Days }
+
+pub fn Proposal.pumping(self) -> Steady {
+  Steady { rate_m3_per_day: @rate_m3_per_day, duration_days: @duration_days }
+}
