@@ -3,6 +3,7 @@ import ./aquifer { Boundary, Kind }
 import ./plane { Location }
 import ./policy { Policy }
 import ./proposal { Proposal }
+import ./schedule { Period, Periods, Timeline }
 
 pub const origin = Location { x: 0.0, y: 0.0 }
 pub const sample_terms = Policy { radius_m: 1000.0, limit_m: 2.0 }
@@ -36,4 +37,13 @@ pub fn box(kinds: [Kind]) -> List<Boundary> {
 
 pub fn is_close(actual: F64, expected: F64) -> Bool {
   (actual - expected).abs() <= 1e-9 * (1.0 + expected.abs())
+}
+
+// Each pair is a period's days and its rate.
+pub fn periods_of(pairs: [(Int, F64)]) -> Periods {
+  pairs.map(((days, rate_m3_per_day)) => Period { days, rate_m3_per_day })
+}
+
+pub fn timeline_of(pairs: [(Int, F64)], cycles: Int = 1) -> Timeline {
+  Timeline.of(periods_of(pairs), cycles) else panic("it's too long")
 }
