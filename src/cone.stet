@@ -15,14 +15,14 @@ const max_terms = 100_000_000
 pub data TooManyImages {}
 
 // This rules out NaN, which is over no limit and so would pass any check.
-type Finite = F64 where 0.0 <= it <= 1e30
+pub type Finite = F64 where 0.0 <= it <= 1e30
 
 pub type Cone {
   pub readonly area: Aquifer,
   pub readonly scale_m: F64,  // Q / 4πT
   spread_m2: F64,             // 4Tt / S, so that u = r² / spread
   even_fall: F64,             // in units of `scale_m`
-  wells: List<Image>,
+  pub readonly wells: List<Image>,
 }
 
 // Whether the cone has Theis's numbers for this pumping, and sums its well and that well's images.
@@ -90,7 +90,7 @@ pub fn Cone.new(ground: Ground, pumping: Steady, radius_m: F64, place_count: Siz
 // In a closed basin, years of pumping would take millions of images. But the cone soon stops
 // changing shape. After that a river supplies all of the water, or if there's none, the level falls
 // evenly by Qt / SA. So this returns the spread to sum the images for, and the even fall to add.
-fn until_settled(area: Aquifer, spread_m2: F64) -> (F64, F64) {
+pub fn until_settled(area: Aquifer, spread_m2: F64) -> (F64, F64) {
   basin = area.basin() else return (spread_m2, 0.0)
 
   // What's left of the change decays at least as fast as exp(-spread × (π / 4 span)²).
@@ -135,7 +135,7 @@ pub spec fn Cone.theis_drawdown_m(self, at: Offset) -> F64 {
 }
 
 // The sum of ±W(u) over these wells.
-spec fn sum_over(wells: [Image], at: Offset, spread_m2: F64) -> F64 {
+pub spec fn sum_over(wells: [Image], at: Offset, spread_m2: F64) -> F64 {
   last = wells.last() else return 0.0
   term = F64(last.sign) * w_at(Offset { x: at.x - last.at.x, y: at.y - last.at.y }, spread_m2)
   sum_over(wells[..wells.size - 1], at, spread_m2) + term

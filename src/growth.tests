@@ -1,0 +1,32 @@
+import ./aquifer { Aquifer, Kind }
+import ./model
+import ./samples { box, sample_proposal }
+
+// The two add the same terms in the same order, so not even their last bits differ.
+fn expect_as_steady(ground: Ground, days: Size, at: Offset) {
+  falls = Growth(ground, days, 1000.0, 1).falls_at(at)
+  expect falls.size == days + 1
+  for day, fall in falls {
+    steady = Cone(ground, Steady { rate_m3_per_day: 7.0, duration_days: F64(day) }, 1000.0, 1)
+    expect steady.scale_m * fall == steady.drawdown_m(at)
+  }
+}
+
+type FewDays = Int where 0 <= it <= 50
+
+test "at any site, each day has the steady drawdown for that long" (seed: u64, days: FewDays) {
+  model.Site { proposal, wells, .. } = model.site_from(seed)
+
+  // After 50 days, u is 1 at 1000 m.
+  ground = Ground { ..proposal.ground(), transmissivity_m2_per_day: 50.0, storage: 0.01 }
+  area = Aquifer.around(ground.well, ground.boundaries)
+  places = wells.map(well => well.location().offset_from(ground.well))
+  expect_as_steady(ground, days, places.first_where(at => area.contains(at)) else return)
+}
+
+test "a closed basin isn't summed again once it has settled, and still has the steady drawdown" {
+  boundaries = box([each(Kind.all), :barrier, :barrier, :barrier])
+  ground = Ground { ..sample_proposal().ground(), boundaries }
+  expect Growth(ground, 40_150, 1000.0, 1).spreads_m2.size == 11
+  expect_as_steady(ground, 20, Offset { x: each(0.0, 90.0), y: 0.0 })
+}
