@@ -2,20 +2,26 @@
 import ./aquifer { well_radius_m }
 import ./cone { Cone, Finite }
 import ./plane { Offset }
-import ./proposal { Ground, Steady }
+import ./proposal { Ground, Steady, Transmissivity }
 import ./theis
 
 // The last day's cone has every image that an earlier day needs. Both lists start at day 0. A
 // closed basin's spread stops growing, so `spreads_m2` ends there, and its last serves from then
 // on.
-pub type Growth { pub readonly last_cone: Cone, spreads_m2: List<F64>, even_falls: List<F64> }
+pub type Growth {
+  pub readonly last_cone: Cone,
+  pub readonly transmissivity: Transmissivity,
+  spreads_m2: List<F64>,
+  even_falls: List<F64>,
+}
 
 // It may be asked about the same places as a cone with this `radius_m` and `place_count`.
 pub fn Growth.new(ground: Ground, days: Size, radius_m: F64, place_count: Size) -> Growth {
   unit = Steady { rate_m3_per_day: if days == 0 { 0.0 } else { 1.0 }, duration_days: F64(days) }
   last_cone = Cone(ground, unit, radius_m, place_count)
+  transmissivity = ground.transmissivity_m2_per_day
   stages = List.filled_by(days + 1, day => {
-    spread_m2 = 4.0 * ground.transmissivity_m2_per_day * F64(day) / ground.storage
+    spread_m2 = 4.0 * transmissivity * F64(day) / ground.storage
     cone.until_settled(last_cone.area, spread_m2)
   })
 
@@ -24,7 +30,7 @@ pub fn Growth.new(ground: Ground, days: Size, radius_m: F64, place_count: Size) 
     spreads_m2.truncate(spreads_m2.size - 1)
   }
 
-  Growth { last_cone, spreads_m2, even_falls: stages.map(stage => stage.1) }
+  Growth { last_cone, transmissivity, spreads_m2, even_falls: stages.map(stage => stage.1) }
 }
 
 // The drawdown at the end of each day from day 0, in units of Q / 4πT, at a place in the aquifer.

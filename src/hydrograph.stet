@@ -1,0 +1,58 @@
+// The drawdown at one place on each judged day, and the figures that are reported of it.
+import math { pi }
+import ./cone { Finite }
+import ./growth { Growth }
+import ./plane { Offset }
+import ./schedule { Timeline }
+import ./theis { NotNegative }
+
+// On a plateau, rounding alone would pick the worst day, so a day this near the peak ties with it.
+const tie_m = 0.000001
+
+// The drawdown at the end of each judged day, from day 0. Each change of rate acts as a new well,
+// which starts on that day and never stops. `cones` has to cover the timeline's span.
+pub fn drawdowns_m(timeline: Timeline, cones: Growth, at: Offset) -> List<NotNegative> {
+  var totals_m = List.filled(timeline.last_day + 1, 0.0)
+  if cones.last_cone.area.contains(at) {
+    falls = cones.falls_at(at)
+    for change in timeline.changes {
+      scale_m = change.by_m3_per_day / (4.0 * pi * cones.transmissivity)
+      add_scaled(edit totals_m[change.day..], scale_m, falls[..totals_m.size - change.day])
+    }
+  }
+
+  // Once the water has recovered the terms cancel, and rounding can leave a little less than
+  // nothing.
+  totals_m.map(total_m => NotNegative(if total_m < 0.0 { 0.0 } else { total_m }))
+}
+
+simd fn add_scaled(edit totals_m: [F64], scale_m: F64, falls: [Finite]) {
+  require falls.size == totals_m.size
+
+  for day in 0..totals_m.size { totals_m[day] += scale_m * falls[day] }
+}
+
+pub data Figures {
+  peak_m: NotNegative,
+  worst_day: Size,
+  days_over_limit: Size,
+  first_day_over_limit: Size?,
+}
+
+pub fn Figures.of(daily_m: [NotNegative], limit_m: F64) -> Figures {
+  require not daily_m.is_empty()
+
+  var peak_m = daily_m[0]
+  for drawdown_m in daily_m {
+    if drawdown_m > peak_m { peak_m = drawdown_m }
+  }
+
+  worst_day = daily_m.find_where(drawdown_m => drawdown_m >= peak_m - tie_m)
+    else panic("the peak is on one of the days")
+  Figures {
+    peak_m,
+    worst_day,
+    days_over_limit: daily_m.count(drawdown_m => drawdown_m > limit_m),
+    first_day_over_limit: daily_m.find_where(drawdown_m => drawdown_m > limit_m),
+  }
+}
