@@ -8,6 +8,7 @@ import ./policy { Policy }
 import ./prediction { Neighbor }
 import ./proposal { Proposal }
 import ./registry { Well }
+import ./schedule { Period }
 
 // Each shape of aquifer that can be modeled. A side is its distance from the well, the bearing from
 // the well to it, and which of a site's kinds it has. Sides at 180°/n, for an odd n, share a kind.
@@ -85,7 +86,7 @@ pub fn expect_as_modeled(neighbors: [Neighbor], site: Site) {
   nearby = wells.filter(well => apart(place_of(well), proposal.well) <= terms.radius_m)
   expect neighbors.map(neighbor => neighbor.well) == nearby
 
-  sources = sources_of(proposal, terms.radius_m)
+  sources = sources_of(proposal, proposal.duration_days, terms.radius_m)
   for neighbor in neighbors {
     at = place_of(neighbor.well)
     is_beyond = is_shielded(at, proposal)
@@ -101,10 +102,132 @@ pub fn expect_as_modeled(neighbors: [Neighbor], site: Site) {
   }
 }
 
+// Returns a site and a schedule for it. The cone takes until the last judged day to grow about as
+// wide as the site's steady one, and there are only a few wells, so that the model is quick enough.
+pub fn scheduled_site_from(seed: u64) -> (Site, List<Period>, Int) {
+  Site { proposal, terms, wells } = site_from(seed)
+  var rng = random.new(~seed)
+  transmissivity = between(edit rng, 0.1, 10.0)
+  periods = List.filled_by(1 + rng.below(4), _ => Period {
+    days: 1 + rng.below([3, 400][rng.below(2)]),
+    rate_m3_per_day: transmissivity * [0.0, 30.0, between(edit rng, 0.0, 90.0)][rng.below(3)],
+  })
+
+  storage = 4.0 * transmissivity * 5000.0 / between(edit rng, 500.0, 900.0).powi(2)
+  slowed = Proposal { ..proposal, transmissivity_m2_per_day: transmissivity, storage }
+  strict = Policy { ..terms, limit_m: terms.limit_m / 4.0 }
+  (
+    Site { proposal: slowed, terms: strict, wells: copy wells.first_items(3) },
+    periods,
+    1 + rng.below(3),
+  )
+}
+
+pub fn expect_schedule_as_modeled(
+  neighbors: [Neighbor],
+  site: Site,
+  periods: [Period],
+  cycles: Int,
+) {
+  Site { proposal, terms, wells } = site
+  nearby = wells.filter(well => apart(place_of(well), proposal.well) <= terms.radius_m)
+  expect neighbors.map(neighbor => neighbor.well) == nearby
+
+  runs = runs_of(periods, cycles)
+  last_day = if runs.last() is some(run) { run.until + 3650 } else { 0 }
+  sources = sources_of(proposal, F64(max(last_day, 1)), terms.radius_m)
+  for neighbor in neighbors {
+    at = place_of(neighbor.well)
+    is_beyond = is_shielded(at, proposal)
+    expect (neighbor.distance_m - apart(at, proposal.well)).abs() < 1e-9
+    expect neighbor.is_beyond_boundary == is_beyond
+    felt = sources[..if is_beyond { 0 } else { sources.size }]
+    expect_figures_of(daily_drawdowns(at, felt, proposal, runs, last_day), neighbor, terms.limit_m)
+
+    alone_m = daily_drawdowns(at, sources[..1], proposal, runs, last_day)
+    expect neighbor.drawdown_without_boundaries_m is some(unbounded_m)
+      and (unbounded_m - largest(alone_m)).abs() < 1e-6
+  }
+}
+
+// The model is right to within `slack_m`, so a day that near a threshold may fall on either side.
+fn expect_figures_of(daily_m: [F64], neighbor: Neighbor, limit_m: F64) {
+  (peak_m, slack_m) = (largest(daily_m), 1e-6)
+  expect (neighbor.drawdown_m - peak_m).abs() < slack_m
+  expect neighbor.is_over_limit == (peak_m > limit_m)
+  expect neighbor.worst_day is some(worst)
+    and daily_m[worst] >= peak_m - 1e-6 - slack_m / 10.0
+    and daily_m[..worst].all(drawdown_m => drawdown_m < peak_m - 1e-6 + slack_m / 10.0)
+
+  (low_m, high_m) = (limit_m - slack_m, limit_m + slack_m)
+  expect neighbor.days_over_limit is some(days)
+    and daily_m.count(it => it > high_m) <= days <= daily_m.count(it => it > low_m)
+  first = neighbor.first_day_over_limit else daily_m.size
+  expect daily_m[..first].all(it => it <= high_m)
+    and daily_m[first..].first_items(1).all(it => it > low_m)
+}
+
+fn largest(daily_m: [F64]) -> F64 {
+  var most_m = 0.0
+  for drawdown_m in daily_m { most_m = max(most_m, drawdown_m) }
+  most_m
+}
+
+// The pump runs at one rate from the end of one day until the end of another.
+data Run { from: Int, until: Int, rate: F64 }
+
+fn runs_of(periods: [Period], cycles: Int) -> List<Run> {
+  var runs = List<Run>(), from = 0
+  for _ in 0..cycles {
+    for period in periods {
+      runs.push(Run { from, until: from + period.days, rate: period.rate_m3_per_day })
+      from += period.days
+    }
+  }
+
+  runs.filter(run => run.rate > 0.0)
+}
+
+// Each run is a pump that starts and never stops, less another that starts as the run ends.
+fn daily_drawdowns(
+  at: Location,
+  sources: [Source],
+  proposal: Proposal,
+  runs: [Run],
+  last_day: Int,
+) -> List<F64> {
+  var unit = List.filled(last_day + 1, 0.0)
+  for source in sources {
+    u_on_day_1 = u_at(max(apart(at, source.at), 0.1), proposal, 1.0)
+    var w = 0.0
+    for day in 1..=last_day {
+      t = F64(day)
+      w = if day <= 30 { well_integral(u_on_day_1 / t) } else { w + growth_of_w(u_on_day_1, t) }
+      unit[day] += source.sign * w / (4.0 * pi * proposal.transmissivity_m2_per_day)
+    }
+  }
+
+  List.filled_by(last_day + 1, day => {
+    var total = 0.0
+    for run in runs {
+      total += run.rate * (unit[max(day - run.from, 0)] - unit[max(day - run.until, 0)])
+    }
+
+    max(total, 0.0)
+  })
+}
+
+// W(a / t) grows at the rate exp(-a / t) / t. This is Simpson's rule over the day that ends at t.
+fn growth_of_w(a: F64, t: F64) -> F64 {
+  if a / t >= 40.0 { return 0.0 }
+  (start, middle) = (t - 1.0, t - 0.5)
+  ((-a / start).exp() / start + 4.0 * (-a / middle).exp() / middle + (-a / t).exp() / t) / 6.0
+}
+
 pub fn verdict_at(site: Site) -> Text {
   Site { proposal, terms, wells } = site
   places = wells.map(place_of).filter(at => apart(at, proposal.well) <= terms.radius_m)
-  sources = sources_of(proposal, terms.radius_m)
+  sources = sources_of(proposal, proposal.duration_days, terms.radius_m)
   exposed = places.filter(at => not is_shielded(at, proposal))
   if exposed.any(at => drawdown_at(at, sources, proposal) > terms.limit_m) { return "over_limit" }
   if places.any(at => drawdown_from_well_alone(at, proposal) > terms.limit_m) {
@@ -132,22 +255,21 @@ fn right_of(line: Boundary, at: Location) -> F64 {
   (at.x - line.through.x) * angle.cos() - (at.y - line.through.y) * angle.sin()
 }
 
-fn u_at(distance_m: F64, proposal: Proposal) -> F64 {
-  distance_m * distance_m * proposal.storage
-    / (4.0 * proposal.transmissivity_m2_per_day * proposal.duration_days)
+fn u_at(distance_m: F64, proposal: Proposal, days: F64) -> F64 {
+  distance_m * distance_m * proposal.storage / (4.0 * proposal.transmissivity_m2_per_day * days)
 }
 
 data Source { at: Location, sign: F64 }
 
 // The real well and its images, as far out as u = 40 from any neighbor.
-fn sources_of(proposal: Proposal, radius_m: F64) -> List<Source> {
+fn sources_of(proposal: Proposal, days: F64, radius_m: F64) -> List<Source> {
   var sources: List<Source> = [Source { at: proposal.well, sign: 1.0 }], next = 0
   while next < sources.size {
     source = sources[next]
     next += 1
     for line in proposal.boundaries {
       at = moved(source.at, line.bearing_deg - 90.0, 2.0 * right_of(line, source.at))
-      if u_at(max(apart(at, proposal.well) - radius_m, 0.0), proposal) > 40.0 { continue }
+      if u_at(max(apart(at, proposal.well) - radius_m, 0.0), proposal, days) > 40.0 { continue }
       sign = if line.kind is :recharge { -source.sign } else { source.sign }
       match sources.first_where(other => apart(other.at, at) < 1.0) {
         some(same) => expect same.sign == sign
@@ -162,7 +284,8 @@ fn sources_of(proposal: Proposal, radius_m: F64) -> List<Source> {
 fn drawdown_at(at: Location, sources: [Source], proposal: Proposal) -> F64 {
   var total = 0.0
   for source in sources {
-    total += source.sign * well_integral(u_at(max(apart(at, source.at), 0.1), proposal))
+    total += source.sign
+      * well_integral(u_at(max(apart(at, source.at), 0.1), proposal, proposal.duration_days))
   }
 
   total * proposal.rate_m3_per_day / (4.0 * pi * proposal.transmissivity_m2_per_day)

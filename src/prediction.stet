@@ -3,10 +3,13 @@ import json { Json }
 import math { pi }
 import ./aquifer { Aquifer, BadLayout, can_model, is_beyond }
 import ./cone { Cone }
+import ./growth { Growth }
+import ./hydrograph { Figures }
 import ./plane { Location, Offset, rounding_slack_m }
 import ./policy { Policy }
 import ./proposal { Ground, Proposal, Steady }
 import ./registry { Well }
+import ./schedule { Timeline }
 
 pub data Neighbor is Json {
   well: Well,
@@ -15,6 +18,11 @@ pub data Neighbor is Json {
   drawdown_without_boundaries_m: F64? = none,  // Only checks from an earlier version lack this.
   is_over_limit: Bool,
   is_beyond_boundary: Bool,
+
+  // Only a schedule has these. Each of its two drawdowns is the largest on any judged day.
+  worst_day: Size? = none,
+  days_over_limit: Size? = none,
+  first_day_over_limit: Size? = none,
 }
 
 // The neighbors are in the registry's order.
@@ -127,6 +135,38 @@ fn predict_steady(ground: Ground, pumping: Steady, terms: Policy, wells: [Well])
       drawdown_without_boundaries_m: unbounded.drawdown_m(at),
       is_over_limit: drawdown_m > terms.limit_m,
       is_beyond_boundary: not depression.area.contains(at),
+    }
+  })
+}
+
+fn predict_scheduled(
+  ground: Ground,
+  timeline: Timeline,
+  terms: Policy,
+  wells: [Well],
+) -> List<Neighbor> {
+  nearby = wells.filter(well => is_in_radius(well.location(), ground.well, terms.radius_m))
+  cones = Growth(ground, timeline.span_days(), terms.radius_m, count_inside(nearby, ground))
+  unbounded = Growth(ground.without_boundaries(), timeline.span_days(), terms.radius_m, nearby.size)
+  nearby.map(well => {
+    at = well.location().offset_from(ground.well)
+    alone = Figures.of(hydrograph.drawdowns_m(timeline, unbounded, at), terms.limit_m)
+    figures = if ground.boundaries.is_empty() {
+      alone
+    } else {
+      Figures.of(hydrograph.drawdowns_m(timeline, cones, at), terms.limit_m)
+    }
+
+    Neighbor {
+      well,
+      distance_m: at.length(),
+      drawdown_m: figures.peak_m,
+      drawdown_without_boundaries_m: alone.peak_m,
+      is_over_limit: figures.peak_m > terms.limit_m,
+      is_beyond_boundary: not cones.last_cone.area.contains(at),
+      worst_day: figures.worst_day,
+      days_over_limit: figures.days_over_limit,
+      first_day_over_limit: figures.first_day_over_limit,
     }
   })
 }

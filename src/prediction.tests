@@ -1,6 +1,6 @@
 import ./aquifer { Kind }
 import ./model
-import ./samples { is_close, line, sample_proposal, sample_terms }
+import ./samples { is_close, line, sample_proposal, sample_terms, timeline_of }
 
 fn well_at(x: F64, y: F64) -> Well { Well { id: "{x},{y}", x, y } }
 
@@ -96,4 +96,30 @@ test "wells that are shielded or too far away never change the check of the othe
 test "at any site, the prediction is the plain model's" (seed: u64) {
   site = model.site_from(seed)
   model.expect_as_modeled(predict(site.proposal, site.terms, site.wells), site)
+}
+
+test "at any site, a schedule's prediction is the plain model's" (seed: u64) {
+  (site, periods, cycles) = model.scheduled_site_from(seed)
+  timeline = Timeline.of(periods, cycles) else panic("it's short enough")
+  neighbors = predict_scheduled(site.proposal.ground(), timeline, site.terms, site.wells)
+  model.expect_schedule_as_modeled(neighbors, site, periods, cycles)
+}
+
+type Season = Int where 1 <= it <= 400
+
+// Otherwise an applicant could get a steady proposal through by sending it as a schedule.
+test "a schedule of one period never looks better than the steady proposal" (
+  seed: u64,
+  days: Season,
+) {
+  (site, _, _) = model.scheduled_site_from(seed)
+  ground = site.proposal.ground()
+  pumping = Steady { rate_m3_per_day: 100.0, duration_days: F64(days) }
+  scheduled = predict_scheduled(ground, timeline_of([(days, 100.0)]), site.terms, site.wells)
+  for i, steady in predict_steady(ground, pumping, site.terms, site.wells) {
+    expect scheduled[i].drawdown_m >= steady.drawdown_m
+    expect scheduled[i].drawdown_without_boundaries_m is some(peak_m)
+      and steady.drawdown_without_boundaries_m is some(last_m)
+      and peak_m >= last_m
+  }
 }
