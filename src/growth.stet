@@ -33,6 +33,9 @@ pub fn Growth.new(ground: Ground, days: Size, radius_m: F64, place_count: Size) 
   Growth { last_cone, transmissivity, spreads_m2, even_falls: stages.map(stage => stage.1) }
 }
 
+// How many values of the well function `falls_at` works out, after day 0.
+pub fn Growth.term_count(self) -> Size { @last_cone.wells.size * (@spreads_m2.size - 1) }
+
 // The drawdown at the end of each day from day 0, in units of Q / 4πT, at a place in the aquifer.
 pub fn Growth.falls_at(self, at: Offset) -> List<Finite> {
   var sums = List.filled(@spreads_m2.size, 0.0)

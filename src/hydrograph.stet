@@ -32,6 +32,18 @@ simd fn add_scaled(edit totals_m: [F64], scale_m: F64, falls: [Finite]) {
   for day in 0..totals_m.size { totals_m[day] += scale_m * falls[day] }
 }
 
+// The work of one place's drawdowns and figures. A step is one pass of the loop in `add_scaled`,
+// and the other weights were measured against that, each at its slowest.
+pub fn steps_for(timeline: Timeline, cones: Growth) -> Size {
+  sum_steps = timeline.changes.sum(change => {
+    // Such a change's products may be subnormal, which takes a processor far longer.
+    weight = if change.by_m3_per_day.abs() < 1e-200 { 50 } else { 1 }
+    weight * (timeline.last_day - change.day)
+  })
+
+  200 * cones.term_count() + sum_steps + 20 * timeline.last_day
+}
+
 pub data Figures {
   peak_m: NotNegative,
   worst_day: Size,

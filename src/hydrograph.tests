@@ -47,3 +47,10 @@ test "a day that equals the limit isn't over it, and the days over it needn't be
   expect Figures.of([0.0], 0.0)
     == Figures { peak_m: 0.0, worst_day: 0, days_over_limit: 0, first_day_over_limit: none }
 }
+
+test "the work is counted as NOTES.md says" {
+  timeline = timeline_of([(10, 0.0), (100, 1e-300), (5, 1.0)])
+  ground = Ground { ..sample_proposal().ground(), boundaries: [line(:barrier, 50.0, 0.0, 0.0)] }
+  cones = Growth(ground, timeline.span_days(), 1000.0, 1)
+  expect steps_for(timeline, cones) == 200 * 2 * 3755 + (50 * 3755 + 3655 + 3650) + 20 * 3765
+}

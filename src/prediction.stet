@@ -11,6 +11,12 @@ import ./proposal { Ground, Proposal, Steady }
 import ./registry { Well }
 import ./schedule { Timeline }
 
+// At their slowest, these take about as long as the largest steady check does.
+const max_schedule_steps = 30_000_000_000
+
+// A schedule is too much work. Leaving out days, images or neighbors could understate the drawdown.
+pub data ScheduleTooLarge {}
+
 pub data Neighbor is Json {
   well: Well,
   distance_m: F64,
@@ -146,8 +152,16 @@ fn predict_scheduled(
   wells: [Well],
 ) -> List<Neighbor> {
   nearby = wells.filter(well => is_in_radius(well.location(), ground.well, terms.radius_m))
-  cones = Growth(ground, timeline.span_days(), terms.radius_m, count_inside(nearby, ground))
+  inside_count = count_inside(nearby, ground)
+  cones = Growth(ground, timeline.span_days(), terms.radius_m, inside_count)
   unbounded = Growth(ground.without_boundaries(), timeline.span_days(), terms.radius_m, nearby.size)
+  var steps = nearby.size * hydrograph.steps_for(timeline, unbounded)
+  if not ground.boundaries.is_empty() {
+    steps += inside_count * hydrograph.steps_for(timeline, cones)
+  }
+
+  if steps > max_schedule_steps { fail ScheduleTooLarge {} }
+
   nearby.map(well => {
     at = well.location().offset_from(ground.well)
     alone = Figures.of(hydrograph.drawdowns_m(timeline, unbounded, at), terms.limit_m)

@@ -1,4 +1,4 @@
-import ./aquifer { Kind }
+import ./aquifer { Boundary, Kind }
 import ./model
 import ./samples { is_close, line, sample_proposal, sample_terms, timeline_of }
 
@@ -122,4 +122,41 @@ test "a schedule of one period never looks better than the steady proposal" (
       and steady.drawdown_without_boundaries_m is some(last_m)
       and peak_m >= last_m
   }
+}
+
+fn predict_for_crowd(timeline: Timeline, boundaries: [Boundary], count: Size) -> List<Neighbor> {
+  ground = Ground { ..sample_proposal().ground(), boundaries }
+  predict_scheduled(ground, timeline, sample_terms, List.filled(count, well_at(0.0, 50.0)))
+}
+
+fn strip_of_width(width_m: F64) -> List<Boundary> {
+  [line(:barrier, width_m / 2.0, 0.0, 0.0), line(:barrier, -width_m / 2.0, 0.0, 0.0)]
+}
+
+// The rate changes on each of 36,500 days.
+fn busiest_timeline() -> Timeline {
+  timeline_of(List.filled_by(500, i => (1, F64(1 + i % 2))), 73)
+}
+
+test "too many days, changes, images or neighbors make a schedule too large" {
+  season = timeline_of([(100, 1000.0)])
+  expect predict_for_crowd(timeline_of([(36_500, 1.0)]), [], 4000) fails ScheduleTooLarge {}
+  expect predict_for_crowd(busiest_timeline(), [], 40) fails ScheduleTooLarge {}
+  expect predict_for_crowd(season, strip_of_width(10.0), 1) fails ScheduleTooLarge {}
+
+  // A neighbor that's beyond a boundary still needs its drawdown without one.
+  wall = [line(:barrier, 0.0, 10.0, 90.0)]
+  expect predict_for_crowd(busiest_timeline(), wall, 40) fails ScheduleTooLarge {}
+}
+
+test "the limits on images come first, and count the days after the pump stops" {
+  one_day = timeline_of([(1, 1000.0)])
+  expect predict_for_crowd(one_day, strip_of_width(0.5), 1) fails cone.TooManyImages {}
+  expect predict_for_crowd(one_day, strip_of_width(10.0), 10_000) fails cone.TooManyImages {}
+}
+
+test "a schedule that never pumps, or has no neighbors, is never too much work" {
+  expect predict_for_crowd(busiest_timeline(), strip_of_width(0.5), 0).is_empty()
+  idle = predict_for_crowd(timeline_of([(365, 0.0)], 100), strip_of_width(0.5), 10_000)
+  expect idle.size == 10_000 and idle.all(neighbor => neighbor.drawdown_m == 0.0)
 }
