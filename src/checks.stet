@@ -14,9 +14,10 @@ import ./aquifer { Aquifer, BadLayout }
 import ./cone { TooManyImages }
 import ./plane { Location }
 import ./policy { Policy }
-import ./prediction { Neighbor }
-import ./proposal { Proposal }
+import ./prediction { Neighbor, ScheduleTooLarge }
+import ./proposal { BadPumping, Proposal }
 import ./registry { Registry }
+import ./schedule
 import ./state { database, Check, Receipt, State }
 
 // What main gives the routes.
@@ -89,15 +90,18 @@ type Findings {
   claim registry.known_path(@proposal.well, @policy.radius_m) == @answer.path
   claim identical(prediction.predicted(@proposal, @policy, @answer.wells), some(@neighbors))
 
-fn submit(caller: SignedIn<Text>, request: Request, proposed: Proposal) -> Response {
+fn submit(caller: SignedIn<Text>, request: Request, sent: Proposal) -> Response {
   claim before store.Table.insert(_, _, _) { investigate returned _ }
   claim before record(_, _, recorded) {
     any investigate(_, asked) returned made {
-      identical(asked, proposed) and identical(made, recorded)
+      identical(asked, sent.with_default_cycles()) and identical(made, recorded)
     }
   }
 
-  found = investigate(request, proposed) catch e {
+  // This is refused at once, like a field that can't be read.
+  _ = sent.pumping() catch e { fail bad_request_for(e) }
+
+  found = investigate(request, sent.with_default_cycles()) catch e {
     // Failing inside the write lets a repeat of a check that was stored get its first reply.
     return database.write(request, caller, (_, _) => fail e)
   }
@@ -180,14 +184,32 @@ fn predict_or_refuse(proposed: Proposal, terms: Policy, answer: registry.Answer)
 
   prediction.predict(proposed, terms, answer.wells) catch e {
     match e {
+      BadPumping(fault) => fail bad_request_for(fault)
       BadLayout(layout) => fail refusal_of(layout)
       TooManyImages(_) => fail error.new(
         422,
         "The boundaries are so close together, for this duration, that there are too many image wells to sum.",
         code: "too_many_images",
       )
+      ScheduleTooLarge(_) => fail error.new(
+        422,
+        "The schedule has too many days or changes of rate to work out, for these boundaries and this many neighbors.",
+        code: "schedule_too_large",
+      )
     }
   }
+}
+
+fn bad_request_for(fault: BadPumping) -> error.Error {
+  reason: error.Sentence = match fault {
+    :no_rate | :no_duration => "is needed, unless there's a schedule"
+    :rate_beside_schedule | :duration_beside_schedule => "can't be sent with a schedule"
+    :cycles_without_schedule => "can only be sent with a schedule"
+    :too_many_days => "must last at most {schedule.max_days} days"
+    :too_many_cycles => "make the schedule last over {schedule.max_days} days"
+  }
+
+  error.with_field(error.bad_request(reason), fault.field)
 }
 
 fn refusal_of(layout: BadLayout) -> error.Error {

@@ -17,7 +17,7 @@ import ./model
 import ./plane { Location }
 import ./prediction { Neighbor }
 import ./proposal { Proposal }
-import ./samples { line, sample_proposal, wedge }
+import ./samples { line, sample_proposal, scheduled, wedge }
 
 const three_wells = """
   \{"total": 3, "wells": [
@@ -307,6 +307,114 @@ test "wells outside a valley don't stop a check of the one that's in it" {
 
     // This is the strip's steady state, from its closed form.
     expect reply.json_at("neighbors.0.drawdown_m").starts_with("0.076157938")
+  })
+}
+
+fn check_two_wells(proposed: Proposal) -> Reply {
+  Peers.answer_with(two_wells)
+  signed_in("ann").post("/checks", json.encode(proposed))
+}
+
+// A neighbor's drawdown, its worst day, its days over the limit and the first of those.
+fn figures_of(reply: Reply, index: Int) -> (Text, Int?, Int?, Int?) {
+  found = json.decode<Neighbor>(reply.json_at("neighbors.{index}"))
+  expect found.is_over_limit == (found.days_over_limit != 0)
+  (found.drawdown_m.to_fixed(4), found.worst_day, found.days_over_limit, found.first_day_over_limit)
+}
+
+test "a schedule is judged on each neighbor's worst day, and reads the same after a restart" {
+  with_server(() => {
+    reply = check_two_wells(scheduled([(100, 2500.0)]))
+    expect_verdict(reply, "over_limit")
+    expect figures_of(reply, 0) == ("6.8701", 100, 108, 1)
+    expect figures_of(reply, 1) == ("4.3105", 100, 103, 6)
+    expect reply.json_at("proposal.schedule") == `[{"days":100,"rate_m3_per_day":2500}]`
+    expect reply.int_at("proposal.cycles") == 1
+    expect not reply.contains("duration_days") and reply.body.count("rate_m3_per_day") == 1
+
+    power_loss()
+    start([])
+    expect_verdict(reply, "over_limit")
+  })
+}
+
+fn submit_pumping(fields: Str) -> Reply {
+  ground = `"well":{"x":0,"y":0},"transmissivity_m2_per_day":250,"storage":0.001`
+  signed_in("ann").post("/checks", "\{{ground}{if fields.is_empty() { "" } else { "," }}{fields}}")
+}
+
+fn schedule_of(periods: [Str]) -> Text { "\"schedule\":[{periods.join(",")}]" }
+
+test "bad pumping is refused by name, before the registry is asked" {
+  with_server(() => {
+    day = `{"days":1,"rate_m3_per_day":5}`
+    good = schedule_of([day])
+    steady = `"rate_m3_per_day":5,"duration_days":1`
+    cases: List<(Text, Text)> = [
+      (schedule_of([]), "schedule"),
+      (schedule_of(List.filled(601, day)), "schedule"),
+      (schedule_of([`{"days":0,"rate_m3_per_day":5}`]), "schedule[0].days"),
+      (schedule_of([day, `{"days":1.5,"rate_m3_per_day":5}`]), "schedule[1].days"),
+      (schedule_of([`{"days":9223372036854775807,"rate_m3_per_day":5}`]), "schedule[0].days"),
+      (schedule_of([`{"rate_m3_per_day":5}`]), "schedule[0].days"),
+      (schedule_of([`{"days":1,"rate_m3_per_day":-1}`]), "schedule[0].rate_m3_per_day"),
+      (schedule_of([`{"days":1,"rate_m3_per_day":1000000001}`]), "schedule[0].rate_m3_per_day"),
+      (schedule_of([`{"days":1}`]), "schedule[0].rate_m3_per_day"),
+      (schedule_of([`{"days":1,"rate_m3_per_day":5,"hours":8}`]), "schedule[0].hours"),
+      (schedule_of([day, `{"days":36500,"rate_m3_per_day":0}`]), "schedule"),
+      (schedule_of([`{"days":366,"rate_m3_per_day":5}`]) + `,"cycles":100`, "cycles"),
+      (good + `,"cycles":0`, "cycles"),
+      (good + `,"cycles":101`, "cycles"),
+      (good + `,"cycles":1.5`, "cycles"),
+      (good + `,"cycles":null`, "cycles"),
+      (good + `,"duration_days":1`, "duration_days"),
+      (good + `,"rate_m3_per_day":5`, "rate_m3_per_day"),
+      (good + `,"rate_m3_per_day":null`, "rate_m3_per_day"),
+      (steady + `,"cycles":1`, "cycles"),
+      (steady + `,"schedule":null`, "schedule"),
+      (`"rate_m3_per_day":5`, "duration_days"),
+      (`"duration_days":1`, "rate_m3_per_day"),
+      ("", "rate_m3_per_day"),
+    ]
+
+    for (fields, at_fault) in cases {
+      reply = submit_pumping(fields)
+      expect reply.status() == 400 and reply.text_at("field") == at_fault
+      expect reply.text_at("message").starts_with("{at_fault}: ")
+    }
+
+    expect Peers.asked_at.is_empty() and stored_count() == 0
+  })
+}
+
+test "each end of a schedule's ranges is accepted" {
+  with_server(() => {
+    for fields in [
+      schedule_of(List.filled(600, `{"days":1,"rate_m3_per_day":1e9}`)),
+      schedule_of([`{"days":36500,"rate_m3_per_day":0}`]) + `,"cycles":1`,
+      schedule_of([`{"days":365.0,"rate_m3_per_day":5}`]) + `,"cycles":100`,
+    ] {
+      expect submit_pumping(fields).status() == 201
+    }
+  })
+}
+
+test "a schedule that's refused with 422 stores nothing" {
+  with_server(() => {
+    season = scheduled([(100, 2500.0)])
+    askew = [line(:barrier, 300.0, 0.0, 0.0), line(:barrier, 0.0, 600.0, 88.0)]
+    unsupported = check_two_wells(Proposal { ..season, boundaries: askew })
+    expect unsupported.status() == 422 and unsupported.text_at("error") == "unsupported_boundaries"
+    expect Peers.asked_at.is_empty()
+
+    // W-17 is in both of these strips.
+    for (y, code) in [(5.0, "schedule_too_large"), (0.25, "too_many_images")] {
+      strip = [line(:barrier, 0.0, y, 90.0), line(:barrier, 0.0, -y, 90.0)]
+      reply = check_two_wells(Proposal { ..season, boundaries: strip })
+      expect reply.status() == 422 and reply.text_at("error") == code
+    }
+
+    expect stored_count() == 0
   })
 }
 
@@ -889,6 +997,7 @@ fn set_up_customer(name: Str) -> Customer {
   applicant = signed_in(name)
   Peers.answer_with(three_wells.replace("near", name))  // A leak is recognized by this name.
   expect submit(applicant).status() == 201
+  expect applicant.post("/checks", json.encode(scheduled([(5, 100.0)], 2))).status() == 201
   Peers.answer_with(three_wells)
   Customer {
     people: [applicant],

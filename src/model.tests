@@ -86,7 +86,7 @@ pub fn expect_as_modeled(neighbors: [Neighbor], site: Site) {
   nearby = wells.filter(well => apart(place_of(well), proposal.well) <= terms.radius_m)
   expect neighbors.map(neighbor => neighbor.well) == nearby
 
-  sources = sources_of(proposal, proposal.duration_days, terms.radius_m)
+  sources = sources_of(proposal, steady(proposal.duration_days), terms.radius_m)
   for neighbor in neighbors {
     at = place_of(neighbor.well)
     is_beyond = is_shielded(at, proposal)
@@ -102,9 +102,9 @@ pub fn expect_as_modeled(neighbors: [Neighbor], site: Site) {
   }
 }
 
-// Returns a site and a schedule for it. The cone takes until the last judged day to grow about as
+// Returns a site with a schedule. The cone takes until the last judged day to grow about as
 // wide as the site's steady one, and there are only a few wells, so that the model is quick enough.
-pub fn scheduled_site_from(seed: u64) -> (Site, List<Period>, Int) {
+pub fn scheduled_site_from(seed: u64) -> Site {
   Site { proposal, terms, wells } = site_from(seed)
   var rng = random.new(~seed)
   transmissivity = between(edit rng, 0.1, 10.0)
@@ -114,26 +114,25 @@ pub fn scheduled_site_from(seed: u64) -> (Site, List<Period>, Int) {
   })
 
   storage = 4.0 * transmissivity * 5000.0 / between(edit rng, 500.0, 900.0).powi(2)
-  slowed = Proposal { ..proposal, transmissivity_m2_per_day: transmissivity, storage }
+  slowed = Proposal {
+    well: proposal.well,
+    schedule: periods,
+    cycles: 1 + rng.below(3),
+    transmissivity_m2_per_day: transmissivity,
+    storage,
+    boundaries: proposal.boundaries,
+  }
+
   strict = Policy { ..terms, limit_m: terms.limit_m / 4.0 }
-  (
-    Site { proposal: slowed, terms: strict, wells: copy wells.first_items(3) },
-    periods,
-    1 + rng.below(3),
-  )
+  Site { proposal: slowed, terms: strict, wells: copy wells.first_items(3) }
 }
 
-pub fn expect_schedule_as_modeled(
-  neighbors: [Neighbor],
-  site: Site,
-  periods: [Period],
-  cycles: Int,
-) {
+pub fn expect_schedule_as_modeled(neighbors: [Neighbor], site: Site) {
   Site { proposal, terms, wells } = site
   nearby = wells.filter(well => apart(place_of(well), proposal.well) <= terms.radius_m)
   expect neighbors.map(neighbor => neighbor.well) == nearby
 
-  runs = runs_of(periods, cycles)
+  runs = runs_of(proposal.schedule else panic("it has no schedule"), proposal.cycles else 1)
   last_day = if runs.last() is some(run) { run.until + 3650 } else { 0 }
   sources = sources_of(proposal, F64(max(last_day, 1)), terms.radius_m)
   for neighbor in neighbors {
@@ -227,7 +226,7 @@ fn growth_of_w(a: F64, t: F64) -> F64 {
 pub fn verdict_at(site: Site) -> Text {
   Site { proposal, terms, wells } = site
   places = wells.map(place_of).filter(at => apart(at, proposal.well) <= terms.radius_m)
-  sources = sources_of(proposal, proposal.duration_days, terms.radius_m)
+  sources = sources_of(proposal, steady(proposal.duration_days), terms.radius_m)
   exposed = places.filter(at => not is_shielded(at, proposal))
   if exposed.any(at => drawdown_at(at, sources, proposal) > terms.limit_m) { return "over_limit" }
   if places.any(at => drawdown_from_well_alone(at, proposal) > terms.limit_m) {
@@ -236,6 +235,8 @@ pub fn verdict_at(site: Site) -> Text {
 
   "within_limit"
 }
+
+fn steady(field: F64?) -> F64 { field else panic("the proposal isn't a steady one") }
 
 fn is_shielded(at: Location, proposal: Proposal) -> Bool {
   proposal.boundaries.any(line => right_of(line, at) * right_of(line, proposal.well) < 0.0)
@@ -282,13 +283,13 @@ fn sources_of(proposal: Proposal, days: F64, radius_m: F64) -> List<Source> {
 }
 
 fn drawdown_at(at: Location, sources: [Source], proposal: Proposal) -> F64 {
+  (rate, days) = (steady(proposal.rate_m3_per_day), steady(proposal.duration_days))
   var total = 0.0
   for source in sources {
-    total += source.sign
-      * well_integral(u_at(max(apart(at, source.at), 0.1), proposal, proposal.duration_days))
+    total += source.sign * well_integral(u_at(max(apart(at, source.at), 0.1), proposal, days))
   }
 
-  total * proposal.rate_m3_per_day / (4.0 * pi * proposal.transmissivity_m2_per_day)
+  total * rate / (4.0 * pi * proposal.transmissivity_m2_per_day)
 }
 
 // W(u) is the integral of exp(-u eˢ) for s from 0 on. This is Simpson's rule, up to u eˢ = 40.

@@ -33,7 +33,10 @@ pub data Neighbor is Json {
 
 // The neighbors are in the registry's order.
 pub fn predict(proposed: Proposal, terms: Policy, wells: [Well]) -> List<Neighbor> {
-  predict_steady(proposed.ground(), proposed.pumping(), terms, wells)
+  match proposed.pumping() {
+    :steady(pumping) => predict_steady(proposed.ground(), pumping, terms, wells)
+    :scheduled(timeline) => predict_scheduled(proposed.ground(), timeline, terms, wells)
+  }
 }
 
 fn predict_steady(ground: Ground, pumping: Steady, terms: Policy, wells: [Well]) -> List<Neighbor> {

@@ -1,6 +1,6 @@
 import ./aquifer { Boundary, Kind }
 import ./model
-import ./samples { is_close, line, sample_proposal, sample_terms, timeline_of }
+import ./samples { is_close, line, periods_of, sample_proposal, sample_terms, timeline_of }
 
 fn well_at(x: F64, y: F64) -> Well { Well { id: "{x},{y}", x, y } }
 
@@ -46,10 +46,14 @@ test "a drawdown that equals the limit isn't over it" {
   }
 }
 
-test "no pumping, or no time, gives no drawdown" (any_proposal: Proposal) {
+test "no pumping, or no time, gives no drawdown" (ground: Ground, pumping: Steady) {
+  Ground { well, transmissivity_m2_per_day, storage, boundaries } = ground
+  Steady { rate_m3_per_day, duration_days } = pumping
+  unpumped = Proposal { well, transmissivity_m2_per_day, storage, boundaries }
   for idle in [
-    Proposal { ..any_proposal, rate_m3_per_day: 0.0 },
-    Proposal { ..any_proposal, duration_days: 0.0 },
+    Proposal { ..unpumped, rate_m3_per_day: 0.0, duration_days },
+    Proposal { ..unpumped, rate_m3_per_day, duration_days: 0.0 },
+    Proposal { ..unpumped, schedule: periods_of([(365, 0.0)]), cycles: 100 },
   ] {
     found = neighbor_at(idle, idle.well.x, idle.well.y) catch _ {
       expect not idle.boundaries.is_empty()  // Most generated boundaries can't be modeled.
@@ -99,10 +103,8 @@ test "at any site, the prediction is the plain model's" (seed: u64) {
 }
 
 test "at any site, a schedule's prediction is the plain model's" (seed: u64) {
-  (site, periods, cycles) = model.scheduled_site_from(seed)
-  timeline = Timeline.of(periods, cycles) else panic("it's short enough")
-  neighbors = predict_scheduled(site.proposal.ground(), timeline, site.terms, site.wells)
-  model.expect_schedule_as_modeled(neighbors, site, periods, cycles)
+  site = model.scheduled_site_from(seed)
+  model.expect_schedule_as_modeled(predict(site.proposal, site.terms, site.wells), site)
 }
 
 type Season = Int where 1 <= it <= 400
@@ -112,7 +114,7 @@ test "a schedule of one period never looks better than the steady proposal" (
   seed: u64,
   days: Season,
 ) {
-  (site, _, _) = model.scheduled_site_from(seed)
+  site = model.scheduled_site_from(seed)
   ground = site.proposal.ground()
   pumping = Steady { rate_m3_per_day: 100.0, duration_days: F64(days) }
   scheduled = predict_scheduled(ground, timeline_of([(days, 100.0)]), site.terms, site.wells)

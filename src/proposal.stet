@@ -3,19 +3,30 @@
 import json { Json }
 import ./aquifer { Boundary }
 import ./plane { Location }
+import ./schedule { Cycles, Periods, Timeline }
 
 pub type Rate = F64 where 0.0 <= it <= 1e9
 pub type Days = F64 where 0.0 <= it <= 1e6
 pub type Transmissivity = F64 where 1e-6 <= it <= 1e8
 pub type Storage = F64 where 1e-9 <= it <= 1.0
 
-pub data Proposal is Json {
+// It needs either a steady rate and its duration, or a schedule. `pumping` says which it has.
+pub data Proposal {
   well: Location,
-  rate_m3_per_day: Rate,
-  duration_days: Days,
+  rate_m3_per_day: Rate? = none,
+  duration_days: Days? = none,
+  schedule: Periods? = none,
+  cycles: Cycles? = none,
   transmissivity_m2_per_day: Transmissivity,
   storage: Storage,
   boundaries: List<Boundary> = [],
+}
+
+pub Proposal is Json { null_is_none = false }
+
+// A schedule runs once unless it says otherwise, and its check shows that.
+pub fn Proposal.with_default_cycles(self) -> Proposal {
+  Proposal { ..self, cycles: if @schedule is none { @cycles } else { some(@cycles else 1) } }
 }
 
 pub fn Proposal.without_boundaries(self) -> Proposal { Proposal { ..self, boundaries: [] } }
@@ -37,6 +48,32 @@ pub fn Proposal.ground(self) -> Ground {
 
 pub data Steady { rate_m3_per_day: Rate, duration_days: Days }
 
-pub fn Proposal.pumping(self) -> Steady {
-  Steady { rate_m3_per_day: @rate_m3_per_day, duration_days: @duration_days }
+pub type Pumping = steady(Steady) | scheduled(Timeline)
+
+pub table BadPumping       | field: Str {
+  no_rate                  | "rate_m3_per_day"
+  no_duration              | "duration_days"
+  rate_beside_schedule     | "rate_m3_per_day"
+  duration_beside_schedule | "duration_days"
+  cycles_without_schedule  | "cycles"
+  too_many_days            | "schedule"
+  too_many_cycles          | "cycles"
+}
+
+pub fn Proposal.pumping(self) -> Pumping {
+  periods = @schedule else {
+    if @cycles is not none { fail BadPumping.cycles_without_schedule }
+    rate_m3_per_day = @rate_m3_per_day else fail BadPumping.no_rate
+    duration_days = @duration_days else fail BadPumping.no_duration
+    return :steady(Steady { rate_m3_per_day, duration_days })
+  }
+
+  if @rate_m3_per_day is not none { fail BadPumping.rate_beside_schedule }
+  if @duration_days is not none { fail BadPumping.duration_beside_schedule }
+  if Timeline.of(periods, @cycles else 1) is some(timeline) { return :scheduled(timeline) }
+  fail if Timeline.of(periods, 1) is none {
+    BadPumping.too_many_days
+  } else {
+    BadPumping.too_many_cycles
+  }
 }

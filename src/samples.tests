@@ -3,7 +3,7 @@ import ./aquifer { Boundary, Kind }
 import ./plane { Location }
 import ./policy { Policy }
 import ./proposal { Proposal }
-import ./schedule { Period, Periods, Timeline }
+import ./schedule { Cycles, Period, Periods, Timeline }
 
 pub const origin = Location { x: 0.0, y: 0.0 }
 pub const sample_terms = Policy { radius_m: 1000.0, limit_m: 2.0 }
@@ -42,6 +42,17 @@ pub fn is_close(actual: F64, expected: F64) -> Bool {
 // Each pair is a period's days and its rate.
 pub fn periods_of(pairs: [(Int, F64)]) -> Periods {
   pairs.map(((days, rate_m3_per_day)) => Period { days, rate_m3_per_day })
+}
+
+// The sample proposal, with a schedule in place of its steady rate.
+pub fn scheduled(pairs: [(Int, F64)], cycles: Cycles? = none) -> Proposal {
+  Proposal {
+    ..sample_proposal(),
+    rate_m3_per_day: none,
+    duration_days: none,
+    schedule: periods_of(pairs),
+    cycles,
+  }
 }
 
 pub fn timeline_of(pairs: [(Int, F64)], cycles: Int = 1) -> Timeline {

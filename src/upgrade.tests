@@ -6,14 +6,24 @@ import server/saved_state { Tx }
 import server/saved_state_disk
 import server/scenarios { as_user, peer_address, start }
 import server/store
+import ./aquifer { Boundary }
 import ./main
+import ./plane { Location }
 import ./policy { Policy }
-import ./proposal { Proposal }
 import ./registry { Well }
-import ./samples { line, sample_proposal, sample_terms }
+import ./samples { line, origin, sample_terms }
 import ./state { Receipt }
 
-// The stored types, from before a neighbor had `drawdown_without_boundaries_m`.
+// The stored types, from before there were schedules or `drawdown_without_boundaries_m`.
+data OldProposal is Json {
+  well: Location,
+  rate_m3_per_day: F64,
+  duration_days: F64,
+  transmissivity_m2_per_day: F64,
+  storage: F64,
+  boundaries: List<Boundary> = [],
+}
+
 data OldNeighbor is Json {
   well: Well,
   distance_m: F64,
@@ -24,7 +34,7 @@ data OldNeighbor is Json {
 
 data OldCheck {
   created_at: Moment,
-  proposal: Proposal,
+  proposal: OldProposal,
   policy: Policy,
   registry_response: Receipt,
   neighbors: List<OldNeighbor>,
@@ -44,9 +54,12 @@ fn check_between_barriers() -> OldCheck {
   wells = [Well { id: "W-17", x: 100.0, y: 0.0 }, Well { id: "W-23", x: -300.0, y: 400.0 }]
   OldCheck {
     created_at: Moment.epoch(),
-    proposal: Proposal {
-      ..sample_proposal(),
+    proposal: OldProposal {
+      well: origin,
       rate_m3_per_day: 2500.0,
+      duration_days: 100.0,
+      transmissivity_m2_per_day: 250.0,
+      storage: 0.001,
       boundaries: [line(:barrier, 50.0, 0.0, 0.0), line(:barrier, -50.0, 0.0, 0.0)],
     },
     policy: sample_terms,
@@ -90,6 +103,7 @@ test "a check from before needs_review keeps its verdict, and gains no field" wi
     ann = as_user("ann").with_header("authorization", "Bearer {token}")
     reply = ann.get("/checks/old")
     expect reply.text_at("verdict") == "within_limit"
+    expect reply.json_at("proposal") == json.encode(check_between_barriers().proposal)
     expect reply.json_at("neighbors") == json.encode(check_between_barriers().neighbors)
     expect ann.get("/checks").text_at("checks.0.verdict") == "within_limit"
   })
