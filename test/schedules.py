@@ -1,0 +1,113 @@
+#!/usr/bin/env python3
+"""Runs the built server on the schedules that are too much work for a scene."""
+import http.server
+import json
+import os
+import subprocess
+import threading
+import time
+import urllib.error
+import urllib.request
+
+TOKEN = "0123456789abcdef-ann"
+
+
+class Registry(http.server.BaseHTTPRequestHandler):
+    wells = []
+
+    def do_GET(self):
+        body = json.dumps({"total": len(Registry.wells), "wells": Registry.wells}).encode()
+        self.send_response(200)
+        self.send_header("content-length", str(len(body)))
+        self.end_headers()
+        self.wfile.write(body)
+
+    def log_message(self, *_):
+        pass
+
+
+def start_server(registry_port):
+    settings = {
+        "APPLICANT_TOKENS": f"ann:{TOKEN}",
+        "REGISTRY_URL": f"http://127.0.0.1:{registry_port}",
+        "RADIUS_M": "1000",
+        "DRAWDOWN_LIMIT_M": "2",
+    }
+    server = subprocess.Popen([os.environ["PROGRAM"]], env=os.environ | settings, stdout=subprocess.PIPE)
+    assert server.stdout.readline(), "the server didn't start"
+    return server
+
+
+def at_x(x, kind="barrier"):
+    return {"kind": kind, "through": {"x": x, "y": 0}, "bearing_deg": 0}
+
+
+def at_y(y):
+    return {"kind": "barrier", "through": {"x": 0, "y": y}, "bearing_deg": 90}
+
+
+def submit(periods, cycles, well_count, boundaries=(), expected=201):
+    """Each period is its days and its rate. The first two wells are W-17 and W-23."""
+    Registry.wells = [{"id": "W-17", "x": 100, "y": 0}, {"id": "W-23", "x": -300, "y": 400}]
+    Registry.wells += [{"id": str(i), "x": 1 + i % 250, "y": 10} for i in range(well_count - 2)]
+    proposal = {
+        "well": {"x": 0, "y": 0},
+        "schedule": [{"days": days, "rate_m3_per_day": rate} for days, rate in periods],
+        "cycles": cycles,
+        "transmissivity_m2_per_day": 250,
+        "storage": 0.1,
+        "boundaries": boundaries,
+    }
+    headers = {"authorization": f"Bearer {TOKEN}", "content-type": "application/json"}
+    request = urllib.request.Request(os.environ["URL"] + "/checks", json.dumps(proposal, indent=4).encode(), headers)
+    began = time.monotonic()
+    try:
+        reply = urllib.request.urlopen(request, timeout=90)
+    except urllib.error.HTTPError as refusal:
+        reply = refusal
+    text = reply.read()
+    print(f"{len(periods)} periods, {well_count} wells: {reply.status}, {time.monotonic() - began:.2f} s")
+    assert reply.status == expected, text[:300]
+    check = json.loads(text)
+    assert reply.status != 201 or len(check["neighbors"]) == well_count
+    return check
+
+
+def expect(check, index, **figures):
+    neighbor = check["neighbors"][index]
+    assert all(abs(neighbor[name] - value) <= 0.0001 for name, value in figures.items()), neighbor
+
+
+def sealed_basin_never_recovers():
+    check = submit([(100, 2500)], 1, 2, [at_x(300), at_x(-600), at_y(600), at_y(-600)])
+    assert check["verdict"] == "over_limit"
+    expect(check, 0, drawdown_m=4.4392, worst_day=100, days_over_limit=3732, first_day_over_limit=19)
+    expect(check, 1, drawdown_m=2.3148, days_over_limit=3636, first_day_over_limit=115)
+    expect(check, 0, drawdown_without_boundaries_m=3.2133)
+    expect(check, 1, drawdown_without_boundaries_m=0.8712)
+
+
+def thirty_years_by_the_month():
+    months = [(30, 100 * month) for month in range(1, 13)]
+    check = submit(months, 30, 200)
+    expect(check, 0, drawdown_m=2.4509, worst_day=10800, first_day_over_limit=1431)
+    expect(check, 1, drawdown_m=1.2869, worst_day=10807)
+
+    check = submit(months, 30, 200, [at_x(300), at_y(600)])
+    expect(check, 0, drawdown_m=5.2549, worst_day=10800)
+    expect(check, 1, drawdown_m=3.9157, worst_day=10811)
+
+    check = submit(months, 30, 50, [at_x(300), at_x(-600, "recharge")])
+    expect(check, 0, drawdown_m=2.1212, days_over_limit=744, first_day_over_limit=343)
+    expect(check, 0, drawdown_without_boundaries_m=2.4509)
+    expect(check, 1, drawdown_m=0.5064, drawdown_without_boundaries_m=1.2869)
+
+
+registry = http.server.ThreadingHTTPServer(("127.0.0.1", 0), Registry)
+threading.Thread(target=registry.serve_forever, daemon=True).start()
+server = start_server(registry.server_port)
+try:
+    sealed_basin_never_recovers()
+    thirty_years_by_the_month()
+finally:
+    server.kill()
