@@ -3,7 +3,7 @@ import ./aquifer { well_radius_m }
 import ./cone { Cone, Finite }
 import ./plane { Offset }
 import ./proposal { Ground, Steady, Transmissivity }
-import ./theis
+import ./theis { lanes }
 
 // The last day's cone has every image that an earlier day needs. Both lists start at day 0. A
 // closed basin's spread stops growing, so `spreads_m2` ends there, and its last serves from then
@@ -42,13 +42,29 @@ pub fn Growth.falls_at(self, at: Offset) -> List<Finite> {
   for well in @last_cone.wells {
     gap = at.minus(well.at)
     squared_m2 = max(gap.dot(gap), well_radius_m * well_radius_m)
-    for day, spread_m2 in @spreads_m2 {
-      sums[day] += F64(well.sign) * theis.well_function(squared_m2 / spread_m2)
-    }
+    add_well(edit sums, F64(well.sign), squared_m2, @spreads_m2)
   }
 
   List.filled_by(@even_falls.size, day => {
     total = sums[min(day, sums.size - 1)] + @even_falls[day]
     Finite(if total < 0.0 { 0.0 } else { total })
   })
+}
+
+// Adds one well's ±W(u) to each day's sum.
+simd fn add_well(edit sums: [F64], sign: F64, squared_m2: F64, spreads_m2: [F64]) {
+  require sums.size == spreads_m2.size
+
+  var day = 0
+  while day + lanes <= sums.size {
+    var us = [0.0; lanes]
+    for i in 0..lanes { us[i] = squared_m2 / spreads_m2[day + i] }
+    values = theis.well_functions(us)
+    for i in 0..lanes { sums[day + i] += sign * values[i] }
+    day += lanes
+  }
+
+  for rest in day..sums.size {
+    sums[rest] += sign * theis.well_function(squared_m2 / spreads_m2[rest])
+  }
 }

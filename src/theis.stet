@@ -15,6 +15,42 @@ pub fn well_function(u: F64) -> NotNegative {
   if u >= negligible_u { 0.0 } else if u > 2.0 { by_continued_fraction(u) } else { by_series(u) }
 }
 
+pub const lanes = 16
+
+// The well function of several values at once. Each level of a continued fraction has to wait for
+// the last one's division, so it's far quicker to work on them side by side.
+pub simd fn well_functions(us: [F64; lanes]) -> [F64; lanes] {
+  var levels = [0.0; lanes], deepest = 0
+  for i in 0..lanes {
+    if 2.0 < us[i] < negligible_u {
+      needed = levels_for(us[i])
+      levels[i] = F64(needed)
+      deepest = max(deepest, needed)
+    }
+  }
+
+  var tails = [0.0; lanes]
+  for level in reverse 1..=deepest {
+    k = F64(level)
+    for i in 0..lanes {
+      tail = k * k / (us[i] + 2.0 * k + 1.0 - tails[i])
+      tails[i] = if k <= levels[i] { tail } else { 0.0 }
+    }
+  }
+
+  var values = [0.0; lanes]
+  for i in 0..lanes {
+    u = us[i]
+    values[i] = if 2.0 < u < negligible_u {
+      (-u).exp() / (u + 1.0 - tails[i])
+    } else {
+      well_function(u)
+    }
+  }
+
+  values
+}
+
 // W(u) for claims, to which it's none where `well_function` would panic.
 pub fn known_value(u: F64) -> NotNegative? { well_function(u) }
 
@@ -32,12 +68,13 @@ fn by_series(u: F64) -> F64 {
 
 // e⁻ᵘ / (u + 1 - 1²/(u + 3 - 2²/(u + 5 - …))), which needs more levels the smaller u is.
 fn by_continued_fraction(u: F64) -> F64 {
-  levels = 5 + ((100.0 / u).to_int() else panic("u is over 2"))
   var tail = 0.0
-  for level in reverse 1..=levels {
+  for level in reverse 1..=levels_for(u) {
     k = F64(level)
     tail = k * k / (u + 2.0 * k + 1.0 - tail)
   }
 
   (-u).exp() / (u + 1.0 - tail)
 }
+
+fn levels_for(u: F64) -> Int { 5 + ((100.0 / u).to_int() else panic("u is over 2")) }

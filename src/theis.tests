@@ -1,3 +1,6 @@
+import arrays
+import random
+
 // The expected values were summed from the series in 120-digit decimals.
 test "the well function is right to 13 digits" {
   for (u, expected) in [
@@ -30,4 +33,18 @@ type Argument = F64 where 1e-12 <= it <= 29.0
 test "the well function lies between its known bounds" (u: Argument) {
   scaled = u.exp() * well_function(u)
   expect 0.5 * (1.0 + 2.0 / u).ln() < scaled < (1.0 + 1.0 / u).ln()
+}
+
+test "side by side, each value is the same to the last bit" (seed: u64) {
+  var rng = random.new(seed), us = [0.0; lanes]
+  for i in 0..lanes {
+    edges = [1e-25, 2.0, 2.0000000000000004, 25.0, negligible_u, F64.infinity()]
+    us[i] = if rng.below(4) == 0 {
+      edges[rng.below(edges.size)]
+    } else {
+      0.01 + 35.0 * rng.float().powi(2)
+    }
+  }
+
+  expect well_functions(us) == arrays.map(us, well_function)
 }
