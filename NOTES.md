@@ -27,7 +27,7 @@ Rules 1 to 9 hold for a schedule as they do for a steady proposal.
 - Inputs range over: coordinates ±1e8 m, rate 0 to 1e9 m³/day (so no injection), duration 0 to 1e6 days, transmissivity 1e-6 to 1e8 m²/day, storage 1e-9 to 1, and bearing 0° to 360°. An angle has to be right to nine decimals.
 - A well's effect counts as zero where u ≥ 30. A check is refused if it needs over a million images, or if images times neighbors is over 100 million, not counting neighbors beyond a boundary. A well that doesn't pump, or has no neighbor on its side of the boundaries, needs no images, though its boundaries still have to be ones that can be modeled.
 - For a schedule, those limits on images apply to the time from its first pumping to its last judged day, and are tested before its work is.
-- A schedule is `schedule_too_large` if its work is over 30 billion steps. Each neighbor takes one series of days without boundaries, and a second if there are boundaries and it isn't beyond one. A series takes:
+- A schedule is `schedule_too_large` if its work is over 25 billion steps. Each neighbor takes one series of days without boundaries, and a second if there are boundaries and it isn't beyond one. A series takes:
   - 200 steps for each well or image on each day since the first pumping, but for no day after a closed basin's cone has stopped changing shape
   - 1 step for each change of rate on each later day, or 50 if the change is under 1e-200 m³/day, since processors are slow with such numbers
   - 20 steps for each judged day after day 0.

@@ -12,7 +12,7 @@ import ./registry { Well }
 import ./schedule { Timeline }
 
 // At their slowest, these take about as long as the largest steady check does.
-const max_schedule_steps = 30_000_000_000
+const max_schedule_steps = 25_000_000_000
 
 // A schedule is too much work. Leaving out days, images or neighbors could understate the drawdown.
 pub data ScheduleTooLarge {}

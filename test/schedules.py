@@ -103,11 +103,33 @@ def thirty_years_by_the_month():
     expect(check, 1, drawdown_m=0.5064, drawdown_without_boundaries_m=1.2869)
 
 
-registry = http.server.ThreadingHTTPServer(("127.0.0.1", 0), Registry)
-threading.Thread(target=registry.serve_forever, daemon=True).start()
-server = start_server(registry.server_port)
-try:
-    sealed_basin_never_recovers()
-    thirty_years_by_the_month()
-finally:
-    server.kill()
+# The rate changes on each of 36,500 days. slow/busiest.py sends this with the 30 wells that fit.
+BUSIEST = [(1, 100), (1, 0.5)] * 250, 73
+
+
+def largest_schedules():
+    """The numbers of wells come from the count of steps in NOTES.md."""
+    longest = [(36_500, 100)], 1
+    submit(*longest, 2816)
+    assert submit(*longest, 2817, expected=422)["error"] == "schedule_too_large"
+    submit(*BUSIEST, 2)
+    assert submit(*BUSIEST, 31, expected=422)["error"] == "schedule_too_large"
+
+    # The most wells, and the most periods with their longest numbers.
+    submit([(120, 1400)], 1, 10_000)
+    submit([(60, 1234.5678901234567 + i) for i in range(600)], 1, 2)
+
+
+def run(*checks):
+    registry = http.server.ThreadingHTTPServer(("127.0.0.1", 0), Registry)
+    threading.Thread(target=registry.serve_forever, daemon=True).start()
+    server = start_server(registry.server_port)
+    try:
+        for check in checks:
+            check()
+    finally:
+        server.kill()
+
+
+if __name__ == "__main__":
+    run(sealed_basin_never_recovers, thirty_years_by_the_month, largest_schedules)

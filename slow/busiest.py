@@ -1,0 +1,16 @@
+#!/usr/bin/env python3
+"""Sends the most changes of rate that are accepted, which take the gate's development build a minute.
+
+Run it after `stet build`, as PROGRAM=tmp/main slow/busiest.py.
+"""
+import os
+import sys
+import tempfile
+
+sys.path.insert(0, os.path.join(os.path.dirname(__file__), "..", "test"))
+import schedules
+
+with tempfile.TemporaryDirectory() as data:
+    port = os.environ.setdefault("PORT", "8080")
+    os.environ.update(DATA=data, URL=f"http://127.0.0.1:{port}")
+    schedules.run(lambda: schedules.submit(*schedules.BUSIEST, 30))
