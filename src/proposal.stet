@@ -26,6 +26,10 @@ pub Proposal is Json { null_is_none = false }
 
 // A schedule runs once unless it says otherwise, and its check shows that.
 pub fn Proposal.with_default_cycles(self) -> Proposal {
+  claim identical(Proposal { ..result, cycles: @cycles }, self)
+  claim result.cycles == @cycles
+    or (@schedule is not none and @cycles is none and result.cycles == 1)
+
   Proposal { ..self, cycles: if @schedule is none { @cycles } else { some(@cycles else 1) } }
 }
 
@@ -42,6 +46,11 @@ pub data Ground {
 pub fn Ground.without_boundaries(self) -> Ground { Ground { ..self, boundaries: [] } }
 
 pub fn Proposal.ground(self) -> Ground {
+  claim identical(
+    (result.well, result.transmissivity_m2_per_day, result.storage, result.boundaries),
+    (@well, @transmissivity_m2_per_day, @storage, @boundaries),
+  )
+
   Proposal { well, transmissivity_m2_per_day, storage, boundaries, .. } = self
   Ground { well, transmissivity_m2_per_day, storage, boundaries }
 }
@@ -61,6 +70,24 @@ pub table BadPumping       | field: Str {
 }
 
 pub fn Proposal.pumping(self) -> Pumping {
+  claim succeeds
+    == if @schedule is some(sent) {
+      @rate_m3_per_day is none
+        and @duration_days is none
+        and Timeline.of(sent, @cycles else 1) is not none
+    } else {
+      @rate_m3_per_day is not none and @duration_days is not none and @cycles is none
+    }
+
+  claim if succeeds and result is :steady(made) {
+    identical(@rate_m3_per_day, some(made.rate_m3_per_day))
+      and identical(@duration_days, some(made.duration_days))
+  }
+
+  claim if succeeds and result is :scheduled(made) {
+    @schedule is some(sent) and identical(Timeline.of(sent, @cycles else 1), some(made))
+  }
+
   periods = @schedule else {
     if @cycles is not none { fail BadPumping.cycles_without_schedule }
     rate_m3_per_day = @rate_m3_per_day else fail BadPumping.no_rate

@@ -20,26 +20,97 @@ pub data Change { day: Size, by_m3_per_day: F64 }
 // how they were cut into periods and cycles. `last_day` is the last that's judged.
 pub type Timeline { pub readonly changes: List<Change>, pub readonly last_day: Size }
   claim every change in @changes { change.day <= @last_day }
-  claim (@last_day == 0) == @changes.is_empty()
+  claim @last_day == if @changes.last() is some(stop) { stop.day + 3650 } else { 0 }
 
 // Returns none if all of the cycles together last too long.
 pub fn Timeline.of(periods: Periods, cycles: Cycles) -> Timeline? {
-  if periods.sum(period => Int(period.days)) * cycles > max_days { return none }
-  rates = periods.flat_map(period => List.filled(period.days, period.rate_m3_per_day))
-  Timeline.of_daily(List.filled_by(rates.size * cycles, day => rates[day % rates.size]))
-}
+  claim (result is none) == (length_of(periods) * cycles > 36_500)
+  claim if result is some(made) {
+    identical(made.changes, changes_before(periods, cycles, max_days + 1))
+  }
 
-// `rates[0]` is pumped from the end of day 0 to the end of day 1. After the last, the pump is off.
-fn Timeline.of_daily(rates: [Rate]) -> Timeline {
+  if periods.sum(period => Int(period.days)) * cycles > max_days { return none }
+  rates = daily_rates(periods)
   var changes = List<Change>(), before = 0.0
-  for day in 0..rates.size + 1 {
-    rate: F64 = rates.get(day) else 0.0
+  for day in 0..max_days + 1 {
+    invariant identical(before, rate_after(periods, cycles, day - 1))
+    invariant identical(changes, changes_before(periods, cycles, day))
+    invariant every change in changes { change.day < day }
+    invariant changes.last() is none
+      or every change in changes { change.day <= changes[changes.size - 1].day }
+
+    rate: F64 = if day < rates.size * cycles { rates[day % rates.size] } else { 0.0 }
     if rate != before { changes.push(Change { day, by_m3_per_day: rate - before }) }
     before = rate
   }
 
   last_day = if changes.last() is some(stop) { stop.day + days_after_pumping } else { 0 }
   Timeline { changes, last_day }
+}
+
+// The rate on each day of one cycle.
+fn daily_rates(periods: [Period]) -> List<Rate> {
+  claim result.size == length_of(periods)
+  claim every day, rate in result { identical(rate, rate_in(periods, day)) }
+
+  var rates = List<Rate>()
+  for done, period in periods {
+    invariant rates.size == length_of(periods[..done])
+    invariant every day, rate in rates { identical(rate, rate_in(periods[..done], day)) }
+
+    rates.grow_by(period.days, period.rate_m3_per_day)
+  }
+
+  rates
+}
+
+spec fn length_of(periods: [Period]) -> Int { periods.sum(period => Int(period.days)) }
+
+// The rate of the period that this day of a cycle falls in.
+spec fn rate_in(periods: [Period], day: Int) -> F64 {
+  last = periods.last() else return 0.0
+  earlier = periods[..periods.size - 1]
+  if day < length_of(earlier) { rate_in(earlier, day) } else { last.rate_m3_per_day }
+}
+
+// The rate from the end of this day to the end of the next.
+pub spec fn rate_after(periods: [Period], cycles: Int, day: Int) -> F64 {
+  length = length_of(periods)
+  if length > 0 and 0 <= day < length * cycles { rate_in(periods, day % length) } else { 0.0 }
+}
+
+// Each change of rate that comes before this day, in order.
+pub spec fn changes_before(periods: [Period], cycles: Int, end: Int) -> [Change] {
+  if not 0 < end <= max_days + 1 { return [] }
+  (before, rate) = (rate_after(periods, cycles, end - 2), rate_after(periods, cycles, end - 1))
+  earlier = changes_before(periods, cycles, end - 1)
+  if rate == before {
+    earlier
+  } else {
+    earlier + [Change { day: end - 1, by_m3_per_day: rate - before }]
+  }
+}
+
+pub proof fn cutting_changes_nothing(a: Periods, a_cycles: Cycles, b: Periods, b_cycles: Cycles) {
+  require every day: Int {
+    identical(rate_after(a, a_cycles, day), rate_after(b, b_cycles, day))
+  }
+
+  claim if Timeline.of(a, a_cycles) is some(first) and Timeline.of(b, b_cycles) is some(second) {
+    identical(first, second)
+  }
+
+  same_changes(a, a_cycles, b, b_cycles, max_days + 1)
+}
+
+proof fn same_changes(a: Periods, a_cycles: Cycles, b: Periods, b_cycles: Cycles, end: Int) {
+  require every day: Int {
+    identical(rate_after(a, a_cycles, day), rate_after(b, b_cycles, day))
+  }
+
+  claim identical(changes_before(a, a_cycles, end), changes_before(b, b_cycles, end))
+
+  if end > 0 { same_changes(a, a_cycles, b, b_cycles, end - 1) }
 }
 
 // The days from the first pumping to the last day that's judged.
