@@ -15,34 +15,47 @@ pub fn well_function(u: F64) -> NotNegative {
   if u >= negligible_u { 0.0 } else if u > 2.0 { by_continued_fraction(u) } else { by_series(u) }
 }
 
+type Levels = Int where 0 <= it <= 55
+
 pub const lanes = 16
 
 // The well function of several values at once. Each level of a continued fraction has to wait for
 // the last one's division, so it's far quicker to work on them side by side.
 pub simd fn well_functions(us: [F64; lanes]) -> [F64; lanes] {
-  var levels = [0.0; lanes], deepest = 0
+  claim every i in 0..lanes { identical(known_value(us[i]) else 0.0, result[i]) }
+
+  var levels = [Levels(0); lanes], deepest: Levels = 0
   for i in 0..lanes {
-    if 2.0 < us[i] < negligible_u {
-      needed = levels_for(us[i])
-      levels[i] = F64(needed)
-      deepest = max(deepest, needed)
+    invariant every j in 0..lanes { 0 <= levels[j] <= deepest }
+    invariant every j in 0..i {
+      if 2.0 < us[j] < negligible_u { levels[j] == levels_for(us[j]) }
     }
+
+    if 2.0 < us[i] < negligible_u { levels[i] = levels_for(us[i]) }
+    deepest = max(deepest, levels[i])
   }
 
   var tails = [0.0; lanes]
-  for level in reverse 1..=deepest {
+  for level in reverse 1..deepest + 1 {
+    invariant every j in 0..lanes { identical(tails[j], tail_from(us[j], level, levels[j])) }
+
     k = F64(level)
     for i in 0..lanes {
+      invariant every j in 0..i { identical(tails[j], tail_from(us[j], level, levels[j])) }
+      invariant every j in i..lanes { identical(tails[j], tail_from(us[j], level + 1, levels[j])) }
+
       tail = k * k / (us[i] + 2.0 * k + 1.0 - tails[i])
-      tails[i] = if k <= levels[i] { tail } else { 0.0 }
+      tails[i] = if level <= levels[i] { tail } else { 0.0 }
     }
   }
 
   var values = [0.0; lanes]
   for i in 0..lanes {
+    invariant every j in 0..i { identical(known_value(us[j]) else 0.0, values[j]) }
+
     u = us[i]
     values[i] = if 2.0 < u < negligible_u {
-      (-u).exp() / (u + 1.0 - tails[i])
+      NotNegative((-u).exp() / (u + 1.0 - tails[i]))
     } else {
       well_function(u)
     }
@@ -68,8 +81,15 @@ fn by_series(u: F64) -> F64 {
 
 // e⁻ᵘ / (u + 1 - 1²/(u + 3 - 2²/(u + 5 - …))), which needs more levels the smaller u is.
 fn by_continued_fraction(u: F64) -> F64 {
+  require u > 2.0
+  claim never panics
+  claim identical(result, (-u).exp() / (u + 1.0 - tail_from(u, 1, levels_for(u))))
+
+  levels = levels_for(u)
   var tail = 0.0
-  for level in reverse 1..=levels_for(u) {
+  for level in reverse 1..levels + 1 {
+    invariant identical(tail, tail_from(u, level, levels))
+
     k = F64(level)
     tail = k * k / (u + 2.0 * k + 1.0 - tail)
   }
@@ -77,4 +97,18 @@ fn by_continued_fraction(u: F64) -> F64 {
   (-u).exp() / (u + 1.0 - tail)
 }
 
-fn levels_for(u: F64) -> Int { 5 + ((100.0 / u).to_int() else panic("u is over 2")) }
+// The part of the continued fraction from this level down.
+spec fn tail_from(u: F64, level: Int, levels: Levels) -> F64 {
+  decreases levels + 1 - level
+
+  if not 1 <= level <= levels { return 0.0 }
+  k = F64(level)
+  k * k / (u + 2.0 * k + 1.0 - tail_from(u, level + 1, levels))
+}
+
+fn levels_for(u: F64) -> Levels {
+  require u > 2.0
+  claim never panics
+
+  5 + ((100.0 / u).to_int() else panic("u is over 2"))
+}
