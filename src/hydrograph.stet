@@ -3,19 +3,44 @@ import math { pi }
 import ./cone { Finite }
 import ./growth { Growth }
 import ./plane { Offset }
-import ./schedule { Timeline }
+import ./schedule { Change, Timeline }
 import ./theis { NotNegative }
 
 // On a plateau, rounding alone would pick the worst day, so a day this near the peak ties with it.
 const tie_m = 0.000001
 
+// The sum of each earlier change of rate, times the drawdown per unit for the time since.
+pub spec fn drawdown_on(day: Int, timeline: Timeline, cones: Growth, at: Offset) -> F64 {
+  if not cones.last_cone.area.contains(at) { return 0.0 }
+  total_m = sum_of(timeline.changes, day, cones, at)
+  if total_m < 0.0 { 0.0 } else { total_m }
+}
+
+spec fn sum_of(changes: [Change], day: Int, cones: Growth, at: Offset) -> F64 {
+  last = changes.last() else return 0.0
+  earlier_m = sum_of(changes[..changes.size - 1], day, cones, at)
+  if day < last.day { return earlier_m }
+  earlier_m
+    + last.by_m3_per_day / (4.0 * pi * cones.transmissivity) * cones.fall_on(day - last.day, at)
+}
+
 // The drawdown at the end of each judged day, from day 0. Each change of rate acts as a new well,
 // which starts on that day and never stops. `cones` has to cover the timeline's span.
 pub fn drawdowns_m(timeline: Timeline, cones: Growth, at: Offset) -> List<NotNegative> {
+  claim result.size == timeline.last_day + 1
+  claim every day, drawdown_m in result {
+    identical(drawdown_m, drawdown_on(day, timeline, cones, at))
+  }
+
   var totals_m = List.filled(timeline.last_day + 1, 0.0)
   if cones.last_cone.area.contains(at) {
     falls = cones.falls_at(at)
-    for change in timeline.changes {
+    for done, change in timeline.changes {
+      invariant totals_m.size == timeline.last_day + 1
+      invariant every day, total_m in totals_m {
+        identical(total_m, sum_of(timeline.changes[..done], day, cones, at))
+      }
+
       scale_m = change.by_m3_per_day / (4.0 * pi * cones.transmissivity)
       add_scaled(edit totals_m[change.day..], scale_m, falls[..totals_m.size - change.day])
     }
@@ -28,6 +53,9 @@ pub fn drawdowns_m(timeline: Timeline, cones: Growth, at: Offset) -> List<NotNeg
 
 simd fn add_scaled(edit totals_m: [F64], scale_m: F64, falls: [Finite]) {
   require falls.size == totals_m.size
+  claim every day, total_m in totals_m {
+    identical(total_m, (old totals_m)[day] + scale_m * falls[day])
+  }
 
   for day in 0..totals_m.size { totals_m[day] += scale_m * falls[day] }
 }
@@ -51,8 +79,19 @@ pub data Figures {
   first_day_over_limit: Size?,
 }
 
+pub spec fn Figures.are_of(self, daily_m: [NotNegative], limit_m: F64) -> Bool {
+  is_peak = (every drawdown_m in daily_m { drawdown_m <= @peak_m })
+    and any drawdown_m in daily_m { drawdown_m == @peak_m }
+  is_peak
+    and @worst_day == daily_m.find_where(drawdown_m => drawdown_m >= @peak_m - 0.000001)
+    and @days_over_limit == daily_m.count(drawdown_m => drawdown_m > limit_m)
+    and @first_day_over_limit == daily_m.find_where(drawdown_m => drawdown_m > limit_m)
+    and (@peak_m > limit_m) == (@days_over_limit > 0)
+}
+
 pub fn Figures.of(daily_m: [NotNegative], limit_m: F64) -> Figures {
   require not daily_m.is_empty()
+  claim result.are_of(daily_m, limit_m)
 
   var peak_m = daily_m[0]
   for drawdown_m in daily_m {
