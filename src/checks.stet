@@ -139,6 +139,7 @@ fn record(edit state: State, edit tx: Tx, found: Findings) -> CheckReply {
     }
   }
 
+  proof prediction.unbounded_as_shown(found.proposal, found.policy, found.answer.wells)
   id = tx.new_id()
   saved = Check {
     created_at: tx.now,

@@ -20,6 +20,7 @@ pub type Growth {
 // Whether this sums the well and its images in this ground, with Theis's spread on each of these
 // days. It doesn't say that every image is there, or what the numbers of a closed basin are.
 pub spec fn Growth.is_made_for(self, ground: Ground, days: Size) -> Bool {
+  opaque
   @last_cone.area.is_around(ground.well, ground.boundaries)
     and identical(@transmissivity, ground.transmissivity_m2_per_day)
     and (days == 0 or images.are_of(@last_cone.area, @last_cone.wells))
@@ -46,6 +47,7 @@ pub fn Growth.new(ground: Ground, days: Size, radius_m: F64, place_count: Size) 
   }
 
   claim if succeeds and place_count > 0 { result.is_made_for(ground, days) }
+  claim if succeeds and days == 0 { result.term_count() == 0 }
   claim (fails aquifer.BadLayout) == not aquifer.can_model(ground.well, ground.boundaries)
   claim if days == 0 or place_count == 0 or ground.boundaries.is_empty() {
     succeeds or fails aquifer.BadLayout

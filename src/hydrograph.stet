@@ -9,8 +9,12 @@ import ./theis { NotNegative }
 // On a plateau, rounding alone would pick the worst day, so a day this near the peak ties with it.
 const tie_m = 0.000001
 
+pub spec fn daily_m(timeline: Timeline, cones: Growth, at: Offset) -> [F64] {
+  range_list(0, timeline.last_day + 1).map(day => drawdown_on(day, timeline, cones, at))
+}
+
 // The sum of each earlier change of rate, times the drawdown per unit for the time since.
-pub spec fn drawdown_on(day: Int, timeline: Timeline, cones: Growth, at: Offset) -> F64 {
+spec fn drawdown_on(day: Int, timeline: Timeline, cones: Growth, at: Offset) -> F64 {
   if not cones.last_cone.area.contains(at) { return 0.0 }
   total_m = sum_of(timeline.changes, day, cones, at)
   if total_m < 0.0 { 0.0 } else { total_m }
@@ -27,9 +31,9 @@ spec fn sum_of(changes: [Change], day: Int, cones: Growth, at: Offset) -> F64 {
 // The drawdown at the end of each judged day, from day 0. Each change of rate acts as a new well,
 // which starts on that day and never stops. `cones` has to cover the timeline's span.
 pub fn drawdowns_m(timeline: Timeline, cones: Growth, at: Offset) -> List<NotNegative> {
-  claim result.size == timeline.last_day + 1
-  claim every day, drawdown_m in result {
-    identical(drawdown_m, drawdown_on(day, timeline, cones, at))
+  claim identical(result, daily_m(timeline, cones, at))
+  claim if timeline.changes.is_empty() or not cones.last_cone.area.contains(at) {
+    every day_m in result { day_m == 0.0 }
   }
 
   var totals_m = List.filled(timeline.last_day + 1, 0.0)
@@ -63,6 +67,8 @@ simd fn add_scaled(edit totals_m: [F64], scale_m: F64, falls: [Finite]) {
 // The work of one place's drawdowns and figures. A step is one pass of the loop in `add_scaled`,
 // and the other weights were measured against that, each at its slowest.
 pub fn steps_for(timeline: Timeline, cones: Growth) -> Size {
+  claim if timeline.changes.is_empty() and cones.term_count() == 0 { result == 0 }
+
   sum_steps = timeline.changes.sum(change => {
     // Such a change's products may be subnormal, which takes a processor far longer.
     weight = if change.by_m3_per_day.abs() < 1e-200 { 50 } else { 1 }
@@ -79,31 +85,32 @@ pub data Figures {
   first_day_over_limit: Size?,
 }
 
-pub spec fn Figures.are_of(self, daily_m: [NotNegative], limit_m: F64) -> Bool {
-  is_peak = (every drawdown_m in daily_m { drawdown_m <= @peak_m })
-    and any drawdown_m in daily_m { drawdown_m == @peak_m }
-  is_peak
-    and @worst_day == daily_m.find_where(drawdown_m => drawdown_m >= @peak_m - 0.000001)
-    and @days_over_limit == daily_m.count(drawdown_m => drawdown_m > limit_m)
-    and @first_day_over_limit == daily_m.find_where(drawdown_m => drawdown_m > limit_m)
-    and (@peak_m > limit_m) == (@days_over_limit > 0)
+pub spec fn is_largest(peak_m: F64, days_m: [F64]) -> Bool {
+  (every day_m in days_m { day_m <= peak_m }) and any day_m in days_m { day_m == peak_m }
 }
 
-pub fn Figures.of(daily_m: [NotNegative], limit_m: F64) -> Figures {
-  require not daily_m.is_empty()
-  claim result.are_of(daily_m, limit_m)
+pub fn Figures.of(days_m: [NotNegative], limit_m: F64) -> Figures {
+  require not days_m.is_empty()
+  claim is_largest(result.peak_m, days_m)
+  claim result.worst_day == days_m.find_where(day_m => day_m >= result.peak_m - 0.000001)
+  claim result.days_over_limit == days_m.count(day_m => day_m > limit_m)
+  claim result.first_day_over_limit == days_m.find_where(day_m => day_m > limit_m)
+  claim (result.peak_m > limit_m) == (result.days_over_limit > 0)
+  claim if limit_m >= 0.0 and every day_m in days_m { day_m == 0.0 } {
+    result == Figures { peak_m: 0.0, worst_day: 0, days_over_limit: 0, first_day_over_limit: none }
+  }
 
-  var peak_m = daily_m[0]
-  for drawdown_m in daily_m {
+  var peak_m = days_m[0]
+  for drawdown_m in days_m {
     if drawdown_m > peak_m { peak_m = drawdown_m }
   }
 
-  worst_day = daily_m.find_where(drawdown_m => drawdown_m >= peak_m - tie_m)
+  worst_day = days_m.find_where(drawdown_m => drawdown_m >= peak_m - tie_m)
     else panic("the peak is on one of the days")
   Figures {
     peak_m,
     worst_day,
-    days_over_limit: daily_m.count(drawdown_m => drawdown_m > limit_m),
-    first_day_over_limit: daily_m.find_where(drawdown_m => drawdown_m > limit_m),
+    days_over_limit: days_m.count(drawdown_m => drawdown_m > limit_m),
+    first_day_over_limit: days_m.find_where(drawdown_m => drawdown_m > limit_m),
   }
 }

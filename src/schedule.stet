@@ -91,10 +91,14 @@ pub spec fn changes_before(periods: [Period], cycles: Int, end: Int) -> [Change]
   }
 }
 
-pub proof fn cutting_changes_nothing(a: Periods, a_cycles: Cycles, b: Periods, b_cycles: Cycles) {
-  require every day: Int {
+pub spec fn have_same_rates(a: Periods, a_cycles: Cycles, b: Periods, b_cycles: Cycles) -> Bool {
+  every day: Int {
     identical(rate_after(a, a_cycles, day), rate_after(b, b_cycles, day))
   }
+}
+
+pub proof fn same_timeline(a: Periods, a_cycles: Cycles, b: Periods, b_cycles: Cycles) {
+  require have_same_rates(a, a_cycles, b, b_cycles)
 
   claim if Timeline.of(a, a_cycles) is some(first) and Timeline.of(b, b_cycles) is some(second) {
     identical(first, second)
@@ -104,9 +108,7 @@ pub proof fn cutting_changes_nothing(a: Periods, a_cycles: Cycles, b: Periods, b
 }
 
 proof fn same_changes(a: Periods, a_cycles: Cycles, b: Periods, b_cycles: Cycles, end: Int) {
-  require every day: Int {
-    identical(rate_after(a, a_cycles, day), rate_after(b, b_cycles, day))
-  }
+  require have_same_rates(a, a_cycles, b, b_cycles)
 
   claim identical(changes_before(a, a_cycles, end), changes_before(b, b_cycles, end))
 
