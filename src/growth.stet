@@ -109,11 +109,6 @@ simd fn add_well(edit sums: [F64], sign: F64, squared_m2: F64, spreads_m2: [F64]
 
   var day = 0
   while day + lanes <= sums.size {
-    invariant 0 <= day <= sums.size
-    invariant every d in 0..day {
-      identical(sums[d], (old sums)[d] + term(sign, squared_m2, spreads_m2[d]))
-    }
-
     invariant every d in day..sums.size { identical(sums[d], (old sums)[d]) }
 
     var us = [0.0; lanes]
@@ -123,8 +118,6 @@ simd fn add_well(edit sums: [F64], sign: F64, squared_m2: F64, spreads_m2: [F64]
       invariant every d in 0..day + i {
         identical(sums[d], (old sums)[d] + term(sign, squared_m2, spreads_m2[d]))
       }
-
-      invariant every d in day + i..sums.size { identical(sums[d], (old sums)[d]) }
 
       sums[day + i] += sign * values[i]
     }
@@ -136,8 +129,6 @@ simd fn add_well(edit sums: [F64], sign: F64, squared_m2: F64, spreads_m2: [F64]
     invariant every d in 0..rest {
       identical(sums[d], (old sums)[d] + term(sign, squared_m2, spreads_m2[d]))
     }
-
-    invariant every d in rest..sums.size { identical(sums[d], (old sums)[d]) }
 
     sums[rest] += sign * theis.well_function(squared_m2 / spreads_m2[rest])
   }

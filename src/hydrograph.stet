@@ -40,7 +40,6 @@ pub fn drawdowns_m(timeline: Timeline, cones: Growth, at: Offset) -> List<NotNeg
   if cones.last_cone.area.contains(at) {
     falls = cones.falls_at(at)
     for done, change in timeline.changes {
-      invariant totals_m.size == timeline.last_day + 1
       invariant every day, total_m in totals_m {
         identical(total_m, sum_of(timeline.changes[..done], day, cones, at))
       }

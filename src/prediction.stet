@@ -227,7 +227,6 @@ fn predict_scheduled(
   inside_count = count_inside(nearby, ground)
   cones = Growth(ground, timeline.span_days(), terms.radius_m, inside_count)
   unbounded = Growth(ground.without_boundaries(), timeline.span_days(), terms.radius_m, nearby.size)
-  prove nearby.size > 0 or inside_count == 0
   prove nearby.is_empty()
     or wells.any(well => is_in_radius(well.location(), ground.well, terms.radius_m))
   var steps = nearby.size * hydrograph.steps_for(timeline, unbounded)

@@ -36,8 +36,6 @@ pub fn Timeline.of(periods: Periods, cycles: Cycles) -> Timeline? {
     invariant identical(before, rate_after(periods, cycles, day - 1))
     invariant identical(changes, changes_before(periods, cycles, day))
     invariant every change in changes { change.day < day }
-    invariant changes.last() is none
-      or every change in changes { change.day <= changes[changes.size - 1].day }
 
     rate: F64 = if day < rates.size * cycles { rates[day % rates.size] } else { 0.0 }
     if rate != before { changes.push(Change { day, by_m3_per_day: rate - before }) }

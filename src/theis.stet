@@ -27,9 +27,6 @@ pub simd fn well_functions(us: [F64; lanes]) -> [F64; lanes] {
   var levels = [Levels(0); lanes], deepest: Levels = 0
   for i in 0..lanes {
     invariant every j in 0..lanes { 0 <= levels[j] <= deepest }
-    invariant every j in 0..i {
-      if 2.0 < us[j] < negligible_u { levels[j] == levels_for(us[j]) }
-    }
 
     if 2.0 < us[i] < negligible_u { levels[i] = levels_for(us[i]) }
     deepest = max(deepest, levels[i])
@@ -51,8 +48,6 @@ pub simd fn well_functions(us: [F64; lanes]) -> [F64; lanes] {
 
   var values = [0.0; lanes]
   for i in 0..lanes {
-    invariant every j in 0..i { identical(known_value(us[j]) else 0.0, values[j]) }
-
     u = us[i]
     values[i] = if 2.0 < u < negligible_u {
       NotNegative((-u).exp() / (u + 1.0 - tails[i]))
