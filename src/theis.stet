@@ -62,8 +62,10 @@ pub simd fn well_functions(us: [F64; lanes]) -> [F64; lanes] {
 // W(u) for claims, to which it's none where `well_function` would panic.
 pub fn known_value(u: F64) -> NotNegative? { well_function(u) }
 
+// This and the next are inline, since a call for each term would slow a steady check by about 6%.
+//
 // -γ - ln u + u - u²/(2·2!) + u³/(3·3!) - …, whose terms cancel too much once u is large.
-fn by_series(u: F64) -> F64 {
+inline fn by_series(u: F64) -> F64 {
   var total = -euler_gamma - u.ln(), term = u, k = 1.0
   while term.abs() > 1e-17 {
     total += term / k
@@ -75,7 +77,7 @@ fn by_series(u: F64) -> F64 {
 }
 
 // e⁻ᵘ / (u + 1 - 1²/(u + 3 - 2²/(u + 5 - …))), which needs more levels the smaller u is.
-fn by_continued_fraction(u: F64) -> F64 {
+inline fn by_continued_fraction(u: F64) -> F64 {
   require u > 2.0
   claim never panics
   claim identical(result, (-u).exp() / (u + 1.0 - tail_from(u, 1, levels_for(u))))
