@@ -1,6 +1,6 @@
 # Neighbor Interference Check
 
-An HTTP service that predicts how far a proposed well would lower the water in its neighbors' wells. It gets the neighbors from the authority's registry, sums the Theis drawdown of the well and its images, and flags each neighbor that's over the limit. Every check is stored with the registry response that it used.
+An HTTP service that predicts how far a proposed well would lower the water in its neighbors' wells. It gets the neighbors from the authority's registry, sums the Theis drawdown of the well and its images, and flags each neighbor that's over the limit. The well may pump at a steady rate or on a schedule. Every check is stored with the registry response that it used.
 
 ## Try it
 Build it, and start it beside a stand-in registry that always answers with demo/wells:
@@ -23,6 +23,30 @@ Places are in meters east (`x`) and north (`y`) on the registry's grid. The serv
 
 A boundary is a `barrier` or a `recharge` river, and is an endless line through a point, at a bearing clockwise from north. Each two boundaries have to be parallel with the well between them, or meet at 180°/n, or at 90°/n if their kinds differ. That allows corners, strips, rectangles and some triangles.
 
+## Schedules
+In place of `rate_m3_per_day` and `duration_days`, send a `schedule` of 1 to 600 periods. Each has a whole number of `days` and a rate, which is 0 for a rest. The list runs `cycles` times, from 1 (the default) to 100, for at most 36,500 days in all, and then the pump stays off. These are ten irrigation seasons:
+
+    curl 127.0.0.1:8080/checks -H 'Authorization: Bearer [REDACTED]' --json '{
+      "well": {"x": 0, "y": 0}, "transmissivity_m2_per_day": 250, "storage": 0.1, "cycles": 10,
+      "schedule": [{"days": 120, "rate_m3_per_day": 1400}, {"days": 245, "rate_m3_per_day": 0}]}'
+
+One season would pass, but ten are `over_limit`: W-17 falls 2.26 m on day 3405, and is over the limit on 367 days, the first being day 484.
+
+Day 0 is the start. The end of every day is judged, from then until 3,650 days after the last day of pumping. With no pumping, only day 0 is.
+
+| A neighbor's | Is |
+|-|-|
+| `drawdown_m` | Its largest drawdown on any judged day. It's flagged if that's over the limit |
+| `worst_day` | The first day that comes within 0.000001 m of that |
+| `days_over_limit` | How many judged days are over the limit. Equal isn't over |
+| `first_day_over_limit` | The first of them, left out if there's none |
+| `drawdown_without_boundaries_m` | Its largest drawdown with no boundaries, on whichever judged day that falls |
+
+Each form has its limits:
+- A steady proposal is only judged at the end of its duration, so it can miss a later peak that a schedule of one period finds. With transmissivity 20 and storage 0.1, 14 days at 1500 m³/day leave W-17 1.57 m down and pass, but it goes on falling to 2.35 m on day 22.
+- A schedule isn't judged within a day, or past those 3,650 days.
+- A schedule that's too much work is refused, and never answered from fewer days, images or neighbors. NOTES.md gives the bound. A hundred years at one rate fit with about 2,800 neighbors and no boundaries, and thirty years of monthly rates in a strip 900 m wide, in the aquifer above, with about 55.
+
 ## The verdict
 A neighbor beyond a boundary has `is_beyond_boundary`, gets a drawdown of 0 and is never flagged. The service can't tell which boundaries are real, so every neighbor also gets `drawdown_without_boundaries_m`, its drawdown for the same proposal with none.
 
@@ -32,7 +56,7 @@ A neighbor beyond a boundary has `is_beyond_boundary`, gets a drawdown of 0 and 
 | `needs_review` | None is flagged, but one's `drawdown_without_boundaries_m` is over the limit |
 | `within_limit` | Neither |
 
-That rule has a limit: it only catches a boundary that's made up, and not a real barrier that's left out, moved or called a river. Such a barrier can make the true drawdown larger than either figure. A true river that keeps a neighbor under the limit gets `needs_review` too. The rate, the duration and the aquifer's numbers are still taken on the applicant's word.
+That rule has a limit: it only catches a boundary that's made up, and not a real barrier that's left out, moved or called a river. Such a barrier can make the true drawdown larger than either figure. A true river that keeps a neighbor under the limit gets `needs_review` too. The pumping and the aquifer's numbers are still taken on the applicant's word.
 
 A check that was stored before this rule has no `drawdown_without_boundaries_m` and keeps its verdict, so look at its boundaries before you rely on its `within_limit`.
 
@@ -45,7 +69,7 @@ A check that was stored before this rule has no `drawdown_without_boundaries_m` 
 | `GET /checks?limit=50&from=NEXT` | A page of summaries, newest first, and `next` |
 | `GET /healthz` | 200, with no token |
 
-A check that fails stores nothing. It gets 400 for a bad field, 422 `unsupported_boundaries` or `too_many_images`, 502 `registry_unreachable` or `registry_garbage`, or 503 `registry_busy`.
+A check that fails stores nothing. It gets 400 for a bad field, 422 `unsupported_boundaries`, `too_many_images` or `schedule_too_large`, 502 `registry_unreachable` or `registry_garbage`, or 503 `registry_busy`.
 
 ## Settings
 | Variable | Meaning |
@@ -62,19 +86,28 @@ A check that fails stores nothing. It gets 400 for a bad field, 422 `unsupported
 Proved, of any prediction that's made:
 - The neighbors are exactly the given wells that are in the radius. None inside the circle is left out, and none over a millimeter outside it is let in.
 - A neighbor is marked as beyond a boundary exactly when its own place is past one that was submitted.
-- Any other neighbor's drawdown is Q / 4πT times the sum of ±W(u) at its own place, over the real well and the images that were found, or zero if that's less. In a closed basin, the sum may be for a shorter time, with an even fall added.
-- With no boundaries, that's Theis's drawdown. With just one or two barriers, it's never less than that.
 - Each image is a reflection in the submitted boundaries, and its sign is the product of their signs.
 - Zero pumping gives zero drawdown and no flags, and no drawdown is negative.
+- A neighbor is flagged exactly when its drawdown is over the limit, and the verdict is the one in the table of verdicts.
+
+Proved, of a steady proposal's prediction:
+- The drawdown of a neighbor that isn't beyond a boundary is Q / 4πT times the sum of ±W(u) at its own place, over the real well and the images that were found, or zero if that's less. In a closed basin, the sum may be for a shorter time, with an even fall added.
+- With no boundaries, that's Theis's drawdown. With just one or two barriers, it's never less than that.
 - Every neighbor's `drawdown_without_boundaries_m` is Theis's drawdown at its own place.
-- A neighbor is flagged exactly when its drawdown is over the limit, and the verdict is the one in the table above.
+
+Proved, of a schedule's prediction:
+- A day's drawdown is the sum, over every earlier change of rate, of that change / 4πT times the sum of ±W(u) for the time since it, or zero if that's less. That's at the neighbor's own place, over the real well and the images that were found. A closed basin's times and even falls are only tested.
+- Each neighbor's figures are those in the table under Schedules, taken from every judged day. So no judged day has more than its `drawdown_m`, and it's flagged exactly when `days_over_limit` is above 0. One that's beyond a boundary has a drawdown of 0, worst day 0 and no days over.
+- The same daily rates get the same neighbors and figures, or are all refused, however they're cut into periods and cycles. That a rate of -0 is the same as 0 is only tested.
 
 Proved, of when a prediction is refused:
-- The boundaries are refused exactly when one touches the well, or two are neither parallel around it nor at an allowed angle.
-- The only other refusal is for too many images, and that never happens to a well that doesn't pump, has no boundaries, or has no neighbor on its side of them.
+- The pumping is refused exactly when it has neither form whole, has parts of both, or is a schedule of over 36,500 days.
+- Otherwise the boundaries are refused exactly when one touches the well, or two are neither parallel around it nor at an allowed angle.
+- A steady proposal's only other refusal is for too many images, and that never happens to a well that doesn't pump, has no boundaries, or has no neighbor on its side of them.
+- A schedule that never pumps, or has no neighbors, gets no other refusal.
 
 Proved of the service:
-- Submitting stores nothing unless the registry answered with 200, and that body parsed into as many wells as its `total`. It stores the submitted proposal, the authority's terms, that body and the time that it arrived, and the reply has the same values as the stored check.
+- Submitting stores nothing unless the registry answered with 200, and that body parsed into as many wells as its `total`. It stores the submitted proposal (with a `cycles` of 1 for a schedule that has none), the authority's terms, that body and the time that it arrived, and the reply has the same values as the stored check.
 - A new check is `within_limit` only if the same proposal with no boundaries would have no flags either.
 - Whichever route stores a check, it's stored with a body that has its `sha256`, and names the request for its own place and radius. Its neighbors are the prediction for its own proposal and terms, from all of the wells in that body.
 - No check or response is ever changed or removed.
@@ -83,10 +116,10 @@ Proved of the service:
 
 These proofs stop at the following, which are only tested:
 - **The numbers.** That covers the values of W(u), the geometry (where a boundary lies, where a reflection lands, the angle between two and whether that's an allowed one), that every image is found once, and a closed basin's time and even fall. They're compared with a plain model at generated sites, both directly and through the server. They're also compared with high-precision values, a strip's steady state, a basin's water balance, and what the water has to do at each boundary.
-- **That good checks are accepted.** That covers how many images are too many, which registry answers are garbage, and the ends of each input's range.
+- **That good checks are accepted.** That covers how many images are too many, how much work is too much, which registry answers are garbage, and the ends of each input's range.
 - **The edges.** That covers reading the settings, reading and writing JSON, how the registry's path is spelled, which stored rows a `GET` picks, that a route sends the reply that was made for it, and sign-in.
 - **That no status, list or page tells an applicant about another's checks.** A wait for a turn at the registry does show that others are asking it.
-- **Failures and load.** That covers the request limit, including the attempts that a failing registry causes, whether a failed check is called busy or unreachable, repeated requests, crashes, and the largest check, which takes 5 to 12 seconds.
+- **Failures and load.** That covers the request limit, including the attempts that a failing registry causes, whether a failed check is called busy or unreachable, repeated requests, crashes, and the largest check, steady or scheduled, which takes 5 to 12 seconds. The schedule with the most changes of rate is tried by slow/busiest.py, which the gate doesn't run.
 
 The proofs are about calls that don't panic, and take Stet's store and HTTP client on trust. They say nothing of how an earlier version's checks were made, and that those still read as they did is only tested.
 
