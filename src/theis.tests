@@ -1,4 +1,3 @@
-import arrays
 import random
 
 // The expected values were summed from the series in 120-digit decimals.
@@ -46,5 +45,5 @@ test "side by side, each value is the same to the last bit" (seed: u64) {
     }
   }
 
-  expect well_functions(us) == arrays.map(us, well_function)
+  for i, value in well_functions(us) { expect value == well_function(us[i]) }
 }
