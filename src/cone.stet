@@ -148,7 +148,7 @@ pub spec fn w_at(gap: Offset, spread_m2: F64) -> F64 {
 }
 
 fn Cone.superpose(self, at: Offset) -> F64 {
-  claim if @spread_m2 != 0.0 { identical(result, sum_over(@wells, at, @spread_m2)) }
+  claim identical(result, if @spread_m2 == 0.0 { 0.0 } else { sum_over(@wells, at, @spread_m2) })
   claim if @only_adds_to_its_well() {
     result >= w_at(at, @spread_m2) >= 0.0 and (@wells.size > 1 or result == w_at(at, @spread_m2))
   }
