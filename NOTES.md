@@ -1,5 +1,8 @@
 # Notes
 
+## Open questions
+- Should `cut_to_fit` cut further when a boundary is all that keeps a neighbor under the limit? Its ticket asks for the largest rate that flags nobody, and says that the check is then `within_limit`. But beside a river, or with a neighbor beyond a boundary, that rate may be over the limit with no boundaries, and rule 8 forbids that verdict. For now the rate is the ticket's, and such a check is `needs_review`, as an ordinary check at that rate is. The other way is to cut until it would pass with no boundaries too, which may permit far less than a real river allows.
+
 ## What must always hold
 1. A check never passes with fewer neighbors. If the registry can't be reached, or any part of its answer is garbage, the check fails and nothing is stored.
 2. The neighbors are exactly the registry's wells that are within the radius, and each has the drawdown at its own place.
@@ -13,8 +16,10 @@
 10. For a schedule, no judged day has a larger drawdown at a neighbor than its `drawdown_m`, and it's flagged exactly when `days_over_limit` is above 0.
 11. The same daily rates get the same figures and verdict, however they're cut into periods and cycles.
 12. A schedule is never answered from fewer days, images or neighbors. One that's too much work is refused.
+13. A check that was cut has no flagged neighbor, and none of its rates is higher than was sent.
+14. A check that was cut has the same neighbors and figures as an ordinary check of the `proposal` that it shows, given the same registry answer.
 
-Rules 1 to 9 hold for a schedule as they do for a steady proposal.
+Rules 1 to 9 hold for a schedule as they do for a steady proposal, and rules 1 to 12 hold for a check that was cut.
 
 ## Other rules
 - The registry's API is `GET /wells?x=&y=&radius_m=`, answered in one piece by `{"total": N, "wells": [{"id", "x", "y"}]}`. `total` is required, since without it one page of a longer list would pass for the whole list.
@@ -33,6 +38,8 @@ Rules 1 to 9 hold for a schedule as they do for a steady proposal.
   - 20 steps for each judged day after day 0.
 - Rests at the end of a schedule count toward its 36,500 days, but add no judged days and no work.
 - A 400 names the steady field that's beside a `schedule`, `rate_m3_per_day` if there's neither form, and `cycles` if the list only passes 36,500 days by being repeated. A `null` isn't a field that's left out, and is refused. `days` may be written 120 or 120.0, but not 1.2e2.
+- With `cut_to_fit`, the proposal is first worked out as it was sent, so it gets any refusal that it would get without. The limits on images and work apply to that and to the cut proposal separately. So a schedule is also `schedule_too_large` if cutting it takes too many of its changes under 1e-200 m³/day.
+- A cut takes two predictions, or three if the rate that would just meet the limit is under a whole number by less than one part in ten billion.
 - A registry answer is garbage if it has a top-level `error` that's anything but `null` or `false`, a well lacks an id or a place, an id is repeated or over 100 bytes, `total` is wrong, or it's over 10,000 wells or 8 MiB. Other fields are ignored, including an `error` inside a well. Any status but 200 fails the check, and a redirect isn't followed.
 - Each check asks the registry afresh, with up to three attempts, or fewer in a long outage. Each waits for a turn, none starts after 20 s, and one that has started has its whole 10 s. A check that gets no turn, or whose last attempt gets a 429, is `registry_busy`. One whose attempts fail in any other way, or go unanswered, is `registry_unreachable`.
 - A registry that takes over 10 s fails every check. If it allows under about three requests a second, one applicant's 50 open checks can shut out the others for 20 s at a time.
