@@ -3,7 +3,7 @@
 import json { Json }
 import ./aquifer { Boundary }
 import ./plane { Location }
-import ./schedule { Cycles, Periods, Timeline }
+import ./schedule { Cycles, Period, Periods, Timeline }
 
 pub type Rate = F64 where 0.0 <= it <= 1e9
 pub type Days = F64 where 0.0 <= it <= 1e6
@@ -103,4 +103,35 @@ pub fn Proposal.pumping(self) -> Pumping {
   } else {
     BadPumping.too_many_cycles
   }
+}
+
+// The steady rate, or a schedule's highest.
+pub fn Proposal.highest_rate(self) -> Rate {
+  periods = @schedule else return @rate_m3_per_day else panic("it has no pumping")
+  var highest = periods[0].rate_m3_per_day
+  for period in periods {
+    if period.rate_m3_per_day > highest { highest = period.rate_m3_per_day }
+  }
+
+  highest
+}
+
+// The same proposal with this as its highest rate, and every other rate cut in proportion.
+pub fn Proposal.cut_to(self, highest: Rate) -> Proposal {
+  require highest < @highest_rate()
+
+  periods = @schedule else return Proposal { ..self, rate_m3_per_day: highest }
+  from = @highest_rate()
+  cut_periods = periods.map(period => Period {
+    days: period.days,
+    rate_m3_per_day: in_proportion(period.rate_m3_per_day, from, highest),
+  })
+
+  Proposal { ..self, schedule: Periods(cut_periods) }
+}
+
+// What a rate becomes when the highest is cut from `from` to `to`.
+fn in_proportion(rate: Rate, from: Rate, to: Rate) -> Rate {
+  // The formula could miss `to` by a rounding. It multiplies first, which is exact for whole rates.
+  if rate == from { to } else { Rate(rate * to / from) }
 }
