@@ -236,6 +236,58 @@ pub fn verdict_at(site: Site) -> Text {
   "within_limit"
 }
 
+// `shown` is the site's proposal if that flags nobody. Otherwise it's cut to a whole rate that flags
+// nobody, and the next whole rate would flag someone or be no cut.
+pub fn expect_cut_as_modeled(shown: Proposal, cut_from: F64?, site: Site) {
+  (limit_m, slack_m) = (site.terms.limit_m, 1e-6)
+  expect worst_drawdown_at(Site { ..site, proposal: shown }) <= limit_m + slack_m
+  if cut_from is none {
+    expect shown == site.proposal
+    return
+  }
+
+  (sent_rate, rate) = (largest(rates_of(site.proposal)), largest(rates_of(shown)))
+  expect cut_from == sent_rate and rate == rate.floor() and rate < sent_rate
+  expect scaled(shown, 0.0) == scaled(site.proposal, 0.0)
+  for i, wanted in rates_of(scaled(site.proposal, rate / sent_rate)) {
+    expect (rates_of(shown)[i] - wanted).abs() <= 1e-15 * wanted
+  }
+
+  higher = scaled(site.proposal, min((rate + 1.0) / sent_rate, 1.0))
+  expect worst_drawdown_at(Site { ..site, proposal: higher }) > limit_m - slack_m
+}
+
+fn rates_of(proposal: Proposal) -> List<F64> {
+  periods = proposal.schedule else return [steady(proposal.rate_m3_per_day)]
+  periods.map(period => F64(period.rate_m3_per_day))
+}
+
+fn scaled(proposal: Proposal, factor: F64) -> Proposal {
+  var changed = copy proposal
+  if edit changed.rate_m3_per_day is some(rate) { rate *= factor }
+  if edit changed.schedule is some(periods) {
+    for edit period in periods { period.rate_m3_per_day *= factor }
+  }
+
+  changed
+}
+
+// The largest drawdown at any neighbor, on any day that's judged.
+fn worst_drawdown_at(site: Site) -> F64 {
+  Site { proposal, terms, wells } = site
+  places = wells.map(place_of).filter(at => apart(at, proposal.well) <= terms.radius_m)
+  exposed = places.filter(at => not is_shielded(at, proposal))
+  periods = proposal.schedule else {
+    sources = sources_of(proposal, steady(proposal.duration_days), terms.radius_m)
+    return largest(exposed.map(at => drawdown_at(at, sources, proposal)))
+  }
+
+  runs = runs_of(periods, proposal.cycles else 1)
+  last_day = if runs.last() is some(run) { run.until + 3650 } else { 0 }
+  sources = sources_of(proposal, F64(max(last_day, 1)), terms.radius_m)
+  largest(exposed.map(at => largest(daily_drawdowns(at, sources, proposal, runs, last_day))))
+}
+
 fn steady(field: F64?) -> F64 { field else panic("the proposal isn't a steady one") }
 
 fn is_shielded(at: Location, proposal: Proposal) -> Bool {

@@ -1,0 +1,45 @@
+// Cuts a proposal down to the rate that passes.
+import ./policy { Policy }
+import ./prediction { Neighbor }
+import ./proposal { Proposal, Rate }
+import ./registry { Well }
+
+// Rounding puts an estimate out by far less than this part of itself. Even at the highest rate, it
+// comes to under 1 m³/day.
+const estimate_slack = 1e-10
+
+// A proposal as it's checked, and its neighbors. If it was cut, it has the highest rate that was
+// sent.
+pub data Outcome {
+  proposal: Proposal,
+  neighbors: List<Neighbor>,
+  cut_from_m3_per_day: Rate? = none,
+}
+
+pub fn as_sent(sent: Proposal, terms: Policy, wells: [Well]) -> Outcome {
+  Outcome { proposal: sent, neighbors: prediction.predict(sent, terms, wells) }
+}
+
+// If a neighbor is flagged, this cuts the highest rate to the largest whole number that flags none.
+// An estimate picks that number, but it's an ordinary prediction that decides whether it passes.
+pub fn cut_to_fit(sent: Proposal, terms: Policy, wells: [Well]) -> Outcome {
+  var tried = as_sent(sent, terms, wells)
+  while tried.neighbors.any(neighbor => neighbor.is_over_limit) {
+    cut = sent.cut_to(next_rate(tried, terms))
+    neighbors = prediction.predict(cut, terms, wells)
+    tried = Outcome { proposal: cut, neighbors, cut_from_m3_per_day: sent.highest_rate() }
+  }
+
+  tried
+}
+
+// The largest whole rate that may pass, below one that didn't. Every drawdown is in proportion to
+// the rate, but for rounding, so this errs high. If that's too high, the next whole number down
+// passes.
+fn next_rate(failed: Outcome, terms: Policy) -> Rate {
+  rate = failed.proposal.highest_rate()
+  var worst_m = 0.0
+  for neighbor in failed.neighbors { worst_m = max(worst_m, neighbor.drawdown_m) }
+  at_limit = rate * (terms.limit_m / worst_m)
+  Rate(min((at_limit * (1.0 + estimate_slack)).floor(), rate.ceil() - 1.0))
+}
