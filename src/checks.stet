@@ -12,10 +12,11 @@ import server/verbs { Verbs }
 import ./access
 import ./aquifer { Aquifer, BadLayout }
 import ./cone { TooManyImages }
+import ./fit { Outcome }
 import ./plane { Location }
 import ./policy { Policy }
 import ./prediction { Neighbor, ScheduleTooLarge }
-import ./proposal { BadPumping, Proposal }
+import ./proposal { BadPumping, Proposal, Rate, Submission }
 import ./registry { Registry }
 import ./schedule
 import ./state { database, Check, Receipt, State }
@@ -54,6 +55,7 @@ data CheckReply is Json {
   applicant: Text,
   created_at: Moment,
   verdict: Verdict,
+  cut_from_m3_per_day: Rate?,
   proposal: Proposal,
   policy: Policy,
   registry_response: Receipt,
@@ -63,6 +65,7 @@ data CheckReply is Json {
 spec fn CheckReply.shows(self, saved: Check) -> Bool {
   @created_at == saved.created_at
     and @verdict == verdict_on(saved.neighbors, saved.policy)
+    and identical(@cut_from_m3_per_day, saved.cut_from_m3_per_day)
     and identical(@proposal, saved.proposal)
     and identical(@policy, saved.policy)
     and @registry_response == saved.registry_response
@@ -72,9 +75,19 @@ spec fn CheckReply.shows(self, saved: Check) -> Bool {
 fn reply_for(id: Str, applicant: Str, saved: Check) -> CheckReply {
   claim result.id == id and result.applicant == applicant and result.shows(saved)
 
-  Check { created_at, proposal, policy, registry_response, neighbors } = saved
+  Check { created_at, proposal, policy, registry_response, neighbors, cut_from_m3_per_day } = saved
   verdict = verdict_on(neighbors, policy)
-  CheckReply { id, applicant, created_at, verdict, proposal, policy, registry_response, neighbors }
+  CheckReply {
+    id,
+    applicant,
+    created_at,
+    verdict,
+    cut_from_m3_per_day,
+    proposal,
+    policy,
+    registry_response,
+    neighbors,
+  }
 }
 
 // A check that has been worked out, and isn't stored yet.
@@ -84,24 +97,28 @@ type Findings {
   answer: registry.Answer,
   receipt: Receipt,
   neighbors: List<Neighbor>,
+  cut_from_m3_per_day: Rate?,
 }
   claim @receipt.path == @answer.path and @receipt.received_at == @answer.received_at
   claim @receipt.sha256 == codec.hex(sha256.sha256(@answer.body))
   claim registry.known_path(@proposal.well, @policy.radius_m) == @answer.path
   claim identical(prediction.predicted(@proposal, @policy, @answer.wells), some(@neighbors))
 
-fn submit(caller: SignedIn<Text>, request: Request, sent: Proposal) -> Response {
+fn submit(caller: SignedIn<Text>, request: Request, sent: Submission) -> Response {
   claim before store.Table.insert(_, _, _) { investigate returned _ }
   claim before record(_, _, recorded) {
-    any investigate(_, asked) returned made {
-      identical(asked, sent.with_default_cycles()) and identical(made, recorded)
+    any investigate(_, asked, may_cut) returned made {
+      identical(asked, sent.proposal().with_default_cycles())
+        and may_cut == sent.cut_to_fit
+        and identical(made, recorded)
     }
   }
 
   // This is refused at once, like a field that can't be read.
-  _ = sent.pumping() catch e { fail bad_request_for(e) }
+  proposed = sent.proposal()
+  _ = proposed.pumping() catch e { fail bad_request_for(e) }
 
-  found = investigate(request, sent.with_default_cycles()) catch e {
+  found = investigate(request, proposed.with_default_cycles(), sent.cut_to_fit) catch e {
     // Failing inside the write lets a repeat of a check that was stored get its first reply.
     return database.write(request, caller, (_, _) => fail e)
   }
@@ -121,6 +138,7 @@ fn record(edit state: State, edit tx: Tx, found: Findings) -> CheckReply {
       and identical(kept.policy, found.policy)
       and kept.registry_response == found.receipt
       and identical(kept.neighbors, found.neighbors)
+      and identical(kept.cut_from_m3_per_day, found.cut_from_m3_per_day)
       and result.shows(kept)
   }
 
@@ -147,6 +165,7 @@ fn record(edit state: State, edit tx: Tx, found: Findings) -> CheckReply {
     policy: found.policy,
     registry_response: found.receipt,
     neighbors: found.neighbors,
+    cut_from_m3_per_day: found.cut_from_m3_per_day,
   }
 
   state.checks.insert(id, Private(tx.user_id, saved))
@@ -154,8 +173,9 @@ fn record(edit state: State, edit tx: Tx, found: Findings) -> CheckReply {
   reply_for(id, tx.user_id, saved)
 }
 
-fn investigate(request: Request, proposed: Proposal) -> Findings {
-  claim if succeeds { identical(result.proposal, proposed) }
+fn investigate(request: Request, proposed: Proposal, cut_to_fit: Bool) -> Findings {
+  claim if succeeds and result.cut_from_m3_per_day is none { identical(result.proposal, proposed) }
+  claim if succeeds and not cut_to_fit { result.cut_from_m3_per_day is none }
   claim if succeeds {
     any settings.Given<Authority>.get() returned given { identical(given.policy, result.policy) }
   }
@@ -174,16 +194,29 @@ fn investigate(request: Request, proposed: Proposal) -> Findings {
   authority = settings.Given<Authority>.get()
   terms = authority.policy
   answer = authority.registry.wells_near(proposed.well, terms.radius_m)
-  neighbors = request.compute(() => predict_or_refuse(proposed, terms, answer))
-  Findings { proposal: proposed, policy: terms, receipt: receipt_for(answer), answer, neighbors }
+  Outcome { proposal, neighbors, cut_from_m3_per_day } =
+    take request.compute(() => predict_or_refuse(proposed, cut_to_fit, terms, answer))
+  receipt = receipt_for(answer)
+  Findings { proposal, policy: terms, answer, receipt, neighbors, cut_from_m3_per_day }
 }
 
-fn predict_or_refuse(proposed: Proposal, terms: Policy, answer: registry.Answer) -> List<Neighbor> {
+fn predict_or_refuse(
+  proposed: Proposal,
+  cut_to_fit: Bool,
+  terms: Policy,
+  answer: registry.Answer,
+) -> Outcome {
   claim if succeeds {
-    identical(prediction.predicted(proposed, terms, answer.wells), some(result))
+    identical(prediction.predicted(result.proposal, terms, answer.wells), some(result.neighbors))
   }
 
-  prediction.predict(proposed, terms, answer.wells) catch e {
+  {
+    if cut_to_fit {
+      fit.cut_to_fit(proposed, terms, answer.wells)
+    } else {
+      fit.as_sent(proposed, terms, answer.wells)
+    }
+  } catch e {
     match e {
       BadPumping(fault) => fail bad_request_for(fault)
       BadLayout(layout) => fail refusal_of(layout)
@@ -260,6 +293,7 @@ data Summary is Json {
   applicant: Text,
   created_at: Moment,
   verdict: Verdict,
+  cut_from_m3_per_day: Rate?,
   well: Location,
 }
 
@@ -273,6 +307,7 @@ fn summary_of(caller: SignedIn<Text>, id: Str, stored: Private<Check>) -> Summar
       and summary.applicant == stored.owner
       and summary.created_at == kept.created_at
       and summary.verdict == verdict_on(kept.neighbors, kept.policy)
+      and identical(summary.cut_from_m3_per_day, kept.cut_from_m3_per_day)
       and identical(summary.well, kept.proposal.well)
   }
 
@@ -283,6 +318,7 @@ fn summary_of(caller: SignedIn<Text>, id: Str, stored: Private<Check>) -> Summar
     applicant: stored.owner,
     created_at: saved.created_at,
     verdict,
+    cut_from_m3_per_day: saved.cut_from_m3_per_day,
     well: saved.proposal.well,
   }
 }

@@ -236,8 +236,8 @@ pub fn verdict_at(site: Site) -> Text {
   "within_limit"
 }
 
-// `shown` is the site's proposal if that flags nobody. Otherwise it's cut to a whole rate that flags
-// nobody, and the next whole rate would flag someone or be no cut.
+// `shown` is the site's proposal if that flags nobody. Otherwise it's cut to a whole rate that
+// flags nobody, and the next whole rate would flag someone or be no cut.
 pub fn expect_cut_as_modeled(shown: Proposal, cut_from: F64?, site: Site) {
   (limit_m, slack_m) = (site.terms.limit_m, 1e-6)
   expect worst_drawdown_at(Site { ..site, proposal: shown }) <= limit_m + slack_m

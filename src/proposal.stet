@@ -24,6 +24,45 @@ pub data Proposal {
 
 pub Proposal is Json { null_is_none = false }
 
+// A proposal as it's sent, with `cut_to_fit`, which is never stored or shown. A `Flat<Proposal>`
+// would be shorter, but would change which of two bad fields a 400 names.
+pub data Submission {
+  well: Location,
+  rate_m3_per_day: Rate? = none,
+  duration_days: Days? = none,
+  schedule: Periods? = none,
+  cycles: Cycles? = none,
+  transmissivity_m2_per_day: Transmissivity,
+  storage: Storage,
+  boundaries: List<Boundary> = [],
+  cut_to_fit: Bool = false,
+}
+
+pub Submission is Json { null_is_none = false }
+
+pub fn Submission.proposal(self) -> Proposal {
+  claim identical(
+    (result.well, result.transmissivity_m2_per_day, result.storage, result.boundaries),
+    (@well, @transmissivity_m2_per_day, @storage, @boundaries),
+  )
+
+  claim identical(
+    (result.rate_m3_per_day, result.duration_days, result.schedule, result.cycles),
+    (@rate_m3_per_day, @duration_days, @schedule, @cycles),
+  )
+
+  Proposal {
+    well: @well,
+    rate_m3_per_day: @rate_m3_per_day,
+    duration_days: @duration_days,
+    schedule: @schedule,
+    cycles: @cycles,
+    transmissivity_m2_per_day: @transmissivity_m2_per_day,
+    storage: @storage,
+    boundaries: @boundaries,
+  }
+}
+
 // A schedule runs once unless it says otherwise, and its check shows that.
 pub fn Proposal.with_default_cycles(self) -> Proposal {
   claim identical(Proposal { ..result, cycles: @cycles }, self)

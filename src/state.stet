@@ -8,7 +8,7 @@ import server/saved_state { Tx }
 import server/store
 import ./policy { Policy }
 import ./prediction { Neighbor }
-import ./proposal { Proposal }
+import ./proposal { Proposal, Rate }
 import ./registry
 
 // Says which response from the registry a check used. `sha256` is its body's hash, in hex.
@@ -21,6 +21,7 @@ pub data Check {
   policy: Policy,
   registry_response: Receipt,
   neighbors: List<Neighbor>,
+  cut_from_m3_per_day: Rate? = none,  // If its proposal was cut, the highest rate that was sent.
 }
 
 // A row's key is its check's id, and its owner is the applicant.

@@ -106,5 +106,6 @@ test "a check from before needs_review keeps its verdict, and gains no field" wi
     expect reply.json_at("proposal") == json.encode(check_between_barriers().proposal)
     expect reply.json_at("neighbors") == json.encode(check_between_barriers().neighbors)
     expect ann.get("/checks").text_at("checks.0.verdict") == "within_limit"
+    expect not reply.contains("cut_") and not ann.get("/checks").contains("cut_")
   })
 }
