@@ -65,7 +65,7 @@ def call(path, body=None, expected=200, token=APPLICANT_TOKEN):
     return text
 
 
-def submit_in_strip(duration_days, expected=201):
+def submit_in_strip(duration_days, expected=201, **fields):
     """The strip is 100 m wide, and has about 110 images for each square root of a day."""
     proposal = {
         "well": {"x": 0, "y": 0},
@@ -75,7 +75,7 @@ def submit_in_strip(duration_days, expected=201):
         "storage": 0.001,
         "boundaries": [{"kind": "barrier", "through": {"x": x, "y": 0}, "bearing_deg": 0} for x in (-50, 50)],
     }
-    return call("/checks", proposal, expected)
+    return call("/checks", proposal | fields, expected)
 
 
 registry = http.server.ThreadingHTTPServer(("127.0.0.1", 0), Registry)
@@ -90,6 +90,13 @@ try:
     assert len(check["neighbors"]) == 10_000 and check["verdict"] == "over_limit"
     assert check["registry_response"]["sha256"] == hashlib.sha256(largest).hexdigest()
     assert json.loads(submit_in_strip(8400, expected=422))["error"] == "too_many_images"
+
+    # The same check, cut to fit, is worked out twice.
+    cut = json.loads(submit_in_strip(8200, cut_to_fit=True))
+    worst_m = max(neighbor["drawdown_m"] for neighbor in check["neighbors"])
+    assert cut["proposal"]["rate_m3_per_day"] == int(1000 * 2 / worst_m) > 0
+    assert len(cut["neighbors"]) == 10_000 and cut["verdict"] == "within_limit"
+    assert json.loads(submit_in_strip(8400, expected=422, cut_to_fit=True))["error"] == "too_many_images"
 
     # A full page of large checks, sent several at a time.
     Registry.body = listing(10_000, id_size=100)

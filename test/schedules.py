@@ -46,7 +46,7 @@ def at_y(y):
     return {"kind": "barrier", "through": {"x": 0, "y": y}, "bearing_deg": 90}
 
 
-def submit(periods, cycles, well_count, boundaries=(), expected=201):
+def submit(periods, cycles, well_count, boundaries=(), expected=201, **fields):
     """Each period is its days and its rate. The first two wells are W-17 and W-23."""
     Registry.wells = [{"id": "W-17", "x": 100, "y": 0}, {"id": "W-23", "x": -300, "y": 400}]
     Registry.wells += [{"id": str(i), "x": 1 + i % 250, "y": 10} for i in range(well_count - 2)]
@@ -57,7 +57,7 @@ def submit(periods, cycles, well_count, boundaries=(), expected=201):
         "transmissivity_m2_per_day": 250,
         "storage": 0.1,
         "boundaries": boundaries,
-    }
+    } | fields
     headers = {"authorization": f"Bearer {TOKEN}", "content-type": "application/json"}
     request = urllib.request.Request(os.environ["URL"] + "/checks", json.dumps(proposal, indent=4).encode(), headers)
     began = time.monotonic()
@@ -120,6 +120,21 @@ def largest_schedules():
     submit([(60, 1234.5678901234567 + i) for i in range(600)], 1, 2)
 
 
+def cut_schedules():
+    """The most wells, and the most periods. slow/busiest.py cuts the schedules with the most work."""
+    for periods, well_count in [([(120, 1400)], 10_000), ([(60, 1234.5678901234567 + i) for i in range(600)], 2)]:
+        expect_cut(periods, 1, well_count)
+
+
+def expect_cut(periods, cycles, well_count):
+    check = submit(periods, cycles, well_count, cut_to_fit=True)
+    assert check["verdict"] == "within_limit"
+    assert check["cut_from_m3_per_day"] == max(rate for _, rate in periods)
+    rate = max(period["rate_m3_per_day"] for period in check["proposal"]["schedule"])
+    worst_m = max(neighbor["drawdown_m"] for neighbor in check["neighbors"])
+    assert rate == int(rate) and worst_m <= 2 < worst_m * (rate + 1) / rate
+
+
 def run(*checks):
     registry = http.server.ThreadingHTTPServer(("127.0.0.1", 0), Registry)
     threading.Thread(target=registry.serve_forever, daemon=True).start()
@@ -132,4 +147,4 @@ def run(*checks):
 
 
 if __name__ == "__main__":
-    run(sealed_basin_never_recovers, thirty_years_by_the_month, largest_schedules)
+    run(sealed_basin_never_recovers, thirty_years_by_the_month, largest_schedules, cut_schedules)
