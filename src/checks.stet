@@ -103,6 +103,7 @@ type Findings {
   claim @receipt.sha256 == codec.hex(sha256.sha256(@answer.body))
   claim registry.known_path(@proposal.well, @policy.radius_m) == @answer.path
   claim identical(prediction.predicted(@proposal, @policy, @answer.wells), some(@neighbors))
+  claim @cut_from_m3_per_day is none or fit.flags_nobody(@neighbors)
 
 fn submit(caller: SignedIn<Text>, request: Request, sent: Submission) -> Response {
   claim before store.Table.insert(_, _, _) { investigate returned _ }
@@ -174,8 +175,15 @@ fn record(edit state: State, edit tx: Tx, found: Findings) -> CheckReply {
 }
 
 fn investigate(request: Request, proposed: Proposal, cut_to_fit: Bool) -> Findings {
-  claim if succeeds and result.cut_from_m3_per_day is none { identical(result.proposal, proposed) }
-  claim if succeeds and not cut_to_fit { result.cut_from_m3_per_day is none }
+  claim if succeeds {
+    fit.is_made_from(result.proposal, result.cut_from_m3_per_day, proposed)
+  }
+
+  claim if succeeds {
+    prediction.predicted(proposed, result.policy, result.answer.wells) is some(uncut)
+      and (result.cut_from_m3_per_day is not none) == (cut_to_fit and not fit.flags_nobody(uncut))
+  }
+
   claim if succeeds {
     any settings.Given<Authority>.get() returned given { identical(given.policy, result.policy) }
   }
@@ -208,6 +216,13 @@ fn predict_or_refuse(
 ) -> Outcome {
   claim if succeeds {
     identical(prediction.predicted(result.proposal, terms, answer.wells), some(result.neighbors))
+  }
+
+  claim if succeeds {
+    fit.is_made_from(result.proposal, result.cut_from_m3_per_day, proposed)
+      and (result.cut_from_m3_per_day is none or fit.flags_nobody(result.neighbors))
+      and prediction.predicted(proposed, terms, answer.wells) is some(uncut)
+      and (result.cut_from_m3_per_day is not none) == (cut_to_fit and not fit.flags_nobody(uncut))
   }
 
   {

@@ -30,23 +30,23 @@ test "at any site, a schedule's cut is the plain model's" (seed: u64) {
 }
 
 // Only rounding tells these two limits apart, so an estimate alone would get some of them wrong.
-fn expect_exact_at(whole: F64, sent: Proposal) {
+fn expect_exact_at(whole: WholeRate, sent: Proposal) {
   at_limit = prediction.predict(sent.cut_to(whole), sample_terms, two_wells())[1].drawdown_m
-  expect rate_under(at_limit, sent) == whole
-  expect rate_under(at_limit.nextafter(0.0), sent) == whole - 1.0
+  expect rate_under(at_limit, sent) == F64(whole)
+  expect rate_under(at_limit.nextafter(0.0), sent) == F64(whole - 1)
 }
 
-type WholeRate = Int where 1 <= it < 999_999_999
+type MiddleRate = Int where 1 <= it < 999_999_999
 
 test "a rate whose drawdown equals the limit is kept, and one that's a hair over isn't" (
-  whole: WholeRate,
+  whole: MiddleRate,
 ) {
   highest = 999_999_999.9
   for sent in [
     Proposal { ..steady_at(highest), transmissivity_m2_per_day: 1e4 },
     Proposal { ..scheduled([(3, highest / 3.0), (1, highest)], 5), transmissivity_m2_per_day: 1e4 },
   ] {
-    expect_exact_at(F64(whole), sent)
+    expect_exact_at(whole, sent)
   }
 }
 
@@ -66,7 +66,7 @@ test "the rate is exact even where a schedule's terms nearly cancel" {
     ],
   }
 
-  expect_exact_at(each(1.0, 727.0, 123_456_789.0, 999_999_999.0), sent)
+  expect_exact_at(each(1, 727, 123_456_789, 999_999_999), sent)
 }
 
 test "a rate under 1, or a limit of 0, is cut to 0" {

@@ -6,6 +6,7 @@ import ./plane { Location }
 import ./schedule { Cycles, Period, Periods, Timeline }
 
 pub type Rate = F64 where 0.0 <= it <= 1e9
+pub type WholeRate = Int where 0 <= it <= 1_000_000_000
 pub type Days = F64 where 0.0 <= it <= 1e6
 pub type Transmissivity = F64 where 1e-6 <= it <= 1e8
 pub type Storage = F64 where 1e-9 <= it <= 1.0
@@ -146,6 +147,8 @@ pub fn Proposal.pumping(self) -> Pumping {
 
 // The steady rate, or a schedule's highest.
 pub fn Proposal.highest_rate(self) -> Rate {
+  claim @has_highest_rate(result)
+
   periods = @schedule else return @rate_m3_per_day else panic("it has no pumping")
   var highest = periods[0].rate_m3_per_day
   for period in periods {
@@ -155,11 +158,19 @@ pub fn Proposal.highest_rate(self) -> Rate {
   highest
 }
 
-// The same proposal with this as its highest rate, and every other rate cut in proportion.
-pub fn Proposal.cut_to(self, highest: Rate) -> Proposal {
-  require highest < @highest_rate()
+pub spec fn Proposal.has_highest_rate(self, rate: F64) -> Bool {
+  periods = @schedule else return @rate_m3_per_day == rate
+  (every period in periods { period.rate_m3_per_day <= rate })
+    and any period in periods { period.rate_m3_per_day == rate }
+}
 
-  periods = @schedule else return Proposal { ..self, rate_m3_per_day: highest }
+// The same proposal with this as its highest rate, and every other rate cut in proportion.
+pub fn Proposal.cut_to(self, highest: WholeRate) -> Proposal {
+  require F64(highest) < @highest_rate()
+  claim result.only_lowers(self)
+  claim result.has_highest_rate(F64(highest))
+
+  periods = @schedule else return Proposal { ..self, rate_m3_per_day: F64(highest) }
   from = @highest_rate()
   cut_periods = periods.map(period => Period {
     days: period.days,
@@ -169,8 +180,39 @@ pub fn Proposal.cut_to(self, highest: Rate) -> Proposal {
   Proposal { ..self, schedule: Periods(cut_periods) }
 }
 
+// Whether it's the same as what was sent, apart from its rates, and none of those is higher.
+pub spec fn Proposal.only_lowers(self, sent: Proposal) -> Bool {
+  identical(
+    Proposal { ..self, rate_m3_per_day: sent.rate_m3_per_day, schedule: sent.schedule },
+    sent,
+  )
+    and match (@rate_m3_per_day, sent.rate_m3_per_day) {
+      (some(rate), some(sent_rate)) => rate <= sent_rate
+      (none, none) => true
+      else => false
+    }
+    and match (@schedule, sent.schedule) {
+      (some(periods), some(sent_periods)) => {
+        periods.size == sent_periods.size and every i, period in periods {
+          period.days == sent_periods[i].days
+            and period.rate_m3_per_day <= sent_periods[i].rate_m3_per_day
+        }
+      }
+      (none, none) => true
+      else => false
+    }
+}
+
 // What a rate becomes when the highest is cut from `from` to `to`.
-fn in_proportion(rate: Rate, from: Rate, to: Rate) -> Rate {
+fn in_proportion(rate: Rate, from: Rate, to: WholeRate) -> Rate {
+  require rate <= from, F64(to) < from
+  claim result <= rate and result <= F64(to)
+
   // The formula could miss `to` by a rounding. It multiplies first, which is exact for whole rates.
-  if rate == from { to } else { Rate(rate * to / from) }
+  if rate == from { return F64(to) }
+  cut = rate * F64(to) / from
+
+  // Both bounds are at least one rounding away, which is too close for the prover to follow.
+  if not (cut <= rate and cut <= F64(to)) { panic("rounding never raises a rate that's cut") }
+  Rate(cut)
 }

@@ -62,6 +62,15 @@ pub State is saved_state.Stored {
     kept_response = tx.keeps_rule("a check is stored with the response that it names", has_response)
     proved require kept_response
 
+    cuts_pass = checks.all_changes(before.checks, (_, _, added) => {
+      stored = added else return true
+      stored.read(private_rows.read_as(stored.owner)) is some(saved)
+        and (saved.cut_from_m3_per_day is none or saved.neighbors.all(it => not it.is_over_limit))
+    })
+
+    kept_cuts = tx.keeps_rule("a check that was cut has no flagged neighbor", cuts_pass)
+    proved require kept_cuts
+
     // A new check names a request for its own place and radius. Its neighbors are those that its
     // own proposal and terms give, from all of the wells in its stored response. This is proved and
     // never run, since that would mean predicting again while other writers wait.

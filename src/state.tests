@@ -59,6 +59,29 @@ test "a check isn't stored with a body that has another hash, or another owner" 
   }
 }
 
+test "a check that was cut isn't stored with a flagged neighbor" {
+  (is_cut, is_over_limit) = (each(true, false), each(true, false))
+  well = registry.Well { id: "W-17", x: 100.0, y: 0.0 }
+  added = Check {
+    ..sample_check(),
+    neighbors: [
+      Neighbor {
+        well,
+        distance_m: 100.0,
+        drawdown_m: 2.0,
+        is_over_limit,
+        is_beyond_boundary: false,
+      },
+    ],
+    cut_from_m3_per_day: if is_cut { some(2500.0) } else { none },
+  }
+
+  expect (is_cut and is_over_limit) != is_allowed(state => {
+    state.checks.put("second", Private("ann", added))
+    put_body(edit state, "second", "ann", "abc")
+  })
+}
+
 test "a check belongs to the applicant who submitted it" {
   expect is_allowed(state => add_check(edit state, "second", "ann"))
   expect not is_allowed(state => add_check(edit state, "second", "bo"))
