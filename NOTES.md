@@ -39,7 +39,7 @@ Rules 1 to 9 hold for a schedule as they do for a steady proposal, and rules 1 t
 - Rests at the end of a schedule count toward its 36,500 days, but add no judged days and no work.
 - A 400 names the steady field that's beside a `schedule`, `rate_m3_per_day` if there's neither form, and `cycles` if the list only passes 36,500 days by being repeated. A `null` isn't a field that's left out, and is refused. `days` may be written 120 or 120.0, but not 1.2e2.
 - With `cut_to_fit`, the proposal is first worked out as it was sent, so it gets any refusal that it would get without. The limits on images and work apply to that and to the cut proposal separately. So a schedule is also `schedule_too_large` if cutting it takes too many of its changes under 1e-200 m³/day.
-- A cut takes two predictions, or three if the rate that would just meet the limit is under a whole number by less than one part in ten billion.
+- A cut takes two predictions, or three if the rate that would just meet the limit is within one part in ten billion of a whole number that fails.
 - A registry answer is garbage if it has a top-level `error` that's anything but `null` or `false`, a well lacks an id or a place, an id is repeated or over 100 bytes, `total` is wrong, or it's over 10,000 wells or 8 MiB. Other fields are ignored, including an `error` inside a well. Any status but 200 fails the check, and a redirect isn't followed.
 - Each check asks the registry afresh, with up to three attempts, or fewer in a long outage. Each waits for a turn, none starts after 20 s, and one that has started has its whole 10 s. A check that gets no turn, or whose last attempt gets a 429, is `registry_busy`. One whose attempts fail in any other way, or go unanswered, is `registry_unreachable`.
 - A registry that takes over 10 s fails every check. If it allows under about three requests a second, one applicant's 50 open checks can shut out the others for 20 s at a time.

@@ -1,6 +1,6 @@
 # Neighbor Interference Check
 
-An HTTP service that predicts how far a proposed well would lower the water in its neighbors' wells. It gets the neighbors from the authority's registry, sums the Theis drawdown of the well and its images, and flags each neighbor that's over the limit. The well may pump at a steady rate or on a schedule. Every check is stored with the registry response that it used.
+An HTTP service that predicts how far a proposed well would lower the water in its neighbors' wells. It gets the neighbors from the authority's registry, sums the Theis drawdown of the well and its images, and flags each neighbor that's over the limit. The well may pump at a steady rate or on a schedule, and a rate that's too high can be cut to one that passes. Every check is stored with the registry response that it used.
 
 ## Try it
 Build it, and start it beside a stand-in registry that always answers with demo/wells:
@@ -46,6 +46,19 @@ Each form has its limits:
 - A steady proposal is only judged at the end of its duration, so it can miss a later peak that a schedule of one period finds. With transmissivity 20 and storage 0.1, 14 days at 1500 m³/day leave W-17 1.57 m down and pass, but it goes on falling to 2.35 m on day 22.
 - A schedule isn't judged within a day, or past those 3,650 days.
 - A schedule that's too much work is refused, and never answered from fewer days, images or neighbors. NOTES.md gives the bound. A hundred years at one rate fit with about 2,800 neighbors and no boundaries, and thirty years of monthly rates in a strip 900 m wide, in the aquifer above, with about 55.
+
+## Cutting a proposal to fit
+Add `"cut_to_fit": true`, and a proposal that would be `over_limit` is checked at the largest whole number of m³/day that flags no neighbor, which may be 0:
+
+    curl 127.0.0.1:8080/checks -H 'Authorization: Bearer [REDACTED]' --json '{
+      "well": {"x": 0, "y": 0}, "rate_m3_per_day": 2500, "duration_days": 100,
+      "transmissivity_m2_per_day": 250, "storage": 0.001, "cut_to_fit": true}'
+
+The `verdict` is `within_limit`, the `proposal` has a rate of 727, and W-17 falls 1.998 m. Beside the verdict, `cut_from_m3_per_day` is 2500. That stays with the check, and is in its summary too. Only the cut check is stored, and it takes about twice as long to make.
+
+- In a schedule it's the highest rate that's cut so, and that `cut_from_m3_per_day` gives. The others are cut in the same proportion, without rounding, so 400 and 1600 may become 274.75 and 1099.
+- A proposal that wouldn't be `over_limit` is checked as sent, and has no `cut_from_m3_per_day`. One that would be refused gets the same refusal.
+- A cut check gets its verdict as any other does. So it's `needs_review`, and not `within_limit`, if the cut rate only passes because of a boundary. The first example, with its river, is cut to 1953 and needs review.
 
 ## The verdict
 A neighbor beyond a boundary has `is_beyond_boundary`, gets a drawdown of 0 and is never flagged. The service can't tell which boundaries are real, so every neighbor also gets `drawdown_without_boundaries_m`, its drawdown for the same proposal with none.
@@ -100,6 +113,11 @@ Proved, of a schedule's prediction:
 - Each neighbor's figures are those in the table under Schedules, taken from every judged day. So no judged day has more than its `drawdown_m`, and it's flagged exactly when `days_over_limit` is above 0. One that's beyond a boundary has a drawdown of 0, worst day 0 and no days over.
 - The same daily rates get the same neighbors and figures, or are all refused, however they're cut into periods and cycles. That a rate of -0 is the same as 0 is only tested.
 
+Proved, of `cut_to_fit`:
+- A new check is cut exactly when it asks to be, and would have a flagged neighbor as sent. No check is made of a proposal whose prediction is refused as sent.
+- A check that was cut has no flagged neighbor. Its neighbors and figures are the ordinary prediction for the proposal that it shows, from the same wells.
+- It differs from what was sent only in its rates, and its `cut_from_m3_per_day` is the highest rate that was sent. That none of its rates is higher is checked on every call.
+
 Proved, of when a prediction is refused:
 - The pumping is refused exactly when it has neither form whole, has parts of both, or is a schedule of over 36,500 days.
 - Otherwise the boundaries are refused exactly when one touches the well, or two are neither parallel around it nor at an allowed angle.
@@ -107,19 +125,20 @@ Proved, of when a prediction is refused:
 - A schedule that never pumps, or has no neighbors, gets no other refusal.
 
 Proved of the service:
-- Submitting stores nothing unless the registry answered with 200, and that body parsed into as many wells as its `total`. It stores the submitted proposal (with a `cycles` of 1 for a schedule that has none), the authority's terms, that body and the time that it arrived, and the reply has the same values as the stored check.
+- Submitting stores nothing unless the registry answered with 200, and that body parsed into as many wells as its `total`. It stores the submitted proposal (with a `cycles` of 1 for a schedule that has none, and with its cut rates if it was cut), the authority's terms, that body and the time that it arrived, and the reply has the same values as the stored check.
 - A new check is `within_limit` only if the same proposal with no boundaries would have no flags either.
 - Whichever route stores a check, it's stored with a body that has its `sha256`, and names the request for its own place and radius. Its neighbors are the prediction for its own proposal and terms, from all of the wells in that body.
 - No check or response is ever changed or removed.
-- A summary has its own check's verdict, well, applicant and time.
+- A summary has its own check's verdict, well, applicant, time and `cut_from_m3_per_day`.
 - A stored check can only be read for its applicant or an officer, and a stored response only for an officer, apart from by the store's rules as they're saved.
 
 These proofs stop at the following, which are only tested:
 - **The numbers.** That covers the values of W(u), the geometry (where a boundary lies, where a reflection lands, the angle between two and whether that's an allowed one), that every image is found once, and a closed basin's time and even fall. They're compared with a plain model at generated sites, both directly and through the server. They're also compared with high-precision values, a strip's steady state, a basin's water balance, and what the water has to do at each boundary.
+- **How far a proposal is cut.** That covers that its rate is the largest whole number that passes, that a schedule's other rates are in proportion, that the registry is asked no more often, and that a refusal is the same one as without `cut_to_fit`. The rates are compared with the plain model at generated sites, and tried where a drawdown equals the limit or is a hair over it.
 - **That good checks are accepted.** That covers how many images are too many, how much work is too much, which registry answers are garbage, and the ends of each input's range.
 - **The edges.** That covers reading the settings, reading and writing JSON, how the registry's path is spelled, which stored rows a `GET` picks, that a route sends the reply that was made for it, and sign-in.
 - **That no status, list or page tells an applicant about another's checks.** A wait for a turn at the registry does show that others are asking it.
-- **Failures and load.** That covers the request limit, including the attempts that a failing registry causes, whether a failed check is called busy or unreachable, repeated requests, crashes, and the largest check, steady or scheduled, which takes 5 to 12 seconds. The schedule with the most changes of rate is tried by slow/busiest.py, which the gate doesn't run.
+- **Failures and load.** That covers the request limit, including the attempts that a failing registry causes, whether a failed check is called busy or unreachable, repeated requests, crashes, and the largest check, steady or scheduled, which takes 5 to 12 seconds, or twice that if it's cut. The schedule with the most changes of rate, and cutting the largest schedules, are tried by slow/busiest.py, which the gate doesn't run.
 
 The proofs are about calls that don't panic, and take Stet's store and HTTP client on trust. They say nothing of how an earlier version's checks were made, and that those still read as they did is only tested.
 
