@@ -97,7 +97,7 @@ A check that fails stores nothing. It gets 400 for a bad field, 422 `unsupported
 
 ## What's proved, and what's tested
 Proved, of any prediction that's made:
-- The neighbors are exactly the given wells that are in the radius. None inside the circle is left out, and none over a millimeter outside it is let in.
+- The neighbors are exactly the registry's listed wells that are in the radius. None inside the circle is left out, and none over a millimeter outside it is let in.
 - A neighbor is marked as beyond a boundary exactly when its own place is past one that was submitted.
 - Each image is a reflection in the submitted boundaries, and its sign is the product of their signs.
 - Zero pumping gives zero drawdown and no flags, and no drawdown is negative.
@@ -105,13 +105,13 @@ Proved, of any prediction that's made:
 
 Proved, of a steady proposal's prediction:
 - The drawdown of a neighbor that isn't beyond a boundary is Q / 4πT times the sum of ±W(u) at its own place, over the real well and the images that were found, or zero if that's less. In a closed basin, the sum may be for a shorter time, with an even fall added.
-- With no boundaries, that's Theis's drawdown. With just one or two barriers, it's never less than that.
-- Every neighbor's `drawdown_without_boundaries_m` is Theis's drawdown at its own place.
+- Every neighbor's `drawdown_without_boundaries_m` is Theis's drawdown at its own place. With no boundaries, so is its `drawdown_m`.
+- With one or two barriers and no river, a neighbor on the well's side of them never gets less than Theis's drawdown.
 
 Proved, of a schedule's prediction:
-- A day's drawdown is the sum, over every earlier change of rate, of that change / 4πT times the sum of ±W(u) for the time since it, or zero if that's less. That's at the neighbor's own place, over the real well and the images that were found. A closed basin's times and even falls are only tested.
+- A day's drawdown is the sum, over every earlier change of rate, of that change / 4πT times the sum of ±W(u) for the time since it, or zero if that's less. That's at the neighbor's own place, over the real well and the images that were found. In a closed basin, the times may be shorter, with an even fall added.
 - Each neighbor's figures are those in the table under Schedules, taken from every judged day. So no judged day has more than its `drawdown_m`, and it's flagged exactly when `days_over_limit` is above 0. One that's beyond a boundary has a drawdown of 0, worst day 0 and no days over.
-- The same daily rates get the same neighbors and figures, or are all refused, however they're cut into periods and cycles. That a rate of -0 is the same as 0 is only tested.
+- Two schedules with the same daily rates get the same neighbors and figures, or are both refused, however they're split into periods and cycles. Each has to be within 36,500 days, counting any rest at its end. That a rate of -0 is the same as 0 is only tested.
 
 Proved, of `cut_to_fit`:
 - A new check is cut exactly when it asks to be, and would have a flagged neighbor as sent. No check is made of a proposal whose prediction is refused as sent.
@@ -125,18 +125,21 @@ Proved, of when a prediction is refused:
 - A schedule that never pumps, or has no neighbors, gets no other refusal.
 
 Proved of the service:
-- Submitting stores nothing unless the registry answered with 200, and that body parsed into as many wells as its `total`. It stores the submitted proposal (with a `cycles` of 1 for a schedule that has none, and with its cut rates if it was cut), the authority's terms, that body and the time that it arrived, and the reply has the same values as the stored check.
+- Submitting stores nothing unless the registry answered with 200, and with as many wells as its `total`.
+- It stores the proposal that was sent (with its cut rates, if it was cut), the authority's radius and limit, the registry's body, and when that body arrived. The reply has the same values as the stored check.
 - A new check is `within_limit` only if the same proposal with no boundaries would have no flags either.
-- Whichever route stores a check, it's stored with a body that has its `sha256`, and names the request for its own place and radius. Its neighbors are the prediction for its own proposal and terms, from all of the wells in that body.
-- No check or response is ever changed or removed.
+- Every new check is stored with the registry body that its `sha256` names. Its neighbors are the prediction for its own proposal, radius and limit, from all of the wells in that body.
+- A check records the path that the registry was asked for, which was made from the check's own place and radius.
+- No stored check or response is ever changed or removed. A verdict isn't stored, but is worked out from the stored figures and limit each time that it's read.
 - A summary has its own check's verdict, well, applicant, time and `cut_from_m3_per_day`.
-- A stored check can only be read for its applicant or an officer, and a stored response only for an officer, apart from by the store's rules as they're saved.
+- Only its applicant or an officer can read a stored check, and only an officer can read a stored response. The store's own rules also read both, to check them as they're saved.
 
 These proofs stop at the following, which are only tested:
-- **The numbers.** That covers the values of W(u), the geometry (where a boundary lies, where a reflection lands, the angle between two and whether that's an allowed one), that every image is found once, and a closed basin's time and even fall. They're compared with a plain model at generated sites, both directly and through the server. They're also compared with high-precision values, a strip's steady state, a basin's water balance, and what the water has to do at each boundary.
+- **What the registry is asked, and which answers are garbage.** That covers that the path has the right `x`, `y` and `radius_m` in it, and that an answer is refused if it reports an `error`, repeats an id or is too large. A wrong path or a missed error could let a check pass with too few neighbors.
+- **The numbers.** That covers the values of W(u), the geometry (where a boundary lies, where a reflection lands, the angle between two and whether that's an allowed one), that every image is found once, whether the boundaries close a basin, and a closed basin's times and even fall. They're compared with a plain model at generated sites, both directly and through the server. They're also compared with high-precision values, a strip's steady state, a basin's water balance, and what the water has to do at each boundary.
 - **How far a proposal is cut.** That covers that its rate is the largest whole number that passes, that a schedule's other rates are in proportion, that the registry is asked no more often, and that a refusal is the same one as without `cut_to_fit`. The rates are compared with the plain model at generated sites, and tried where a drawdown equals the limit or is a hair over it.
-- **That good checks are accepted.** That covers how many images are too many, how much work is too much, which registry answers are garbage, and the ends of each input's range.
-- **The edges.** That covers reading the settings, reading and writing JSON, how the registry's path is spelled, which stored rows a `GET` picks, that a route sends the reply that was made for it, and sign-in.
+- **That good checks are accepted.** That covers how many images are too many, how much work is too much, that a good registry answer isn't called garbage, and the ends of each input's range.
+- **The edges.** That covers reading the settings, reading and writing JSON, showing a `cycles` of 1 when none was sent, which stored rows a `GET` picks, that a route sends the reply that was made for it, and sign-in, which decides who's an officer.
 - **That no status, list or page tells an applicant about another's checks.** A wait for a turn at the registry does show that others are asking it.
 - **Failures and load.** That covers the request limit, including the attempts that a failing registry causes, whether a failed check is called busy or unreachable, repeated requests, crashes, and the largest check, steady or scheduled, which takes 5 to 12 seconds, or twice that if it's cut. The schedule with the most changes of rate, and cutting the largest schedules, are tried by slow/busiest.py, which the gate doesn't run.
 
