@@ -691,6 +691,34 @@ test "a schedule is cut for a peak after the pump stops, and a steady proposal i
   })
 }
 
+// Here the water goes on falling for days after the pump stops.
+fn in_silt(rate_m3_per_day: F64, duration_days: F64 = 14.0) -> Proposal {
+  Proposal {
+    ..steady_at(rate_m3_per_day),
+    duration_days,
+    transmissivity_m2_per_day: 20.0,
+    storage: 0.1,
+  }
+}
+
+fn later_of_both(reply: Reply) -> List<Text> {
+  meters_of_both(reply, "later_drawdown_without_boundaries_m")
+}
+
+test "a cut rate that harms a neighbor after the pump stops is reviewed" {
+  with_server(() => {
+    reply = fit_two_wells(in_silt(2500.0))
+    expect_cut(reply, in_silt(1908.0), "2500", "needs_review")
+    expect meters_of_both(reply, "drawdown_m")[0] == "1.9999"
+    expect of_both(reply, "is_over_limit") == ["false", "false"]
+    expect later_of_both(reply) == ["2.9879", "0.1251"]
+
+    power_loss()
+    start([])
+    expect_cut(reply, in_silt(1908.0), "2500", "needs_review")
+  })
+}
+
 fn in_clay(proposed: Proposal) -> Proposal {
   Proposal { ..proposed, transmissivity_m2_per_day: 0.05, storage: 0.000001 }
 }
