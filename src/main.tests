@@ -146,6 +146,29 @@ test "at any site, no boundaries get a well through that wouldn't pass without t
   })
 }
 
+test "at any site, a steady check doesn't pass a limit that a neighbor would ever be over" (
+  seed: u64,
+  may_cut: Bool,
+) {
+  with_server(() => {
+    model.Site { proposal, wells, .. } = model.site_from(seed)
+    ann = signed_in("ann")
+
+    // Each well is checked alone, under a limit that's only just too low for it.
+    for well in wells.first_items(3) {
+      limit_m = model.worst_unbounded_drawdown(well, proposal) - 1e-5
+      if limit_m < 0.0 { continue }
+      start(["DRAWDOWN_LIMIT_M={limit_m}"])
+      Peers.answer_with(json.object().put("total", 1).put("wells", [well]).finish())
+      reply = ann.post("/checks", with_cut_to_fit(proposal, "{may_cut}"))
+      if reply.text_at("verdict") == "within_limit" {
+        permitted = json.decode<Proposal>(reply.json_at("proposal"))
+        expect model.worst_unbounded_drawdown(well, permitted) <= limit_m + 1e-6
+      }
+    }
+  })
+}
+
 fn submit_with(boundaries: [Boundary]) -> Reply {
   signed_in("ann").post("/checks", json.encode(Proposal { ..sample_proposal(), boundaries }))
 }

@@ -102,6 +102,33 @@ pub fn expect_as_modeled(neighbors: [Neighbor], site: Site) {
   }
 }
 
+// With no boundaries, the largest drawdown at this well when a steady pump stops, or at the end of
+// any of the 3,650 days after.
+pub fn worst_unbounded_drawdown(well: Well, proposal: Proposal) -> F64 {
+  max(drawdown_from_well_alone(place_of(well), proposal), later_drawdown(place_of(well), proposal))
+}
+
+// Goes through every one of those days. The pump never stops, but another starts to put the water
+// back.
+fn later_drawdown(at: Location, proposal: Proposal) -> F64 {
+  (rate, days) = (steady(proposal.rate_m3_per_day), steady(proposal.duration_days))
+  u_on_day_1 = u_at(max(apart(at, proposal.well), 0.1), proposal, 1.0)
+  var taken = 0.0, put_back = 0.0, most = 0.0
+  for day in 1..=3650 {
+    t = F64(day)
+    if day <= 30 {
+      (taken, put_back) = (well_integral(u_on_day_1 / (days + t)), well_integral(u_on_day_1 / t))
+    } else {
+      taken += growth_of_w(u_on_day_1, days + t)
+      put_back += growth_of_w(u_on_day_1, t)
+    }
+
+    most = max(most, taken - put_back)
+  }
+
+  most * rate / (4.0 * pi * proposal.transmissivity_m2_per_day)
+}
+
 // Returns a site with a schedule. The cone takes until the last judged day to grow about as
 // wide as the site's steady one, and there are only a few wells, so that the model is quick enough.
 pub fn scheduled_site_from(seed: u64) -> Site {
