@@ -1,7 +1,7 @@
 # Notes
 
 ## Open questions
-- Should `cut_to_fit` cut further when a boundary is all that keeps a neighbor under the limit? Its ticket asks for the largest rate that flags nobody, and says that the check is then `within_limit`. But beside a river, or with a neighbor beyond a boundary, that rate may be over the limit with no boundaries, and rule 8 forbids that verdict. For now the rate is the ticket's, and such a check is `needs_review`, as an ordinary check at that rate is. The other way is to cut until it would pass with no boundaries too, which may permit far less than a real river allows.
+None.
 
 ## What must always hold
 1. A check never passes with fewer neighbors. If the registry can't be reached, or any part of its answer is garbage, the check fails and nothing is stored.
@@ -18,15 +18,16 @@
 12. A schedule is never answered from fewer days, images or neighbors. One that's too much work is refused.
 13. A check that was cut has no flagged neighbor, and none of its rates is higher than was sent.
 14. A check that was cut has the same neighbors and figures as an ordinary check of the `proposal` that it shows, given the same registry answer.
+15. A new steady check is `within_limit` only if, with no boundaries, no neighbor would be over the limit when the pump stops, or at the end of any of the 3,650 days after.
 
-Rules 1 to 9 hold for a schedule as they do for a steady proposal, and rules 1 to 12 hold for a check that was cut.
+Rules 1 to 9 hold for a schedule as they do for a steady proposal, and rules 1 to 12 and 15 hold for a check that was cut.
 
 ## Other rules
 - The registry's API is `GET /wells?x=&y=&radius_m=`, answered in one piece by `{"total": N, "wells": [{"id", "x", "y"}]}`. `total` is required, since without it one page of a longer list would pass for the whole list.
 - The radius and the limit are the authority's settings, with no defaults, and an applicant can't choose them.
 - A layout that image wells can't model is refused with the reason, instead of getting a number that may be too low. So is a basin that needs too many images, even a real one, such as a closed valley of 100 m by 30 km that's pumped for 30 years.
 - A check is seen by the applicant who submitted it, and by the authority's officers.
-- A well that's exactly on the radius is a neighbor, and one that's exactly on a boundary is inside the aquifer, both to within a micrometer. A drawdown that equals the limit isn't over it, with boundaries or without.
+- A well that's exactly on the radius is a neighbor, and one that's exactly on a boundary is inside the aquifer, both to within a micrometer. A drawdown that equals the limit isn't over it, with boundaries or without, and as the pump stops or later.
 - Neighbors are listed in the registry's order. An answer with no wells is valid, and the check is then within the limit.
 - A neighbor within 0.1 m of the proposed well gets the drawdown at 0.1 m. A boundary that near is refused.
 - Inputs range over: coordinates ±1e8 m, rate 0 to 1e9 m³/day (so no injection), duration 0 to 1e6 days, transmissivity 1e-6 to 1e8 m²/day, storage 1e-9 to 1, and bearing 0° to 360°. An angle has to be right to nine decimals.

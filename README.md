@@ -43,7 +43,8 @@ Day 0 is the start. The end of every day is judged, from then until 3,650 days a
 | `drawdown_without_boundaries_m` | Its largest drawdown with no boundaries, on whichever judged day that falls |
 
 Each form has its limits:
-- A steady proposal is only judged at the end of its duration, so it can miss a later peak that a schedule of one period finds. With transmissivity 20 and storage 0.1, 14 days at 1500 m³/day leave W-17 1.57 m down and pass, but it goes on falling to 2.35 m on day 22.
+- A steady proposal is flagged and cut by the drawdown at the end of its duration, and a later peak only sends it to review. With transmissivity 20 and storage 0.1, 14 days at 1500 m³/day leave W-17 1.57 m down, but it goes on falling to 2.35 m on day 22.
+- That later peak is worked out with no boundaries. A barrier can make the later fall larger, so a steady proposal beside one can be `within_limit` and still harm a neighbor. A schedule of one period finds that fall, and with `cut_to_fit`, the rate that passes.
 - A schedule isn't judged within a day, or past those 3,650 days.
 - A schedule that's too much work is refused, and never answered from fewer days, images or neighbors. NOTES.md gives the bound. A hundred years at one rate fit with about 2,800 neighbors and no boundaries, and thirty years of monthly rates in a strip 900 m wide, in the aquifer above, with about 55.
 
@@ -58,20 +59,22 @@ The `verdict` is `within_limit`, the `proposal` has a rate of 727, and W-17 fall
 
 - In a schedule it's the highest rate that's cut so, and that `cut_from_m3_per_day` gives. The others are cut in the same proportion, without rounding, so 400 and 1600 may become 274.75 and 1099.
 - A proposal that wouldn't be `over_limit` is checked as sent, and has no `cut_from_m3_per_day`. One that would be refused gets the same refusal.
-- A cut check gets its verdict as any other does. So it's `needs_review`, and not `within_limit`, if the cut rate only passes because of a boundary. The first example, with its river, is cut to 1953 and needs review.
+- A cut check gets its verdict as any other does. So it's `needs_review`, and not `within_limit`, if the cut rate only passes because of a boundary, or is steady and would put a neighbor over the limit after the pump stops. The first example, with its river, is cut to 1953 and needs review.
 
 ## The verdict
 A neighbor beyond a boundary has `is_beyond_boundary`, gets a drawdown of 0 and is never flagged. The service can't tell which boundaries are real, so every neighbor also gets `drawdown_without_boundaries_m`, its drawdown for the same proposal with none.
 
+The water may go on falling after the pump stops. So every neighbor of a steady check, beyond a boundary or not, also gets `later_drawdown_without_boundaries_m`: its largest drawdown with no boundaries, 1, 2 and so on up to 3,650 days after the pump stops. A schedule's figures already cover those days, so it has no such field.
+
 | `verdict` | When |
 |-|-|
 | `over_limit` | A neighbor is flagged |
-| `needs_review` | None is flagged, but one's `drawdown_without_boundaries_m` is over the limit |
+| `needs_review` | None is flagged, but one's `drawdown_without_boundaries_m` or `later_drawdown_without_boundaries_m` is over the limit |
 | `within_limit` | Neither |
 
-That rule has a limit: it only catches a boundary that's made up, and not a real barrier that's left out, moved or called a river. Such a barrier can make the true drawdown larger than either figure. A true river that keeps a neighbor under the limit gets `needs_review` too. The pumping and the aquifer's numbers are still taken on the applicant's word.
+That rule has a limit: it only catches a boundary that's made up, and not a real barrier that's left out, moved or called a river. Such a barrier can make the true drawdown larger than any of these figures. A true river that keeps a neighbor under the limit gets `needs_review` too. The pumping and the aquifer's numbers are still taken on the applicant's word.
 
-A check that was stored before this rule has no `drawdown_without_boundaries_m` and keeps its verdict, so look at its boundaries before you rely on its `within_limit`.
+A check that was stored before one of those two fields was added doesn't have it, and keeps its verdict. So before you rely on its `within_limit`, submit its proposal again.
 
 ## Routes
 | Route | Reply |
@@ -106,6 +109,7 @@ Proved, of any prediction that's made:
 Proved, of a steady proposal's prediction:
 - The drawdown of a neighbor that isn't beyond a boundary is Q / 4πT times the sum of ±W(u) at its own place, over the real well and the images that were found, or zero if that's less. In a closed basin, the sum may be for a shorter time, with an even fall added.
 - Every neighbor's `drawdown_without_boundaries_m` is Theis's drawdown at its own place. With no boundaries, so is its `drawdown_m`.
+- Every neighbor's `later_drawdown_without_boundaries_m` is Theis's drawdown at its own place, at the end of one of the 3,650 days after the pump stops. That no other of those days is worse is only tested, against a model that goes through them all.
 - With one or two barriers and no river, a neighbor on the well's side of them never gets less than Theis's drawdown.
 
 Proved, of a schedule's prediction:
@@ -127,7 +131,7 @@ Proved, of when a prediction is refused:
 Proved of the service:
 - Submitting stores nothing unless the registry answered with 200, and with as many wells as its `total`.
 - It stores the proposal that was sent (with its cut rates, if it was cut), the authority's radius and limit, the registry's body, and when that body arrived. The reply has the same values as the stored check.
-- A new check is `within_limit` only if the same proposal with no boundaries would have no flags either.
+- A new check is `within_limit` only if the same proposal with no boundaries would have no flags either. A steady one also needs every neighbor's later drawdown to be within the limit.
 - Every new check is stored with the registry body that its `sha256` names. Its neighbors are the prediction for its own proposal, radius and limit, from all of the wells in that body.
 - A check records the path that the registry was asked for, which was made from the check's own place and radius.
 - No stored check or response is ever changed or removed. A verdict isn't stored, but is worked out from the stored figures and limit each time that it's read.

@@ -10,6 +10,7 @@ import server/saved_state { Tx }
 import server/store
 import server/verbs { Verbs }
 import ./access
+import ./aftermath
 import ./aquifer { Aquifer, BadLayout }
 import ./cone { TooManyImages }
 import ./fit { Outcome }
@@ -34,20 +35,24 @@ pub fn add_routes(edit router: http.Router<Text>) {
 type Verdict = within_limit | needs_review | over_limit
 
 // Nothing here can tell whether a boundary is real, so a check that only passes because of one goes
-// to an officer. The verdict isn't stored, so a change to this rule has to leave old checks alone.
+// to an officer. So does one that only passes because it's judged as the pump stops. The verdict
+// isn't stored, so a change to this rule has to leave old checks alone.
 fn verdict_on(neighbors: [Neighbor], terms: Policy) -> Verdict {
   claim (result is :over_limit) == any neighbor in neighbors { neighbor.is_over_limit }
   claim (result is :within_limit) == every neighbor in neighbors {
     not neighbor.is_over_limit
       and not (neighbor.drawdown_without_boundaries_m is some(fall_m) and fall_m > terms.limit_m)
+      and not (neighbor.later_drawdown_without_boundaries_m is some(later_m)
+        and later_m > terms.limit_m)
   }
 
   if neighbors.any(neighbor => neighbor.is_over_limit) { return :over_limit }
-  relies_on_boundaries = neighbors.any(neighbor => {
-    neighbor.drawdown_without_boundaries_m is some(fall_m) and fall_m > terms.limit_m
+  may_be_harmed = neighbors.any(neighbor => {
+    (neighbor.drawdown_without_boundaries_m is some(fall_m) and fall_m > terms.limit_m)
+      or (neighbor.later_drawdown_without_boundaries_m is some(later_m) and later_m > terms.limit_m)
   })
 
-  if relies_on_boundaries { :needs_review } else { :within_limit }
+  if may_be_harmed { :needs_review } else { :within_limit }
 }
 
 data CheckReply is Json {
@@ -155,6 +160,19 @@ fn record(edit state: State, edit tx: Tx, found: Findings) -> CheckReply {
       found.answer.wells,
     ) returns outcome {
       outcome is some(unbounded) and every neighbor in unbounded { not neighbor.is_over_limit }
+    }
+  }
+
+  // Nor does stopping the pump before the water has finished falling.
+  claim if succeeds and result.verdict is :within_limit and found.proposal.pumping() returns kind {
+    if kind is :steady(pumping) {
+      every neighbor in found.neighbors {
+        aftermath.largest_drawdown_m(
+          found.proposal.ground(),
+          pumping,
+          neighbor.well.location().offset_from(found.proposal.well),
+        ) <= found.policy.limit_m
+      }
     }
   }
 

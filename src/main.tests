@@ -399,7 +399,7 @@ test "one season is within the limit, and ten are over it" {
   })
 }
 
-test "a schedule finds a peak after the pump stops, which a steady proposal doesn't look for" {
+test "a schedule finds a peak after the pump stops, which gets a steady proposal reviewed" {
   with_server(() => {
     fortnight = Proposal {
       ..scheduled([(14, 1500.0)]),
@@ -411,6 +411,7 @@ test "a schedule finds a peak after the pump stops, which a steady proposal does
     expect_verdict(reply, "over_limit")
     expect figures_of(reply, 0) == ("2.3490", 22, 16, 17)
     expect figures_of(reply, 1) == ("0.0984", 319, 0, none)
+    expect not reply.contains("later_")
 
     steady = check_two_wells(Proposal {
       ..fortnight,
@@ -419,7 +420,7 @@ test "a schedule finds a peak after the pump stops, which a steady proposal does
       duration_days: 14.0,
     })
 
-    expect_verdict(steady, "within_limit")
+    expect_verdict(steady, "needs_review")
     expect meters_of_both(steady, "drawdown_m")[0] == "1.5723"
     for field in ["worst_day", "days_over_limit", "first_day_over_limit", "schedule", "cycles"] {
       expect not steady.contains(field)
@@ -709,8 +710,9 @@ test "a schedule is cut for a peak after the pump stops, and a steady proposal i
 
     steady = Proposal { ..sent, schedule: none, rate_m3_per_day: 1500.0, duration_days: 14.0 }
     uncut = fit_two_wells(steady)
-    expect_uncut(uncut, steady)
+    expect_uncut(uncut, steady, "needs_review")
     expect meters_of_both(uncut, "drawdown_m")[0] == "1.5723"
+    expect later_of_both(uncut)[0] == "2.3490"
   })
 }
 
@@ -739,6 +741,56 @@ test "a cut rate that harms a neighbor after the pump stops is reviewed" {
     power_loss()
     start([])
     expect_cut(reply, in_silt(1908.0), "2500", "needs_review")
+  })
+}
+
+test "a steady check is reviewed exactly when a later drawdown is over the limit" {
+  with_server(() => {
+    for (sent, verdict, at_stop, later) in [
+      (in_silt(1278.0), "needs_review", "1.3396", "2.0014"),
+      (in_silt(1277.0), "within_limit", "1.3385", "1.9998"),
+      (in_silt(40_000.0, 0.5), "needs_review", "0.0000", "2.3413"),
+      (steady_at(2500.0), "over_limit", "6.8701", "3.6647"),
+    ] {
+      reply = check_two_wells(sent)
+      expect_verdict(reply, verdict)
+      expect meters_of_both(reply, "drawdown_m")[0] == at_stop and later_of_both(reply)[0] == later
+    }
+
+    recovering = check_two_wells(steady_at(727.0))
+    expect_verdict(recovering, "within_limit")
+    expect meters_of_both(recovering, "drawdown_m") == ["1.9978", "1.2535"]
+    expect later_of_both(recovering) == ["1.0657", "1.0141"]
+  })
+}
+
+test "a neighbor beyond a boundary has its later drawdown too, unless nothing is pumped" {
+  with_server(() => {
+    boundaries: List<Boundary> = [line(:barrier, 50.0, 0.0, 0.0)]
+    hidden = check_two_wells(Proposal { ..in_silt(1500.0), boundaries })
+    expect_verdict(hidden, "needs_review")
+    expect of_both(hidden, "is_beyond_boundary")[0] == "true"
+    expect of_both(hidden, "drawdown_m")[0] == "0" and later_of_both(hidden)[0] == "2.3490"
+
+    for idle in [in_silt(0.0), in_silt(1500.0, 0.0)] {
+      reply = check_two_wells(Proposal { ..idle, boundaries })
+      expect_verdict(reply, "within_limit")
+      expect of_both(reply, "later_drawdown_without_boundaries_m") == ["0", "0"]
+    }
+  })
+}
+
+test "a later drawdown that equals the limit needs no review" {
+  with_server(() => {
+    reviewed = check_two_wells(in_silt(1500.0))
+    later_m = json.decode<F64>(reviewed.json_at("neighbors.0.later_drawdown_without_boundaries_m"))
+    for (limit_m, verdict) in [
+      (later_m, "within_limit"),
+      (later_m.nextafter(0.0), "needs_review"),
+    ] {
+      start(["DRAWDOWN_LIMIT_M={limit_m}"])
+      expect_verdict(check_two_wells(in_silt(1500.0)), verdict)
+    }
   })
 }
 

@@ -99,6 +99,8 @@ pub fn expect_as_modeled(neighbors: [Neighbor], site: Site) {
     expect neighbor.is_over_limit == (drawdown_m > terms.limit_m)
     expect neighbor.drawdown_without_boundaries_m is some(unbounded_m)
       and (unbounded_m - drawdown_from_well_alone(at, proposal)).abs() < 1e-6
+    expect neighbor.later_drawdown_without_boundaries_m is some(later_m)
+      and (later_m - later_drawdown(at, proposal)).abs() < 1e-6
   }
 }
 
@@ -173,6 +175,7 @@ pub fn expect_schedule_as_modeled(neighbors: [Neighbor], site: Site) {
     alone_m = daily_drawdowns(at, sources[..1], proposal, runs, last_day)
     expect neighbor.drawdown_without_boundaries_m is some(unbounded_m)
       and (unbounded_m - largest(alone_m)).abs() < 1e-6
+    expect neighbor.later_drawdown_without_boundaries_m is none
   }
 }
 
@@ -256,7 +259,8 @@ pub fn verdict_at(site: Site) -> Text {
   sources = sources_of(proposal, steady(proposal.duration_days), terms.radius_m)
   exposed = places.filter(at => not is_shielded(at, proposal))
   if exposed.any(at => drawdown_at(at, sources, proposal) > terms.limit_m) { return "over_limit" }
-  if places.any(at => drawdown_from_well_alone(at, proposal) > terms.limit_m) {
+  if places.any(at => drawdown_from_well_alone(at, proposal) > terms.limit_m)
+      or places.any(at => later_drawdown(at, proposal) > terms.limit_m) {
     return "needs_review"
   }
 

@@ -1,6 +1,7 @@
 // Picks out a proposed well's neighbors, and predicts the drawdown at each.
 import json { Json }
 import math { pi }
+import ./aftermath
 import ./aquifer { Aquifer, BadLayout, can_model, is_beyond }
 import ./cone { Cone }
 import ./growth { Growth }
@@ -22,6 +23,10 @@ pub data Neighbor is Json {
   distance_m: F64,
   drawdown_m: F64,
   drawdown_without_boundaries_m: F64? = none,  // Only checks from an earlier version lack this.
+
+  // Only a steady proposal has this, and not one from an earlier version. It's the largest drawdown
+  // on any judged day after the pump stops.
+  later_drawdown_without_boundaries_m: F64? = none,
   is_over_limit: Bool,
   is_beyond_boundary: Bool,
 
@@ -134,6 +139,16 @@ fn predict_steady(ground: Ground, pumping: Steady, terms: Policy, wells: [Well])
     }
   }
 
+  claim if succeeds {
+    every neighbor in result {
+      neighbor.later_drawdown_without_boundaries_m is some(later_m)
+        and identical(
+          later_m,
+          aftermath.largest_drawdown_m(ground, pumping, offset_of(neighbor.well, ground)),
+        )
+    }
+  }
+
   // Only a layout that can't be modeled is refused as one. Any other refusal is for too many
   // images, which takes pumping, boundaries and a neighbor on the well's side of them.
   claim (fails BadLayout) == not can_model(ground.well, ground.boundaries)
@@ -164,6 +179,7 @@ fn predict_steady(ground: Ground, pumping: Steady, terms: Policy, wells: [Well])
       distance_m: at.length(),
       drawdown_m,
       drawdown_without_boundaries_m: unbounded.drawdown_m(at),
+      later_drawdown_without_boundaries_m: aftermath.largest_drawdown_m(ground, pumping, at),
       is_over_limit: drawdown_m > terms.limit_m,
       is_beyond_boundary: not depression.area.contains(at),
     }

@@ -61,6 +61,7 @@ test "no pumping, or no time, gives no drawdown" (ground: Ground, pumping: Stead
     }
 
     expect found.drawdown_m == 0.0
+    expect idle.schedule is not none or found.later_drawdown_without_boundaries_m == 0.0
   }
 }
 
@@ -122,7 +123,9 @@ test "a schedule of one period never looks better than the steady proposal" (
     expect scheduled[i].drawdown_m >= steady.drawdown_m
     expect scheduled[i].drawdown_without_boundaries_m is some(peak_m)
       and steady.drawdown_without_boundaries_m is some(last_m)
+      and steady.later_drawdown_without_boundaries_m is some(later_m)
       and peak_m >= last_m
+      and is_close(peak_m, max(last_m, later_m))
   }
 }
 

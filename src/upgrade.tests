@@ -4,12 +4,13 @@ import server/private_rows { Private }
 import server/rules
 import server/saved_state { Tx }
 import server/saved_state_disk
-import server/scenarios { as_user, peer_address, start }
+import server/scenarios { TestClient, as_user, peer_address, start }
 import server/store
 import ./aquifer { Boundary }
 import ./main
 import ./plane { Location }
 import ./policy { Policy }
+import ./proposal { Proposal }
 import ./registry { Well }
 import ./samples { line, origin, sample_terms }
 import ./state { Receipt }
@@ -74,9 +75,72 @@ fn check_between_barriers() -> OldCheck {
   }
 }
 
-fn either_version() -> u8 {
+// The stored types, from before there was `later_drawdown_without_boundaries_m`.
+data CutNeighbor is Json {
+  well: Well,
+  distance_m: F64,
+  drawdown_m: F64,
+  drawdown_without_boundaries_m: F64? = none,
+  is_over_limit: Bool,
+  is_beyond_boundary: Bool,
+  worst_day: Size? = none,
+  days_over_limit: Size? = none,
+  first_day_over_limit: Size? = none,
+}
+
+data CutCheck {
+  created_at: Moment,
+  proposal: Proposal,
+  policy: Policy,
+  registry_response: Receipt,
+  neighbors: List<CutNeighbor>,
+  cut_from_m3_per_day: F64? = none,
+}
+
+type CutState { checks: store.Table<Text, Private<CutCheck>, store.OnDisk> = store.Table() }
+CutState is store.Tables
+
+CutState is saved_state.Stored {
+  fn rules(_before: CutState, _after: CutState, edit _tx: Tx) {}
+}
+
+const cut_database = saved_state.Database<CutState>.new()
+
+// This neighbor would go on to fall 2.99 m.
+fn check_cut_to_1908() -> CutCheck {
+  CutCheck {
+    created_at: Moment.epoch(),
+    proposal: Proposal {
+      well: origin,
+      rate_m3_per_day: 1908.0,
+      duration_days: 14.0,
+      transmissivity_m2_per_day: 20.0,
+      storage: 0.1,
+    },
+    policy: sample_terms,
+    registry_response: Receipt { path: "", received_at: Moment.epoch(), sha256: "" },
+    neighbors: [
+      CutNeighbor {
+        well: Well { id: "W-17", x: 100.0, y: 0.0 },
+        distance_m: 100.0,
+        drawdown_m: 1.9999,
+        drawdown_without_boundaries_m: 1.9999,
+        is_over_limit: false,
+        is_beyond_boundary: false,
+      },
+    ],
+    cut_from_m3_per_day: 2500.0,
+  }
+}
+
+fn any_version() -> u8 {
   if Env.get("VERSION") == "new" { return main.main() }
-  store_old_check() catch _ { return 1 }
+  {
+    if Env.get("VERSION") == "cut" { store_cut_check() } else { store_old_check() }
+  } catch _ {
+    return 1
+  }
+
   0
 }
 
@@ -88,24 +152,49 @@ fn store_old_check() {
   }
 }
 
-test "a check from before needs_review keeps its verdict, and gains no field" with scenarios {
+fn store_cut_check() {
+  with saved_state.Store = saved_state_disk.open(cut_database) {
+    cut_database.change(rules.no_caller(), (stored, _) => {
+      stored.checks.insert("old", Private("ann", check_cut_to_1908()))
+    })
+  }
+}
+
+// Has that version store its check, and then gives the scene Ann's client for today's.
+fn after_upgrade_from(version: Str, scene: fn(TestClient)) {
   token = "0123456789abcdef-ann"
   variables: [Str] = [
+    "VERSION={version}",
     "APPLICANT_TOKENS=ann:{token}",
     "REGISTRY_URL={peer_address("registry")}",
     "RADIUS_M=1000",
     "DRAWDOWN_LIMIT_M=2",
   ]
 
-  scenarios.run(either_version, autostart: false, settings: variables, () => {
+  scenarios.run(any_version, autostart: false, settings: variables, () => {
     expect scenarios.run_command("").exit_code == 0
     start(["VERSION=new"])
-    ann = as_user("ann").with_header("authorization", "Bearer {token}")
+    scene(as_user("ann").with_header("authorization", "Bearer {token}"))
+  })
+}
+
+test "a check from before needs_review keeps its verdict, and gains no field" with scenarios {
+  after_upgrade_from("old", ann => {
     reply = ann.get("/checks/old")
     expect reply.text_at("verdict") == "within_limit"
     expect reply.json_at("proposal") == json.encode(check_between_barriers().proposal)
     expect reply.json_at("neighbors") == json.encode(check_between_barriers().neighbors)
     expect ann.get("/checks").text_at("checks.0.verdict") == "within_limit"
     expect not reply.contains("cut_") and not ann.get("/checks").contains("cut_")
+  })
+}
+
+test "a check from before later drawdowns keeps its verdict, and gains no field" with scenarios {
+  after_upgrade_from("cut", ann => {
+    reply = ann.get("/checks/old")
+    expect reply.text_at("verdict") == "within_limit"
+      and reply.int_at("cut_from_m3_per_day") == 2500
+    expect reply.json_at("neighbors") == json.encode(check_cut_to_1908().neighbors)
+    expect ann.get("/checks").text_at("checks.0.verdict") == "within_limit"
   })
 }
