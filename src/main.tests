@@ -1382,6 +1382,24 @@ test "one applicant's flood doesn't shut out another" {
   })
 }
 
+fn is_busy(reply: Reply) -> Bool {
+  reply.status() == 503 and reply.text_at("error") == "registry_busy"
+}
+
+test "an applicant gets half of a long window's requests, and leaves the rest to others" {
+  with_server(() => {
+    start(["REGISTRY_MAX_REQUESTS=300", "REGISTRY_WINDOW=1m"])
+    ann = signed_in("ann")
+    replies = List.filled_by(160, i => ann.post("/checks", json.encode(steady_at(F64(i)))))
+    expect replies[..150].all(reply => reply.status() == 201) and replies[150..].all(is_busy)
+    expect Peers.asked_at.size == 150
+
+    began = Clock.now()
+    expect submit(signed_in("bo")).status() == 201 and submit(signed_in("officer")).status() == 201
+    expect Clock.now() - began < 100ms
+  })
+}
+
 fn stored_count() -> Int {
   var count = 0, from = ""
   loop {
