@@ -1,6 +1,7 @@
 // These tests run the real server on a simulated network, disk and clock.
 import codec
 import json
+import random
 import sha256
 import tasks
 import time
@@ -33,6 +34,7 @@ shared type FakeRegistry {
   statuses: List<Int> = [200],    // It goes round these, one for each request.
   retry_after: Duration? = none,  // This is sent with any status but 200.
   asked_at: List<Moment> = [],
+  asked_about_x: List<Text> = [],
   answered_with: List<Int> = [],
 }
 
@@ -49,6 +51,7 @@ FakeRegistry is Peers {
     expect request.route == ["GET", "wells"]
     status = @statuses[@asked_at.size % @statuses.size]
     @asked_at.push(request.at)
+    @asked_about_x.push(request.query.get("x") else panic("it names no place"))
     @answered_with.push(status)
     var headers: List<(Text, Text)> = if status == 307 { [("location", "/wells")] } else { [] }
     if status != 200 and @retry_after is some(pause) {
@@ -1192,8 +1195,9 @@ test "whatever fails, an acknowledged check is kept whole, and a retry doesn't s
   })
 }
 
-fn most_requests_within(window: Duration) -> Int {
-  times = copy Peers.asked_at
+fn most_requests_within(window: Duration) -> Int { most_within(window, copy Peers.asked_at) }
+
+fn most_within(window: Duration, times: [Moment]) -> Int {
   times.map(first => times.count(at => first <= at < first + window)).max() else 0
 }
 
@@ -1397,6 +1401,64 @@ test "an applicant gets half of a long window's requests, and leaves the rest to
     began = Clock.now()
     expect submit(signed_in("bo")).status() == 201 and submit(signed_in("officer")).status() == 201
     expect Clock.now() - began < 100ms
+  })
+}
+
+type Caller = ann | bo | officer
+
+// One check of a crowd. Its well's x is its position there, so the registry can tell them apart.
+data Visit { caller: Caller, sent_at: Moment, reply: Reply }
+
+// Each caller sends a check at some time in three windows, often together with the one before.
+fn send_crowd(edit rng: random.Rng, window: Duration) -> List<Visit> {
+  var plan = List<(Caller, Duration)>(), delay = 0s
+  for _ in 0..30 {
+    if rng.below(3) == 0 { delay = Duration.from_ms(rng.below(3 * window.ms())) }
+    plan.push(([Caller.ann, :ann, :ann, :bo, :officer][rng.below(5)], delay))
+  }
+
+  tasks.map_index(plan.size, i => {
+    (caller, after) = plan[i]
+    wait(after)
+    proposed = Proposal { ..sample_proposal(), well: Location { x: F64(i), y: 0.0 } }
+    sent_at = Clock.now()
+    Visit { caller, sent_at, reply: signed_in(caller.name).post("/checks", json.encode(proposed)) }
+  })
+}
+
+// When the registry was asked for the checks at these positions in the crowd.
+fn times_asked_for(is_wanted: fn(Int) -> Bool) -> List<Moment> {
+  var times = List<Moment>()
+  for i, x in copy Peers.asked_about_x {
+    if is_wanted(x.to_int() else panic("it's a position")) { times.push(Peers.asked_at[i]) }
+  }
+
+  times
+}
+
+test "in any crowd, nobody has more than their share, and nobody waits while theirs has room" (
+  seed: u64,
+) {
+  with_server(() => {
+    var rng = random.new(seed)
+    (limit, window) = (1 + rng.below(9), Duration.from_seconds(21 + rng.below(40)))
+    start(["REGISTRY_MAX_REQUESTS={limit}", "REGISTRY_WINDOW={window.seconds()}s"])
+    Peers.cycle_through(List.filled_by(5, _ => [200, 200, 200, 502, 0][rng.below(5)]))
+    crowd = send_crowd(edit rng, window)
+    expect most_requests_within(window) <= limit
+
+    for i, visit in crowd {
+      own = times_asked_for(j => crowd[j].caller == visit.caller)
+      share = if visit.caller is :officer { limit } else { limit - limit / 2 }
+      expect most_within(window, own) <= share
+
+      // A request counts for a second longer than the window, in case it was slow to arrive.
+      (from, soon) = (visit.sent_at - window - 1100ms, visit.sent_at + 100ms)
+      if Peers.asked_at.count(at => from <= at <= soon) < limit
+          and own.count(at => from <= at <= soon) < share {
+        expect times_asked_for(j => j == i).any(at => at <= soon)
+      }
+    }
   })
 }
 
