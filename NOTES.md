@@ -1,7 +1,7 @@
 # Notes
 
 ## Open questions
-None.
+- Should the request limit and the shares outlast a restart? They're kept in memory, as a pause is, so rule 16 holds for each run of the server. After a restart inside a long window, the registry can be asked more often than it allows.
 
 ## What must always hold
 1. A check never passes with fewer neighbors. If the registry can't be reached, or any part of its answer is garbage, the check fails and nothing is stored.
@@ -19,6 +19,7 @@ None.
 13. A check that was cut has no flagged neighbor, and none of its rates is higher than was sent.
 14. A check that was cut has the same neighbors and figures as an ordinary check of the `proposal` that it shows, given the same registry answer.
 15. A new steady check is `within_limit` only if, with no boundaries, no neighbor would be over the limit when the pump stops, or at the end of any of the 3,650 days after.
+16. The registry is never asked more often than its limit allows, nor for one applicant more often than their share.
 
 Rules 1 to 9 hold for a schedule as they do for a steady proposal, and rules 1 to 12 and 15 hold for a check that was cut.
 
@@ -43,8 +44,9 @@ Rules 1 to 9 hold for a schedule as they do for a steady proposal, and rules 1 t
 - A cut takes two predictions, or three if the rate that would just meet the limit is within one part in ten billion of a whole number that fails.
 - A registry answer is garbage if it has a top-level `error` that's anything but `null` or `false`, a well lacks an id or a place, an id is repeated or over 100 bytes, `total` is wrong, or it's over 10,000 wells or 8 MiB. Other fields are ignored, including an `error` inside a well. Any status but 200 fails the check, and a redirect isn't followed.
 - Each check asks the registry afresh, with up to three attempts, or fewer in a long outage. Each waits for a turn, none starts after 20 s, and one that has started has its whole 10 s. A check that gets no turn, or whose last attempt gets a 429, is `registry_busy`. One whose attempts fail in any other way, or go unanswered, is `registry_unreachable`.
-- A registry that takes over 10 s fails every check. If it allows under about three requests a second, one applicant's 50 open checks can shut out the others for 20 s at a time.
-- The request limit is counted for each running server, and starts again at a restart.
+- A registry that takes over 10 s fails every check. If it allows under about three requests a second, in a window of 20 s or less, one applicant's 50 open checks can shut out the others for 20 s at a time.
+- The request limit and the shares are counted for each running server, and start again at a restart. Under a window of over 20 s, a request counts for a second longer than the window, in case it's slow to arrive.
+- An applicant's checks wait for their share in order, but a retry goes first. A check that gets no turn uses none of it. A name that's in both lists is only held to a share, and only uses it, by the applicant's token.
 - If the registry sends `Retry-After` with a 429 or a 503, nobody's check asks it again for that long, up to a day. A 429 without one pauses them for a second. A check whose first attempt can't wait that out gets `registry_busy`, whose own `Retry-After` is always 20.
 - An `Idempotency-Key` lasts for a day. A repeat gets its first reply, but still takes a turn at the registry.
 - A check keeps the radius and the limit that it was made under. A proposal with a field that we don't know is refused.

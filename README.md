@@ -98,6 +98,8 @@ A check that fails stores nothing. It gets 400 for a bad field, 422 `unsupported
 | `REGISTRY_MAX_REQUESTS`, `REGISTRY_WINDOW` | The registry's request limit, by default `5` in any `1s` |
 | `HOST`, `PORT`, `DATA` | By default `127.0.0.1`, `8080` and the folder `data` |
 
+Where `REGISTRY_WINDOW` is over 20 s, the requests for one applicant, retries included, are at most half of `REGISTRY_MAX_REQUESTS`, rounded up, in any window. Past that share, their checks wait up to 20 s for a turn or get `registry_busy`, and take nothing from others. Two applicants together can still use it all. Officers are bound only by the whole limit.
+
 ## What's proved, and what's tested
 Proved, of any prediction that's made:
 - The neighbors are exactly the registry's listed wells that are in the radius. None inside the circle is left out, and none over a millimeter outside it is let in.
@@ -145,7 +147,7 @@ These proofs stop at the following, which are only tested:
 - **That good checks are accepted.** That covers how many images are too many, how much work is too much, that a good registry answer isn't called garbage, and the ends of each input's range.
 - **The edges.** That covers reading the settings, reading and writing JSON, showing a `cycles` of 1 when none was sent, which stored rows a `GET` picks, that a route sends the reply that was made for it, and sign-in, which decides who's an officer.
 - **That no status, list or page tells an applicant about another's checks.** A wait for a turn at the registry does show that others are asking it.
-- **Failures and load.** That covers the request limit, including the attempts that a failing registry causes, whether a failed check is called busy or unreachable, repeated requests, crashes, and the largest check, steady or scheduled, which takes 5 to 12 seconds, or twice that if it's cut. The schedule with the most changes of rate, and cutting the largest schedules, are tried by slow/busiest.py, which the gate doesn't run.
+- **Failures and load.** That covers the request limit and each applicant's share, including the attempts that a failing registry causes, whether a failed check is called busy or unreachable, repeated requests, crashes, and the largest check, steady or scheduled, which takes 5 to 12 seconds, or twice that if it's cut. The schedule with the most changes of rate, and cutting the largest schedules, are tried by slow/busiest.py, which the gate doesn't run.
 
 The proofs are about calls that don't panic, and take Stet's store and HTTP client on trust. They say nothing of how an earlier version's checks were made, and that those still read as they did is only tested.
 

@@ -8,6 +8,11 @@ pub const officer_role = 1
 
 pub fn is_officer(caller: SignedIn<Text>) -> Bool { caller.role == officer_role }
 
+// Whose share of the registry's requests this caller uses. An officer has only the whole limit.
+pub fn share_holder(caller: SignedIn<Text>) -> Text? {
+  if is_officer(caller) { none } else { copy caller.id }
+}
+
 // An applicant sees their own checks, and an officer sees everyone's.
 pub fn read_check(caller: SignedIn<Text>, stored: Private<Check>) -> Check? {
   claim (result is not none) == (stored.owner == caller.id or caller.role == officer_role)

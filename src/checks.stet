@@ -113,7 +113,7 @@ type Findings {
 fn submit(caller: SignedIn<Text>, request: Request, sent: Submission) -> Response {
   claim before store.Table.insert(_, _, _) { investigate returned _ }
   claim before record(_, _, recorded) {
-    any investigate(_, asked, may_cut) returned made {
+    any investigate(_, _, asked, may_cut) returned made {
       identical(asked, sent.proposal().with_default_cycles())
         and may_cut == sent.cut_to_fit
         and identical(made, recorded)
@@ -124,7 +124,7 @@ fn submit(caller: SignedIn<Text>, request: Request, sent: Submission) -> Respons
   proposed = sent.proposal()
   _ = proposed.pumping() catch e { fail bad_request_for(e) }
 
-  found = investigate(request, proposed.with_default_cycles(), sent.cut_to_fit) catch e {
+  found = investigate(caller, request, proposed.with_default_cycles(), sent.cut_to_fit) catch e {
     // Failing inside the write lets a repeat of a check that was stored get its first reply.
     return database.write(request, caller, (_, _) => fail e)
   }
@@ -192,7 +192,12 @@ fn record(edit state: State, edit tx: Tx, found: Findings) -> CheckReply {
   reply_for(id, tx.user_id, saved)
 }
 
-fn investigate(request: Request, proposed: Proposal, cut_to_fit: Bool) -> Findings {
+fn investigate(
+  caller: SignedIn<Text>,
+  request: Request,
+  proposed: Proposal,
+  cut_to_fit: Bool,
+) -> Findings {
   claim if succeeds {
     fit.is_made_from(result.proposal, result.cut_from_m3_per_day, proposed)
   }
@@ -207,7 +212,7 @@ fn investigate(request: Request, proposed: Proposal, cut_to_fit: Bool) -> Findin
   }
 
   claim if succeeds {
-    any Registry.wells_near(_, center, radius_m) returned got {
+    any Registry.wells_near(_, center, radius_m, _) returned got {
       identical(got, result.answer)
         and identical(center, proposed.well)
         and identical(radius_m, result.policy.radius_m)
@@ -219,7 +224,7 @@ fn investigate(request: Request, proposed: Proposal, cut_to_fit: Bool) -> Findin
 
   authority = settings.Given<Authority>.get()
   terms = authority.policy
-  answer = authority.registry.wells_near(proposed.well, terms.radius_m)
+  answer = authority.registry.wells_near(proposed.well, terms.radius_m, access.share_holder(caller))
   Outcome { proposal, neighbors, cut_from_m3_per_day } =
     take request.compute(() => predict_or_refuse(proposed, cut_to_fit, terms, answer))
   receipt = receipt_for(answer)

@@ -3,6 +3,7 @@
 
 import client
 import cores
+import rate_limit
 import settings
 import system
 import server/auth
@@ -15,6 +16,7 @@ import ./access
 import ./checks
 import ./policy
 import ./registry
+import ./shares
 import ./state { database }
 import ./turns
 
@@ -74,7 +76,8 @@ fn main() {
   http_config.validate(host)
   with saved_state.Store = saved_state_disk.open(database),
       settings.Given = settings.give(authority),
-      turns.RequestLimit = take request_limit {
+      turns.RequestLimit = rate_limit.Limiter.new(request_limit),
+      shares.Shares = shares.Lines(turns.share_of(request_limit)) {
     cores.each(config.core_count(port), _ => {
       with Http = client.new_pool() {
         http.serve(

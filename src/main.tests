@@ -1347,10 +1347,11 @@ test "a redirect isn't followed" {
 
 test "a check that can't get a turn in time fails, and says when to try again" {
   with_server(() => {
+    (name, limit) = each(("officer", 2), ("ann", 4))
     kill()
-    start(["REGISTRY_MAX_REQUESTS=2", "REGISTRY_WINDOW=1m"])
-    ann = signed_in("ann")
-    refused = tasks.map_index(5, _ => submit(ann)).filter(reply => reply.status() != 201)
+    start(["REGISTRY_MAX_REQUESTS={limit}", "REGISTRY_WINDOW=1m"])
+    sender = signed_in(name)
+    refused = tasks.map_index(5, _ => submit(sender)).filter(reply => reply.status() != 201)
     expect refused.size == 3 and Peers.asked_at.size == 2
     for reply in refused {
       expect reply.status() == 503 and reply.text_at("error") == "registry_busy"
@@ -1358,8 +1359,8 @@ test "a check that can't get a turn in time fails, and says when to try again" {
     }
 
     wait(2m)
-    expect submit(ann).status() == 201
-    expect ann.get("/checks").int_at("checks.size") == 3
+    expect submit(sender).status() == 201
+    expect sender.get("/checks").int_at("checks.size") == 3
   })
 }
 
@@ -1401,6 +1402,82 @@ test "an applicant gets half of a long window's requests, and leaves the rest to
     began = Clock.now()
     expect submit(signed_in("bo")).status() == 201 and submit(signed_in("officer")).status() == 201
     expect Clock.now() - began < 100ms
+  })
+}
+
+test "a share is rounded up, and binds neither an officer nor anyone under a window of 20 s" {
+  with_server(() => {
+    (name, window, allowed) =
+      each(("ann", "1m", 3), ("officer", "1m", 5), ("ann", "20001ms", 3), ("ann", "20s", 5))
+    start(["REGISTRY_MAX_REQUESTS=5", "REGISTRY_WINDOW={window}"])
+    began = Clock.now()
+    for _ in 0..allowed { expect submit(signed_in(name)).status() == 201 }
+    expect is_busy(submit(signed_in(name))) and Peers.asked_at.size == allowed
+    expect Clock.now() - began < 500ms
+  })
+}
+
+test "a name in both lists is only held to a share by the applicant's token" {
+  with_server(() => {
+    start([
+      "REGISTRY_MAX_REQUESTS=6",
+      "REGISTRY_WINDOW=1m",
+      "OFFICER_TOKENS=ann:{token_of("at-work")}",
+    ])
+    names = ["at-work", "ann", "ann", "ann", "ann", "at-work"]
+    expect names.map(name => submit(signed_in(name)).status()) == [201, 201, 201, 201, 503, 201]
+  })
+}
+
+test "checks past a share wait for it in order, but for a retry, and hold up nobody else" {
+  with_server(() => {
+    start(["REGISTRY_MAX_REQUESTS=6", "REGISTRY_WINDOW=1m"])
+    ann = signed_in("ann")
+    for _ in 0..3 {
+      expect submit(ann).status() == 201
+      wait(5s)
+    }
+
+    // Her share has room for one more in each of 6, 11 and 16 s from here.
+    wait(40s)
+    Peers.cycle_through([200, 200, 200, 200, 502, 200, 200])
+    statuses = tasks.map_index(5, i => {
+      wait(100ms * i)
+      submit(signed_in(if i == 4 { "bo" } else { "ann" })).status()
+    })
+
+    expect statuses == [201, 201, 503, 503, 201]
+    seconds = Peers.asked_at.map(at => (at - Peers.asked_at[0]).float_seconds().round())
+    expect seconds == [0.0, 5.0, 10.0, 55.0, 61.0, 66.0, 71.0]
+  })
+}
+
+test "a check that gets no turn uses none of its share" {
+  with_server(() => {
+    start(["REGISTRY_MAX_REQUESTS=2", "REGISTRY_WINDOW=1m"])
+    for _ in 0..2 { expect submit(signed_in("officer")).status() == 201 }
+    wait(30s)
+    for _ in 0..3 { expect is_busy(submit(signed_in("ann"))) }
+    wait(32s)
+    expect submit(signed_in("ann")).status() == 201
+  })
+}
+
+test "checks that are refused for their share don't cost anyone else a retry" {
+  with_server(() => {
+    start(["REGISTRY_MAX_REQUESTS=6", "REGISTRY_WINDOW=1h"])
+    Peers.cycle_through([200, 200, 200, 502, 502, 200])
+    expect List.filled_by(300, _ => submit(signed_in("ann"))).count(is_busy) == 297
+    expect submit(signed_in("bo")).status() == 201 and Peers.asked_at.size == 6
+  })
+}
+
+test "checks that race for a share get all of it, and no more" {
+  with_server(() => {
+    start(["REGISTRY_MAX_REQUESTS=5", "REGISTRY_WINDOW=1m"])
+    replies = simulate(only: [], () => tasks.map_index(8, _ => submit(signed_in("ann"))))
+    expect replies.count(reply => reply.status() == 201) == 3 and replies.count(is_busy) == 5
+    expect Peers.asked_at.size == 3 and submit(signed_in("bo")).status() == 201
   })
 }
 

@@ -6,13 +6,10 @@ import rate_limit
 import settings
 import web
 import ./plane { Coordinate, Location }
-import ./turns { InTurn }
+import ./turns { InTurn, max_wait }
 
 const max_wells = 10_000
 const max_answer_bytes = 8 << 20
-
-// No attempt starts after this long.
-const max_wait = 20s
 
 pub type Registry { api: web.Client }
 
@@ -53,18 +50,19 @@ pub fn from_settings() -> Registry {
   Registry { api }
 }
 
-pub fn limit_from_settings() -> rate_limit.Limiter {
+pub fn limit_from_settings() -> rate_limit.WindowLimit {
   per = settings.duration("REGISTRY_WINDOW") else 1s
   if not 0s < per <= 24h {
     fail settings.invalid("REGISTRY_WINDOW", "must be over 0s and at most 24h")
   }
 
   n = settings.int("REGISTRY_MAX_REQUESTS", 1, 1_000_000) else 5
-  rate_limit.Limiter.new(rate_limit.WindowLimit { n, per })
+  rate_limit.WindowLimit { n, per }
 }
 
-// The answer may have wells outside the radius too, as from a registry that searches a square.
-pub fn Registry.wells_near(self, center: Location, radius_m: F64) -> Answer {
+// The answer may have wells outside the radius too, as from a registry that searches a square. The
+// requests come out of the applicant's share, if there's an applicant.
+pub fn Registry.wells_near(self, center: Location, radius_m: F64, applicant: Text?) -> Answer {
   claim if succeeds { known_path(center, radius_m) == result.path }
   claim if succeeds {
     any web.Client.send(_, asked, _) returned sent {
@@ -81,7 +79,7 @@ pub fn Registry.wells_near(self, center: Location, radius_m: F64) -> Answer {
   }
 
   path = path_for(center, radius_m)
-  var attempts = InTurn(max_wait)
+  var attempts = InTurn(applicant)
   outcome = with web.Http = edit attempts {
     @api.send(path, web.Request { max_body: max_answer_bytes })
   }

@@ -2,10 +2,12 @@
 import fake_net
 import tasks
 import server/fakes
+import ./shares
 
 with fake_net.Network = fake_net.new_fake_network(fake_net.no_faults),
   Net, Dns = fake_net.FakeNet {},
-  turns.RequestLimit = rate_limit.Limiter.new(rate_limit.WindowLimit { n: 1000, per: 1s })
+  turns.RequestLimit = rate_limit.Limiter.new(rate_limit.WindowLimit { n: 1000, per: 1s }),
+  shares.Shares = shares.Lines(none)
 
 const two_wells =
   `{"total":2,"wells":[{"id":"A","x":1,"y":2.5},{"id":"B","x":-3,"y":4,"use":"farm"}]}`
@@ -17,7 +19,7 @@ fn http_reply(status: Int, body: Str) -> Text {
 fn ask() -> Answer {
   _ = tasks.sleep(10ms)  // The fake has to be listening first.
   registry = Registry { api: web.Client { site: web.site("http://127.0.0.1:9000/v1") } }
-  registry.wells_near(Location { x: 500000.25, y: -20.0 }, 1500.0)
+  registry.wells_near(Location { x: 500000.25, y: -20.0 }, 1500.0, none)
 }
 
 // Returns the code of the error that this reply leads to, or else "accepted".

@@ -4,20 +4,36 @@
 import rate_limit
 import tasks
 import web
+import ./shares
+import ./tally { Tally }
 
 pub locked port RequestLimit = rate_limit.Limiter
 
+// No attempt starts after this long.
+pub const max_wait = 20s
+
 const max_pause = 24h
+
+// Under a long window, the limiter counts each request for this much longer, in case it's slow to
+// arrive. A share does the same.
+const margin = 1s
+
+// Returns none for a window that's short enough for any check to wait out.
+pub fn share_of(limit: rate_limit.WindowLimit) -> Tally? {
+  if limit.per <= max_wait { return none }
+  Tally(limit.n.ceil_div(2), limit.per + margin)
+}
 
 // Sends each attempt of one call in its own turn. Only the wait for that turn has a deadline.
 pub type InTurn {
+  applicant: Text?,  // whose share the attempts come out of, if anyone's
   last_start: MonotonicTime,
   retry_after: Duration = 0s,
   pub readonly has_had_turn: Bool = false,
 }
 
-pub fn InTurn.new(max_wait: Duration) -> InTurn {
-  InTurn { last_start: Clock.monotonic() + max_wait }
+pub fn InTurn.new(applicant: Text?) -> InTurn {
+  InTurn { applicant, last_start: Clock.monotonic() + max_wait }
 }
 
 pub InTurn is web.Http {
@@ -58,7 +74,9 @@ fn InTurn.wait_for_turn(self) {
   if @retry_after >= time_left { fail tasks.CancelReason.timed_out }
   tasks.limit_waits(time_left, () => {
     if @retry_after > 0s { _ = tasks.sleep(@retry_after) }
-    rate_limit.wait_for_turn(RequestLimit, is_follow_up: @has_had_turn)
+    shares.within_share(@applicant, @has_had_turn, @last_start, () => {
+      rate_limit.wait_for_turn(RequestLimit, is_follow_up: @has_had_turn)
+    })
   })
 }
 
