@@ -964,6 +964,27 @@ test "a repeat gets its first reply, even if the registry has gone down since" {
   })
 }
 
+test "a repeat doesn't ask the registry, and nor does a key that's reused" {
+  with_server(() => {
+    start(["REGISTRY_MAX_REQUESTS=300", "REGISTRY_WINDOW=1m"])
+    ann = signed_in("ann").with_header("idempotency-key", "k")
+    first = submit(ann)
+    for _ in 1..400 {
+      again = submit(ann)
+      expect Peers.asked_at.size == 1
+      expect again.status() == 201 and again.body == first.body
+    }
+
+    reused = ann.post("/checks", json.encode(steady_at(5.0)))
+    expect reused.status() == 409 and reused.text_at("error") == "key_reused"
+    expect Peers.asked_at.size == 1 and stored_count() == 1
+
+    bos = submit(signed_in("bo").with_header("idempotency-key", "k"))
+    expect bos.status() == 201 and bos.text_at("id") != first.text_at("id")
+    expect Peers.asked_at.size == 2
+  })
+}
+
 test "an idempotency key lasts for a day" {
   with_server(() => {
     ann = signed_in("ann").with_header("idempotency-key", "k")
