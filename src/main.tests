@@ -985,6 +985,61 @@ test "a repeat doesn't ask the registry, and nor does a key that's reused" {
   })
 }
 
+type Trouble = restart | outage | garbage | slowness | pause | used_up_share | used_up_limit
+
+fn cause(trouble: Trouble) {
+  match trouble {
+    :restart => start([])
+    :outage => set_peer("registry", :down)
+    :garbage => Peers.answer_with("<html>")
+    :slowness => Peers.answer_after(9s)
+    :pause => {
+      Peers.cycle_through([503])
+      Peers.ask_to_wait(1m)
+      _ = submit(signed_in("officer"))
+    }
+    :used_up_share => for _ in 0..4 { _ = submit(signed_in("ann")) }
+    :used_up_limit => for _ in 0..8 { _ = submit(signed_in("officer")) }
+  }
+}
+
+test "whatever has happened since, a used key is answered at once from what was stored" (
+  seed: u64,
+) {
+  with_server(() => {
+    var rng = random.new(seed)
+    start(["REGISTRY_MAX_REQUESTS=8", "REGISTRY_WINDOW=1m"])
+    bodies: List<Text> = [
+      json.encode(sample_proposal()),
+      with_cut_to_fit(sample_proposal()),
+      json.encode(scheduled([(5, 100.0)])),
+    ]
+
+    // For each caller and key that has a stored check, what was sent and the reply.
+    var stored = Map<(Text, Int), (Int, Text)>()
+    for _ in 0..20 {
+      if rng.below(6) == 0 { cause(Trouble.all[rng.below(Trouble.all.size)]) }
+      (name, key, which) = (Caller.all[rng.below(3)].name, rng.below(2), rng.below(bodies.size))
+      (began, asked) = (Clock.now(), Peers.asked_at.size)
+      reply =
+        signed_in(name).with_header("idempotency-key", "k{key}").post("/checks", bodies[which])
+      if stored.get((name, key)) is some((first_which, first_body)) {
+        expect Peers.asked_at.size == asked and Clock.now() - began < 100ms
+        if which == first_which {
+          expect reply.status() == 201 and reply.body == first_body
+        } else {
+          expect reply.status() == 409 and reply.text_at("error") == "key_reused"
+        }
+      } else if reply.status() == 201 {
+        expect Peers.asked_at.size == asked + 1
+        stored[(name, key)] = (which, reply.body)
+      } else {
+        expect reply.text_at("error").starts_with("registry_")
+      }
+    }
+  })
+}
+
 test "an idempotency key lasts for a day" {
   with_server(() => {
     ann = signed_in("ann").with_header("idempotency-key", "k")
