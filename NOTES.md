@@ -48,7 +48,7 @@ Rules 1 to 9 hold for a schedule as they do for a steady proposal, and rules 1 t
 - The request limit and the shares are counted for each running server, and start again at a restart. Under a window of over 20 s, a request counts for a second longer than the window, in case it's slow to arrive.
 - An applicant's checks wait for their share in order, but a retry goes first. A check that gets no turn uses none of it. A name that's in both lists is only held to a share, and only uses it, by the applicant's token.
 - If the registry sends `Retry-After` with a 429 or a 503, nobody's check asks it again for that long, up to a day. A 429 without one pauses them for a second. A check whose first attempt can't wait that out gets `registry_busy`, whose own `Retry-After` is always 20.
-- An `Idempotency-Key` lasts for a day. A repeat gets its first reply, but still takes a turn at the registry.
+- An `Idempotency-Key` lasts for a day. A repeat of a stored check gets its first reply at once, and another request under its key gets 409, with no turn at the registry. A repeat that's sent before the first is stored is worked out too, but only one is stored, and both get its reply.
 - A check keeps the radius and the limit that it was made under. A proposal with a field that we don't know is refused.
 - `created_at` is cut to a whole millisecond and `received_at` isn't, so a check can seem to be stored up to a millisecond before its response arrived.
 - An applicant may have 50 requests open at once (then 429), and 10,000 checks in all (then 409). Officers may submit checks too, and a name that's in both lists, with a different token in each, is one person.

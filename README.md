@@ -79,7 +79,7 @@ A check that was stored before one of those two fields was added doesn't have it
 ## Routes
 | Route | Reply |
 |-|-|
-| `POST /checks` | The new check: its `id`, its `verdict`, its inputs, its `registry_response` and its `neighbors`. Send an `Idempotency-Key` to retry safely |
+| `POST /checks` | The new check: its `id`, its `verdict`, its inputs, its `registry_response` and its `neighbors`. Send an `Idempotency-Key` to retry safely: a repeat of a stored check gets its first reply at once, without asking the registry |
 | `GET /checks/:id` | The same, later |
 | `GET /checks/:id/registry-response` | The registry's body, byte for byte. It's for officers alone: an applicant gets 403 for their own check, and 404 for any other |
 | `GET /checks?limit=50&from=NEXT` | A page of summaries, newest first, and `next` |

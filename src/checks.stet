@@ -112,6 +112,7 @@ type Findings {
 
 fn submit(caller: SignedIn<Text>, request: Request, sent: Submission) -> Response {
   claim before store.Table.insert(_, _, _) { investigate returned _ }
+  claim before investigate(_, _, _, _) { first_reply returned none }
   claim before record(_, _, recorded) {
     any investigate(_, _, asked, may_cut) returned made {
       identical(asked, sent.proposal().with_default_cycles())
@@ -124,8 +125,9 @@ fn submit(caller: SignedIn<Text>, request: Request, sent: Submission) -> Respons
   proposed = sent.proposal()
   _ = proposed.pumping() catch e { fail bad_request_for(e) }
 
+  if first_reply(caller, request) is some(reply) { return reply }
   found = investigate(caller, request, proposed.with_default_cycles(), sent.cut_to_fit) catch e {
-    // Failing inside the write lets a repeat of a check that was stored get its first reply.
+    // Failing inside the write gives a repeat its first reply, if that was stored in the meantime.
     return database.write(request, caller, (_, _) => fail e)
   }
 
@@ -133,6 +135,18 @@ fn submit(caller: SignedIn<Text>, request: Request, sent: Submission) -> Respons
     reply = record(edit state, edit tx, found)
     Created(reply).respond()
   })
+}
+
+// If the request repeats a stored check, returns that one's reply. It fails with 409 if its key was
+// used for another request. Only a write can look up a key, so this makes one that saves nothing.
+fn first_reply(caller: SignedIn<Text>, request: Request) -> Response? {
+  if request.header("idempotency-key") is none { return none }
+  response = database.write(request, caller, (_, tx) => {
+    tx.rollback()  // With the rejection, this leaves the key unused and allows the real write.
+    http.empty(404)
+  })
+
+  if response.is_repeat { response } else { none }
 }
 
 fn record(edit state: State, edit tx: Tx, found: Findings) -> CheckReply {

@@ -1040,6 +1040,48 @@ test "whatever has happened since, a used key is answered at once from what was 
   })
 }
 
+test "a check that failed stored nothing, so its repeat asks the registry again" {
+  with_server(() => {
+    ann = signed_in("ann").with_header("idempotency-key", "k")
+    Peers.cycle_through([500, 200])
+    expect submit(ann).status() == 502 and submit(ann).status() == 201
+    expect Peers.asked_at.size == 2 and stored_count() == 1
+  })
+}
+
+test "repeats that are sent together store one check, and all get its reply" {
+  with_server(() => {
+    ann = signed_in("ann").with_header("idempotency-key", "k")
+    replies = simulate(only: [], () => tasks.map_index(4, _ => submit(ann)))
+    expect replies.all(reply => reply.status() == 201 and reply.body == replies[0].body)
+    expect stored_count() == 1
+  })
+}
+
+test "a repeat that fails while the first is being stored gets that one's reply" {
+  with_server(() => {
+    ann = signed_in("ann").with_header("idempotency-key", "k")
+    Peers.cycle_through([200, 500])
+    Peers.answer_after(2s)
+    replies = tasks.map_index(2, i => {
+      wait(1s * i)
+      submit(ann)
+    })
+
+    expect replies[1].status() == 201 and replies[1].body == replies[0].body
+  })
+}
+
+test "a repeat gets its first reply when the disk is full, and a new check gets 507" {
+  with_server(() => {
+    ann = signed_in("ann").with_header("idempotency-key", "k")
+    first = submit(ann)
+    scenarios.set_disk_fault(:full)
+    expect submit(signed_in("ann").with_header("idempotency-key", "new")).status() == 507
+    expect submit(ann).body == first.body
+  })
+}
+
 test "an idempotency key lasts for a day" {
   with_server(() => {
     ann = signed_in("ann").with_header("idempotency-key", "k")
