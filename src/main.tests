@@ -1398,6 +1398,27 @@ test "a registry that asks for a pause isn't asked again until that's over, or a
   })
 }
 
+fn retry_after_of(reply: Reply) -> Duration {
+  Duration.from_seconds(reply.header("retry-after").to_int() else panic("it isn't a number"))
+}
+
+fn blames_a_pause(reply: Reply) -> Bool { reply.text_at("message").contains("asked for a pause") }
+
+test "a pause of a day lasts five minutes, and callers are told why and for how long" {
+  with_server(() => {
+    Peers.cycle_through([503, 200])
+    Peers.ask_to_wait(24h)
+    expect submit(signed_in("ann")).text_at("error") == "registry_unreachable"
+
+    wait(10s)
+    refused = submit(signed_in("bo"))
+    expect is_busy(refused) and Peers.asked_at.size == 1
+    wait(291s)
+    expect submit(signed_in("bo")).status() == 201
+    expect retry_after_of(refused) == 290s and blames_a_pause(refused)
+  })
+}
+
 test "a 429 that names no pause holds every check back for a second" {
   with_server(() => {
     Peers.cycle_through([429, 200, 200])
