@@ -1419,6 +1419,49 @@ test "a pause of a day lasts five minutes, and callers are told why and for how 
   })
 }
 
+test "whatever makes the registry busy, a caller who waits as they're told is served at once" (
+  seed: u64,
+) {
+  with_server(() => {
+    var rng = random.new(seed)
+    limit = [1 + rng.below(6), 70][rng.below(4) / 3]
+    window = [1s, 20s, 21s, 1m, 10m, 2h][rng.below(6)]
+    start(["REGISTRY_MAX_REQUESTS={limit}", "REGISTRY_WINDOW={window.seconds()}s"])
+    caller = signed_in(Caller.all[rng.below(3)].name)
+    for _ in 0..rng.below(limit + 2) {
+      _ = submit(signed_in(Caller.all[rng.below(3)].name))
+      wait(Duration.from_ms(rng.below(window.ms() / limit + 1)))
+    }
+
+    // The registry may ask for a pause of any length, if this check gets to it.
+    var pause_ends = Clock.now()
+    if rng.below(2) == 0 {
+      (pause, asked) =
+        (Duration.from_seconds(rng.below([400, 1_000_000][rng.below(2)])), Peers.asked_at.size)
+      Peers.cycle_through([[429, 503][rng.below(2)]])
+      Peers.ask_to_wait(25s + pause)
+      _ = submit(signed_in("officer"))
+      if Peers.asked_at.size > asked { pause_ends = Peers.asked_at[asked] + min(25s + pause, 300s) }
+      Peers.cycle_through([200])
+    }
+
+    for i in 0..=limit {
+      refused = submit(caller.with_header("idempotency-key", "k{i}"))
+      if refused.status() == 201 { continue }
+      pause_left = pause_ends - Clock.now()
+      expect is_busy(refused) and blames_a_pause(refused) == (pause_left > 0s)
+
+      // It's told to wait no longer than it could need to.
+      longest = max(20s, if window > 20s { window + window / 64 + 2s } else { 0s })
+      expect 20s <= retry_after_of(refused) <= max(longest, pause_left + 1100ms)
+      wait(retry_after_of(refused))
+      began = Clock.now()
+      expect submit(caller).status() == 201 and Clock.now() - began < 100ms
+      break
+    }
+  })
+}
+
 test "a 429 that names no pause holds every check back for a second" {
   with_server(() => {
     Peers.cycle_through([429, 200, 200])
