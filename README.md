@@ -85,7 +85,7 @@ A check that was stored before one of those two fields was added doesn't have it
 | `GET /checks?limit=50&from=NEXT` | A page of summaries, newest first, and `next` |
 | `GET /healthz` | 200, with no token |
 
-A check that fails stores nothing. It gets 400 for a bad field, 422 `unsupported_boundaries`, `too_many_images` or `schedule_too_large`, 502 `registry_unreachable` or `registry_garbage`, or 503 `registry_busy`.
+A check that fails stores nothing. It gets 400 for a bad field, 422 `unsupported_boundaries`, `too_many_images` or `schedule_too_large`, 502 `registry_unreachable` or `registry_garbage`, or 503 `registry_busy`. That last one has a `Retry-After` of at least 20 s, and long enough for a used-up share or limit, or a pause that the registry asked for, to end. The registry's own `Retry-After` is obeyed for 300 s at most.
 
 ## Settings
 | Variable | Meaning |
@@ -147,7 +147,7 @@ These proofs stop at the following, which are only tested:
 - **That good checks are accepted.** That covers how many images are too many, how much work is too much, that a good registry answer isn't called garbage, and the ends of each input's range.
 - **The edges.** That covers reading the settings, reading and writing JSON, showing a `cycles` of 1 when none was sent, which stored rows a `GET` picks, that a route sends the reply that was made for it, and sign-in, which decides who's an officer.
 - **That no status, list or page tells an applicant about another's checks.** A wait for a turn at the registry does show that others are asking it.
-- **Failures and load.** That covers the request limit and each applicant's share, including the attempts that a failing registry causes, whether a failed check is called busy or unreachable, repeated requests, crashes, and the largest check, steady or scheduled, which takes 5 to 12 seconds, or twice that if it's cut. The schedule with the most changes of rate, and cutting the largest schedules, are tried by slow/busiest.py, which the gate doesn't run.
+- **Failures and load.** That covers the request limit and each applicant's share, including the attempts that a failing registry causes, pauses, whether a failed check is called busy or unreachable and how long it's told to wait, repeated requests, crashes, and the largest check, steady or scheduled, which takes 5 to 12 seconds, or twice that if it's cut. The schedule with the most changes of rate, and cutting the largest schedules, are tried by slow/busiest.py, which the gate doesn't run.
 
 The proofs are about calls that don't panic, and take Stet's store and HTTP client on trust. They say nothing of how an earlier version's checks were made, and that those still read as they did is only tested.
 

@@ -3,7 +3,6 @@
 
 import client
 import cores
-import rate_limit
 import settings
 import system
 import server/auth
@@ -13,10 +12,10 @@ import server/private_rows
 import server/saved_state
 import server/saved_state_disk
 import ./access
+import ./allowances
 import ./checks
 import ./policy
 import ./registry
-import ./shares
 import ./state { database }
 import ./turns
 
@@ -76,8 +75,8 @@ fn main() {
   http_config.validate(host)
   with saved_state.Store = saved_state_disk.open(database),
       settings.Given = settings.give(authority),
-      turns.RequestLimit = rate_limit.Limiter.new(request_limit),
-      shares.Shares = shares.Lines(turns.share_of(request_limit)) {
+      turns.RequestLimit = turns.Pace(request_limit),
+      allowances.Allowances = turns.allowances_under(request_limit) {
     cores.each(config.core_count(port), _ => {
       with Http = client.new_pool() {
         http.serve(

@@ -1384,17 +1384,18 @@ test "each attempt has 10 s" {
   })
 }
 
-test "a registry that asks for a pause isn't asked again until that's over, or a day has passed" {
+test "a registry that asks for a pause isn't asked again until that's over, or 300 s have passed" {
   with_server(() => {
-    (asked, obeyed) = each((2m, 2m), (1000h, 24h))
+    (asked, obeyed) = each((1m, 1m), (2m, 2m), (301s, 300s), (1000h, 300s))
     Peers.cycle_through([each(429, 503), 200])
     Peers.ask_to_wait(asked)
     expect submit(signed_in("ann")).status() != 201
 
-    wait(obeyed - 1m)
+    wait(obeyed - 21s)
     expect submit(signed_in("bo")).text_at("error") == "registry_busy" and Peers.asked_at.size == 1
-    wait(1m)
+    wait(2s)
     expect submit(signed_in("bo")).status() == 201
+    expect obeyed <= Peers.asked_at[1] - Peers.asked_at[0] < obeyed + 100ms
   })
 }
 
@@ -1452,13 +1453,25 @@ test "whatever makes the registry busy, a caller who waits as they're told is se
       expect is_busy(refused) and blames_a_pause(refused) == (pause_left > 0s)
 
       // It's told to wait no longer than it could need to.
-      longest = max(20s, if window > 20s { window + window / 64 + 2s } else { 0s })
+      longest = max(20s, if window > 20s { window + 1s } else { 0s })
       expect 20s <= retry_after_of(refused) <= max(longest, pause_left + 1100ms)
       wait(retry_after_of(refused))
       began = Clock.now()
       expect submit(caller).status() == 201 and Clock.now() - began < 100ms
       break
     }
+  })
+}
+
+test "a check doesn't wait for its share if a pause will outlast that" {
+  with_server(() => {
+    start(["REGISTRY_MAX_REQUESTS=2", "REGISTRY_WINDOW=1m"])
+    Peers.cycle_through([429])
+    Peers.ask_to_wait(2m)
+    expect blames_a_pause(submit(signed_in("ann")))
+    wait(50s)
+    began = Clock.now()
+    expect retry_after_of(submit(signed_in("ann"))) == 70s and Clock.now() - began < 100ms
   })
 }
 
@@ -1537,7 +1550,7 @@ test "a check that can't get a turn in time fails, and says when to try again" {
     expect refused.size == 3 and Peers.asked_at.size == 2
     for reply in refused {
       expect reply.status() == 503 and reply.text_at("error") == "registry_busy"
-      expect reply.header("retry-after") == "20"
+      expect reply.header("retry-after") == "61" and not blames_a_pause(reply)
     }
 
     wait(2m)
@@ -1584,6 +1597,9 @@ test "an applicant gets half of a long window's requests, and leaves the rest to
     began = Clock.now()
     expect submit(signed_in("bo")).status() == 201 and submit(signed_in("officer")).status() == 201
     expect Clock.now() - began < 100ms
+
+    wait(retry_after_of(replies[159]))
+    expect submit(ann).status() == 201
   })
 }
 
@@ -1660,6 +1676,37 @@ test "checks that race for a share get all of it, and no more" {
     replies = simulate(only: [], () => tasks.map_index(8, _ => submit(signed_in("ann"))))
     expect replies.count(reply => reply.status() == 201) == 3 and replies.count(is_busy) == 5
     expect Peers.asked_at.size == 3 and submit(signed_in("bo")).status() == 201
+  })
+}
+
+test "checks that lose a race for a long window's turns are all told to wait for its end" {
+  with_server(() => {
+    start(["REGISTRY_MAX_REQUESTS=2", "REGISTRY_WINDOW=10m"])
+    clients = [signed_in("officer"), signed_in("officer"), signed_in("ann")]
+    replies = simulate(only: [], () => tasks.map_index(6, i => submit(clients[i % 3])))
+    refused = replies.filter(is_busy)
+    expect refused.size == 4 and refused.all(reply => retry_after_of(reply) > 9m)
+  })
+}
+
+test "with no pause, a window of 20 s or less always has a Retry-After of 20" {
+  with_server(() => {
+    start(["REGISTRY_MAX_REQUESTS=1", "REGISTRY_WINDOW={each(1, 20)}s"])
+    refused = tasks.map_index(30, _ => submit(signed_in("ann"))).filter(is_busy)
+    expect not refused.is_empty()
+    expect refused.all(reply => reply.header("retry-after") == "20" and not blames_a_pause(reply))
+  })
+}
+
+// No Retry-After is over a day, but a check that comes then can wait out the last second.
+test "a caller who waits as they're told is served under the longest window too" {
+  with_server(() => {
+    start(["REGISTRY_MAX_REQUESTS=70", "REGISTRY_WINDOW=24h"])
+    (name, allowed) = each(("ann", 35), ("officer", 70))
+    for _ in 0..allowed { expect submit(signed_in(name)).status() == 201 }
+    expect retry_after_of(submit(signed_in(name))) == 24h
+    wait(24h)
+    expect submit(signed_in(name)).status() == 201
   })
 }
 

@@ -6,7 +6,7 @@ import rate_limit
 import settings
 import web
 import ./plane { Coordinate, Location }
-import ./turns { InTurn, max_wait }
+import ./turns { Holdup, InTurn }
 
 const max_wells = 10_000
 const max_answer_bytes = 8 << 20
@@ -84,14 +84,14 @@ pub fn Registry.wells_near(self, center: Location, radius_m: F64, applicant: Tex
     @api.send(path, web.Request { max_body: max_answer_bytes })
   }
 
-  if not attempts.has_had_turn { fail busy() }
+  if not attempts.has_had_turn { fail busy(turns.holdup_for(applicant)) }
   response = match outcome {
     :response(whole) => whole
     :too_large(_, _) => fail garbage("it has too many bytes")
     else => fail unreachable("no whole response came")
   }
 
-  if response.status == 429 { fail busy() }
+  if response.status == 429 { fail busy(turns.holdup_for(applicant)) }
 
   // Not even another 2xx will do: a 206 is a part, and a 202 or a 204 isn't a result.
   if response.status != 200 { fail unreachable("its status was {response.status}") }
@@ -124,10 +124,20 @@ fn wells_in(body: [u8]) -> List<Well> {
   listing.wells
 }
 
-fn busy() -> error.Error {
-  failure = error.unavailable("the registry's request limit is used up", code: "registry_busy")
-  message: Literal = "Too many checks are waiting for the well registry, so no check was made."
-  error.with_retry_after(error.with_client_message(failure, message), max_wait)
+fn busy(holdup: Holdup) -> error.Error {
+  failure = if holdup.is_asked_pause {
+    error.with_client_message(
+      error.unavailable("the registry asked for a pause", code: "registry_busy"),
+      "The well registry asked for a pause, so no check was made.",
+    )
+  } else {
+    error.with_client_message(
+      error.unavailable("the registry's request limit is used up", code: "registry_busy"),
+      "Too many checks are waiting for the well registry, so no check was made.",
+    )
+  }
+
+  error.with_retry_after(failure, holdup.retry_after)
 }
 
 fn unreachable(reason: error.Sentence) -> error.Error {

@@ -2,12 +2,12 @@
 import fake_net
 import tasks
 import server/fakes
-import ./shares
+import ./allowances
 
 with fake_net.Network = fake_net.new_fake_network(fake_net.no_faults),
   Net, Dns = fake_net.FakeNet {},
-  turns.RequestLimit = rate_limit.Limiter.new(rate_limit.WindowLimit { n: 1000, per: 1s }),
-  shares.Shares = shares.Lines(none)
+  turns.RequestLimit = turns.Pace(rate_limit.WindowLimit { n: 1000, per: 1s }),
+  allowances.Allowances = allowances.Lines(1000, 1s)
 
 const two_wells =
   `{"total":2,"wells":[{"id":"A","x":1,"y":2.5},{"id":"B","x":-3,"y":4,"use":"farm"}]}`
