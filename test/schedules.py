@@ -103,6 +103,21 @@ def thirty_years_by_the_month():
     expect(check, 1, drawdown_m=0.5064, drawdown_without_boundaries_m=1.2869)
 
 
+def seasons_in_a_basin():
+    check = submit([(120, 100), (245, 0)], 30, 20, [at_x(1000), at_x(-1000), at_y(1000), at_y(-1000)])
+    assert check["verdict"] == "within_limit"
+    expect(check, 0, drawdown_m=1.0054, worst_day=10705)
+    expect(check, 1, drawdown_m=0.9119, worst_day=10715)
+    expect(check, 2, drawdown_m=1.1514, worst_day=10705)
+
+
+def fortnight_in_a_valley():
+    check = submit([(14, 100)], 1, 20, [at_x(450), at_x(-450)], transmissivity_m2_per_day=1000, storage=0.0001)
+    assert check["verdict"] == "within_limit"
+    for index, drawdown_m in enumerate([0.7478, 0.7192, 0.7840]):
+        expect(check, index, drawdown_m=drawdown_m, worst_day=14)
+
+
 # The rate changes on each of 36,500 days. slow/busiest.py sends this with the 30 wells that fit.
 BUSIEST = [(1, 100), (1, 0.5)] * 250, 73
 
@@ -147,4 +162,11 @@ def run(*checks):
 
 
 if __name__ == "__main__":
-    run(sealed_basin_never_recovers, thirty_years_by_the_month, largest_schedules, cut_schedules)
+    run(
+        sealed_basin_never_recovers,
+        thirty_years_by_the_month,
+        seasons_in_a_basin,
+        fortnight_in_a_valley,
+        largest_schedules,
+        cut_schedules,
+    )
