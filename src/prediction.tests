@@ -1,3 +1,4 @@
+import random
 import ./aquifer { Boundary, Kind }
 import ./model
 import ./samples { is_close, line, periods_of, sample_proposal, sample_terms, timeline_of }
@@ -127,6 +128,48 @@ test "a schedule of one period never looks better than the steady proposal" (
       and peak_m >= last_m
       and is_close(peak_m, max(last_m, later_m))
   }
+}
+
+// A valley that's 900 m to 4 km wide, which may be closed at one end or both.
+fn ordinary_ground(edit rng: random.Rng) -> Ground {
+  boundaries = List.filled_by(2 + rng.below(3), i => {
+    kind = [Kind.barrier, :barrier, :recharge][rng.below(3)]
+    meters = (450.0 + 1550.0 * rng.float()) * if i % 2 == 0 { 1.0 } else { -1.0 }
+    if i < 2 { line(kind, meters, 0.0, 0.0) } else { line(kind, 0.0, meters, 90.0) }
+  })
+
+  Ground {
+    well: samples.origin,
+    transmissivity_m2_per_day: 100.0 + 900.0 * rng.float(),
+    storage: F64(10.0).pow(-1.0 - 3.0 * rng.float()),
+    boundaries,
+  }
+}
+
+// Adds up a steady check's drawdown for each change of rate.
+fn drawdown_from_steady_cones(day: Size, ground: Ground, timeline: Timeline, at: Offset) -> F64 {
+  var total_m = 0.0
+  for change in timeline.changes.filter(change => change.day < day) {
+    unit = Steady { rate_m3_per_day: 1.0, duration_days: F64(day - change.day) }
+    total_m += change.by_m3_per_day * Cone(ground, unit, 1000.0, 1).drawdown_m(at)
+  }
+
+  total_m
+}
+
+// Each of these is as much work as a large check, so there are only a few.
+test "up to thirty seasons in an ordinary valley or basin are answered for 20 neighbors" {
+  set_time_limit(3m)
+  var rng = random.new(u64(each(0..12)))
+  ground = ordinary_ground(edit rng)
+  timeline = timeline_of([(120, 1000.0), (245, 0.0)], 1 + rng.below(30))
+  wells = List.filled_by(20, _ => well_at(800.0 * rng.float() - 400.0, 800.0 * rng.float() - 400.0))
+  neighbor = predict_scheduled(ground, timeline, sample_terms, wells)[19]
+
+  day = neighbor.worst_day else panic("a schedule has one")
+  at = neighbor.well.location().offset_from(ground.well)
+  expected_m = drawdown_from_steady_cones(day, ground, timeline, at)
+  expect -1e-8 < neighbor.drawdown_m - expected_m < 1e-6 + 1e-8
 }
 
 fn predict_for_crowd(timeline: Timeline, boundaries: [Boundary], count: Size) -> List<Neighbor> {
