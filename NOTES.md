@@ -38,6 +38,7 @@ Rules 1 to 9 hold for a schedule as they do for a steady proposal, and rules 1 t
   - 200 steps for each well or image on each day since the first pumping, but for no day after a closed basin's cone has stopped changing shape
   - 1 step for each change of rate on each later day, or 50 if the change is under 1e-200 m³/day, since processors are slow with such numbers
   - 20 steps for each judged day after day 0.
+- If that's over the bound, the series with boundaries are summed in stretches, and the schedule is only refused if it's still over. The first stretch starts on day 32 after the first pumping, and each lasts half as many days as came before it. Within one, each image's W(u) is taken as a polynomial that's right to within rounding, so every image still counts on every day. The 200 steps are then for each well or image on days 1 to 31, and 16 times in each stretch, and each day that they would have been for takes 100 steps in all. So a neighbor's last digits can depend on how many others there are.
 - Rests at the end of a schedule count toward its 36,500 days, but add no judged days and no work.
 - A 400 names the steady field that's beside a `schedule`, `rate_m3_per_day` if there's neither form, and `cycles` if the list only passes 36,500 days by being repeated. A `null` isn't a field that's left out, and is refused. `days` may be written 120 or 120.0, but not 1.2e2.
 - With `cut_to_fit`, the proposal is first worked out as it was sent, so it gets any refusal that it would get without. The limits on images and work apply to that and to the cut proposal separately. So a schedule is also `schedule_too_large` if cutting it takes too many of its changes under 1e-200 m³/day.

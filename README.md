@@ -46,7 +46,7 @@ Each form has its limits:
 - A steady proposal is flagged and cut by the drawdown at the end of its duration, and a later peak only sends it to review. With transmissivity 20 and storage 0.1, 14 days at 1500 m³/day leave W-17 1.57 m down, but it goes on falling to 2.35 m on day 22.
 - That later peak is worked out with no boundaries. A barrier can make the later fall larger, so a steady proposal beside one can be `within_limit` and still harm a neighbor. A schedule of one period finds that fall, and with `cut_to_fit`, the rate that passes.
 - A schedule isn't judged within a day, or past those 3,650 days.
-- A schedule that's too much work is refused, and never answered from fewer days, images or neighbors. NOTES.md gives the bound. A hundred years at one rate fit with about 2,800 neighbors and no boundaries, and thirty years of monthly rates in a strip 900 m wide, in the aquifer above, with about 55.
+- A schedule that's too much work is refused, and never answered from fewer days, images or neighbors. NOTES.md gives the bound. A hundred years at one rate fit with about 2,800 neighbors and no boundaries, and in the aquifer above, thirty seasons in a closed basin 2 km across fit with about 120.
 
 ## Cutting a proposal to fit
 Add `"cut_to_fit": true`, and a proposal that would be `over_limit` is checked at the largest whole number of m³/day that flags no neighbor, which may be 0:
@@ -115,7 +115,7 @@ Proved, of a steady proposal's prediction:
 - With one or two barriers and no river, a neighbor on the well's side of them never gets less than Theis's drawdown.
 
 Proved, of a schedule's prediction:
-- A day's drawdown is the sum, over every earlier change of rate, of that change / 4πT times the sum of ±W(u) for the time since it, or zero if that's less. That's at the neighbor's own place, over the real well and the images that were found. In a closed basin, the times may be shorter, with an even fall added.
+- A day's drawdown is the sum, over every earlier change of rate, of that change / 4πT times the sum of ±W(u) for the time since it, or zero if that's less. That's at the neighbor's own place, over the real well and the images that were found. In a closed basin, the times may be shorter, with an even fall added. Where there are boundaries and summing each day by itself would be too much work, the sums of ±W(u) are instead worked out a stretch of days at a time. When that happens, and that those come to the same, is only tested.
 - Each neighbor's figures are those in the table under Schedules, taken from every judged day. So no judged day has more than its `drawdown_m`, and it's flagged exactly when `days_over_limit` is above 0. One that's beyond a boundary has a drawdown of 0, worst day 0 and no days over.
 - Two schedules with the same daily rates get the same neighbors and figures, or are both refused, however they're split into periods and cycles. Each has to be within 36,500 days, counting any rest at its end. That a rate of -0 is the same as 0 is only tested.
 
@@ -142,7 +142,7 @@ Proved of the service:
 
 These proofs stop at the following, which are only tested:
 - **What the registry is asked, and which answers are garbage.** That covers that the path has the right `x`, `y` and `radius_m` in it, and that an answer is refused if it reports an `error`, repeats an id or is too large. A wrong path or a missed error could let a check pass with too few neighbors.
-- **The numbers.** That covers the values of W(u), the geometry (where a boundary lies, where a reflection lands, the angle between two and whether that's an allowed one), that every image is found once, whether the boundaries close a basin, and a closed basin's times and even fall. They're compared with a plain model at generated sites, both directly and through the server. They're also compared with high-precision values, a strip's steady state, a basin's water balance, and what the water has to do at each boundary.
+- **The numbers.** That covers the values of W(u), the geometry (where a boundary lies, where a reflection lands, the angle between two and whether that's an allowed one), that every image is found once, whether the boundaries close a basin, a closed basin's times and even fall, and the sums in stretches, which agree with the day-by-day ones to 13 digits of their terms' size. They're compared with a plain model at generated sites, both directly and through the server. They're also compared with high-precision values, a strip's steady state, a basin's water balance, and what the water has to do at each boundary.
 - **How far a proposal is cut.** That covers that its rate is the largest whole number that passes, that a schedule's other rates are in proportion, that the registry is asked no more often, and that a refusal is the same one as without `cut_to_fit`. The rates are compared with the plain model at generated sites, and tried where a drawdown equals the limit or is a hair over it.
 - **That good checks are accepted.** That covers how many images are too many, how much work is too much, that a good registry answer isn't called garbage, and the ends of each input's range.
 - **The edges.** That covers reading the settings, reading and writing JSON, showing a `cycles` of 1 when none was sent, which stored rows a `GET` picks, that a route sends the reply that was made for it, and sign-in, which decides who's an officer.

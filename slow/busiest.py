@@ -18,4 +18,5 @@ with tempfile.TemporaryDirectory() as data:
         lambda: schedules.submit(*schedules.BUSIEST, 30),
         lambda: schedules.expect_cut([(1, 10_000), (1, 50)] * 250, 73, 30),
         lambda: schedules.expect_cut([(36_500, 10_000)], 1, 2816),
+        lambda: schedules.expect_cut([(120, 10_000), (245, 0)], 30, 120, schedules.BASIN),
     )

@@ -4,6 +4,7 @@ import ./cone { Cone, Finite }
 import ./images
 import ./plane { Offset }
 import ./proposal { Ground, Steady, Transmissivity }
+import ./stretches
 import ./theis { lanes }
 
 // The last day's cone has every image that an earlier day needs. Both lists start at day 0. A
@@ -14,6 +15,7 @@ pub type Growth {
   pub readonly transmissivity: Transmissivity,
   spreads_m2: List<F64>,
   even_falls: List<F64>,
+  pub readonly is_in_stretches: Bool = false,
 }
   claim @spreads_m2.size > 0
 
@@ -33,10 +35,17 @@ pub spec fn Growth.is_made_for(self, ground: Ground, days: Size) -> Bool {
 
 spec fn Growth.spread_on(self, day: Size) -> F64 { @spreads_m2[min(day, @spreads_m2.size - 1)] }
 
-// The sum of ±W(u) over the wells at the end of this day, or zero if that's less.
+// The sum of ±W(u) over the wells at the end of this day, or zero if that's less. That a sum in
+// stretches comes to the same is only tested.
 pub spec fn Growth.fall_on(self, day: Int, at: Offset) -> F64 {
   if not 0 <= day < @even_falls.size { return 0.0 }
-  total = cone.sum_over(@last_cone.wells, at, @spread_on(day)) + @even_falls[day]
+  sum = if @is_in_stretches {
+    @known_sum_in_stretches(min(day, @spreads_m2.size - 1), at) else 0.0
+  } else {
+    cone.sum_over(@last_cone.wells, at, @spread_on(day))
+  }
+
+  total = sum + @even_falls[day]
   if total < 0.0 { 0.0 } else { total }
 }
 
@@ -47,6 +56,7 @@ pub fn Growth.new(ground: Ground, days: Size, radius_m: F64, place_count: Size) 
   }
 
   claim if succeeds and place_count > 0 { result.is_made_for(ground, days) }
+  claim if succeeds { not result.is_in_stretches }
   claim if succeeds and days == 0 { result.term_count() == 0 }
   claim (fails aquifer.BadLayout) == not aquifer.can_model(ground.well, ground.boundaries)
   claim if days == 0 or place_count == 0 or ground.boundaries.is_empty() {
@@ -75,29 +85,58 @@ pub fn Growth.new(ground: Ground, days: Size, radius_m: F64, place_count: Size) 
   Growth { last_cone, transmissivity, spreads_m2, even_falls: stages.map(stage => stage.1) }
 }
 
+// The same cones, but summed a stretch of days at a time, which only changes the rounding.
+pub fn Growth.in_stretches(self) -> Growth { Growth { ..self, is_in_stretches: true } }
+
 // How many values of the well function `falls_at` works out, after day 0.
-pub fn Growth.term_count(self) -> Size { @last_cone.wells.size * (@spreads_m2.size - 1) }
+pub fn Growth.term_count(self) -> Size {
+  samples = if @is_in_stretches { stretches.samples_of(@spreads_m2).size } else { @spreads_m2.size }
+  @last_cone.wells.size * (samples - 1)
+}
+
+// How many days `falls_at` fills in from those, after day 0.
+pub fn Growth.filled_day_count(self) -> Size {
+  if @is_in_stretches { @spreads_m2.size - 1 } else { 0 }
+}
 
 // The drawdown at the end of each day from day 0, in units of Q / 4πT, at a place in the aquifer.
 pub fn Growth.falls_at(self, at: Offset) -> List<Finite> {
   claim every day, fall in result { identical(fall, @fall_on(day, at)) }
 
-  var sums = List.filled(@spreads_m2.size, 0.0)
+  sums = if @is_in_stretches { @sums_in_stretches(at) } else { @sums_at(at, @spreads_m2) }
+  List.filled_by(@even_falls.size, day => {
+    total = sums[min(day, @spreads_m2.size - 1)] + @even_falls[day]
+    Finite(if total < 0.0 { 0.0 } else { total })
+  })
+}
+
+fn Growth.sums_in_stretches(self, at: Offset) -> List<F64> {
+  stretches.fill_in(@spreads_m2, @sums_at(at, stretches.samples_of(@spreads_m2)))
+}
+
+// For claims: one of those sums, or none where working it out would panic.
+fn Growth.known_sum_in_stretches(self, day: Int, at: Offset) -> F64? { @sums_in_stretches(at)[day] }
+
+// The sum of ±W(u) over the wells, for each of these spreads.
+fn Growth.sums_at(self, at: Offset, spreads_m2: [F64]) -> List<F64> {
+  claim result.size == spreads_m2.size
+  claim every i, sum in result {
+    identical(sum, cone.sum_over(@last_cone.wells, at, spreads_m2[i]))
+  }
+
+  var sums = List.filled(spreads_m2.size, 0.0)
   for done, well in @last_cone.wells {
-    invariant sums.size == @spreads_m2.size
-    invariant every day, sum in sums {
-      identical(sum, cone.sum_over(@last_cone.wells[..done], at, @spreads_m2[day]))
+    invariant sums.size == spreads_m2.size
+    invariant every i, sum in sums {
+      identical(sum, cone.sum_over(@last_cone.wells[..done], at, spreads_m2[i]))
     }
 
     gap = at.minus(well.at)
     squared_m2 = max(gap.dot(gap), well_radius_m * well_radius_m)
-    add_well(edit sums, F64(well.sign), squared_m2, @spreads_m2)
+    add_well(edit sums, F64(well.sign), squared_m2, spreads_m2)
   }
 
-  List.filled_by(@even_falls.size, day => {
-    total = sums[min(day, sums.size - 1)] + @even_falls[day]
-    Finite(if total < 0.0 { 0.0 } else { total })
-  })
+  sums
 }
 
 // Adds one well's ±W(u) to each day's sum.

@@ -66,7 +66,9 @@ simd fn add_scaled(edit totals_m: [F64], scale_m: F64, falls: [Finite]) {
 // The work of one place's drawdowns and figures. A step is one pass of the loop in `add_scaled`,
 // and the other weights were measured against that, each at its slowest.
 pub fn steps_for(timeline: Timeline, cones: Growth) -> Size {
-  claim if timeline.changes.is_empty() and cones.term_count() == 0 { result == 0 }
+  claim if timeline.changes.is_empty() and cones.term_count() == 0 and not cones.is_in_stretches {
+    result == 0
+  }
 
   sum_steps = timeline.changes.sum(change => {
     // Such a change's products may be subnormal, which takes a processor far longer.
@@ -74,7 +76,7 @@ pub fn steps_for(timeline: Timeline, cones: Growth) -> Size {
     weight * (timeline.last_day - change.day)
   })
 
-  200 * cones.term_count() + sum_steps + 20 * timeline.last_day
+  200 * cones.term_count() + 100 * cones.filled_day_count() + sum_steps + 20 * timeline.last_day
 }
 
 pub data Figures {

@@ -578,7 +578,7 @@ test "a schedule that's refused with 422 stores nothing" {
     expect Peers.asked_at.is_empty()
 
     // W-17 is in both of these strips.
-    for (y, code) in [(5.0, "schedule_too_large"), (0.25, "too_many_images")] {
+    for (y, code) in [(0.5, "schedule_too_large"), (0.25, "too_many_images")] {
       strip = [line(:barrier, 0.0, y, 90.0), line(:barrier, 0.0, -y, 90.0)]
       reply = check_two_wells(Proposal { ..season, boundaries: strip })
       expect reply.status() == 422 and reply.text_at("error") == code
@@ -832,7 +832,7 @@ test "cut_to_fit has to be true or false, and a cut check fails if the registry 
 test "a proposal that's refused gets the same refusal with cut_to_fit" {
   with_server(() => {
     season = scheduled([(100, 2500.0)])
-    strips = [5.0, 0.25].map(y => [line(:barrier, 0.0, y, 90.0), line(:barrier, 0.0, -y, 90.0)])
+    strips = [0.5, 0.25].map(y => [line(:barrier, 0.0, y, 90.0), line(:barrier, 0.0, -y, 90.0)])
     for (sent, code) in [
       (Proposal { ..season, duration_days: 1.0 }, "bad_request"),
       (Proposal { ..season, schedule: none }, "bad_request"),

@@ -205,10 +205,14 @@ fn predict_scheduled(
   // Unless it's beyond a boundary, its figures are those of every judged day, at its own place.
   claim if succeeds and not ground.boundaries.is_empty() {
     any Growth.new(_, _, radius_m, _) returned made {
-      identical(radius_m, terms.radius_m) and every neighbor in result {
-        neighbor.is_beyond_boundary
-          or (made.is_made_for(ground, timeline.span_days())
-            and neighbor.is_judged_by(made, ground, timeline, terms))
+      any within_steps(_, offered, _, _) returned chosen {
+        identical(radius_m, terms.radius_m)
+          and identical(offered, made)
+          and every neighbor in result {
+            neighbor.is_beyond_boundary
+              or (made.is_made_for(ground, timeline.span_days())
+                and neighbor.is_judged_by(chosen, ground, timeline, terms))
+          }
       }
     }
   }
@@ -241,17 +245,33 @@ fn predict_scheduled(
 
   nearby = wells.filter(well => is_in_radius(well.location(), ground.well, terms.radius_m))
   inside_count = count_inside(nearby, ground)
-  cones = Growth(ground, timeline.span_days(), terms.radius_m, inside_count)
+  daily = Growth(ground, timeline.span_days(), terms.radius_m, inside_count)
   unbounded = Growth(ground.without_boundaries(), timeline.span_days(), terms.radius_m, nearby.size)
   prove nearby.is_empty()
     or wells.any(well => is_in_radius(well.location(), ground.well, terms.radius_m))
-  var steps = nearby.size * hydrograph.steps_for(timeline, unbounded)
-  if not ground.boundaries.is_empty() {
-    steps += inside_count * hydrograph.steps_for(timeline, cones)
+  steps_left = max_schedule_steps - nearby.size * hydrograph.steps_for(timeline, unbounded)
+  bounded_count = if ground.boundaries.is_empty() { 0 } else { inside_count }
+  cones = within_steps(steps_left, daily, timeline, bounded_count)
+  nearby.map(well => judge(well, ground, timeline, terms, cones, unbounded))
+}
+
+// Summing each day by itself is what's proved, and gives a steady check's figures to the last bit.
+// So the cones are only summed in stretches if that would be too much work.
+fn within_steps(steps: Int, daily: Growth, timeline: Timeline, place_count: Size) -> Growth {
+  claim if succeeds {
+    place_count * hydrograph.steps_for(timeline, result) <= steps
   }
 
-  if steps > max_schedule_steps { fail ScheduleTooLarge {} }
-  nearby.map(well => judge(well, ground, timeline, terms, cones, unbounded))
+  claim if place_count * hydrograph.steps_for(timeline, daily) <= steps {
+    succeeds and identical(result, daily)
+  } else {
+    fails or identical(result, daily.in_stretches())
+  }
+
+  if place_count * hydrograph.steps_for(timeline, daily) <= steps { return daily }
+  quicker = daily.in_stretches()
+  if place_count * hydrograph.steps_for(timeline, quicker) > steps { fail ScheduleTooLarge {} }
+  quicker
 }
 
 fn judge(

@@ -190,11 +190,22 @@ test "too many days, changes, images or neighbors make a schedule too large" {
   season = timeline_of([(100, 1000.0)])
   expect predict_for_crowd(timeline_of([(36_500, 1.0)]), [], 4000) fails ScheduleTooLarge {}
   expect predict_for_crowd(busiest_timeline(), [], 40) fails ScheduleTooLarge {}
-  expect predict_for_crowd(season, strip_of_width(10.0), 1) fails ScheduleTooLarge {}
+  expect predict_for_crowd(season, strip_of_width(1.0), 1) fails ScheduleTooLarge {}
+  expect predict_for_crowd(season, strip_of_width(10.0), 10) fails ScheduleTooLarge {}
 
   // A neighbor that's beyond a boundary still needs its drawdown without one.
   wall = [line(:barrier, 0.0, 10.0, 90.0)]
   expect predict_for_crowd(busiest_timeline(), wall, 40) fails ScheduleTooLarge {}
+}
+
+test "a schedule that fits day by day has the day-by-day figures, to the last bit" {
+  (timeline, boundaries) = (timeline_of([(100, 1e9)]), strip_of_width(900.0))
+  ground = Ground { ..sample_proposal().ground(), boundaries }
+  daily = Growth(ground, timeline.span_days(), 1000.0, 1)
+  at = Offset { x: 0.0, y: 50.0 }
+  found_m = predict_for_crowd(timeline, boundaries, 1)[0].drawdown_m
+  expect found_m == figures_at(at, timeline, daily, sample_terms).peak_m
+  expect found_m != figures_at(at, timeline, daily.in_stretches(), sample_terms).peak_m
 }
 
 test "the limits on images come first, and count the days after the pump stops" {

@@ -103,8 +103,12 @@ def thirty_years_by_the_month():
     expect(check, 1, drawdown_m=0.5064, drawdown_without_boundaries_m=1.2869)
 
 
+SEASONS = [(120, 100), (245, 0)], 30
+BASIN = [at_x(1000), at_x(-1000), at_y(1000), at_y(-1000)]
+
+
 def seasons_in_a_basin():
-    check = submit([(120, 100), (245, 0)], 30, 20, [at_x(1000), at_x(-1000), at_y(1000), at_y(-1000)])
+    check = submit(*SEASONS, 20, BASIN)
     assert check["verdict"] == "within_limit"
     expect(check, 0, drawdown_m=1.0054, worst_day=10705)
     expect(check, 1, drawdown_m=0.9119, worst_day=10715)
@@ -129,6 +133,8 @@ def largest_schedules():
     assert submit(*longest, 2817, expected=422)["error"] == "schedule_too_large"
     submit(*BUSIEST, 2)
     assert submit(*BUSIEST, 31, expected=422)["error"] == "schedule_too_large"
+    submit(*SEASONS, 120, BASIN)
+    assert submit(*SEASONS, 121, BASIN, expected=422)["error"] == "schedule_too_large"
 
     # The most wells, and the most periods with their longest numbers.
     submit([(120, 1400)], 1, 10_000)
@@ -141,8 +147,8 @@ def cut_schedules():
         expect_cut(periods, 1, well_count)
 
 
-def expect_cut(periods, cycles, well_count):
-    check = submit(periods, cycles, well_count, cut_to_fit=True)
+def expect_cut(periods, cycles, well_count, boundaries=()):
+    check = submit(periods, cycles, well_count, boundaries, cut_to_fit=True)
     assert check["verdict"] == "within_limit"
     assert check["cut_from_m3_per_day"] == max(rate for _, rate in periods)
     rate = max(period["rate_m3_per_day"] for period in check["proposal"]["schedule"])
