@@ -142,12 +142,12 @@ Proved of the service:
 
 These proofs stop at the following, which are only tested:
 - **What the registry is asked, and which answers are garbage.** That covers that the path has the right `x`, `y` and `radius_m` in it, and that an answer is refused if it reports an `error`, repeats an id or is too large. A wrong path or a missed error could let a check pass with too few neighbors.
-- **The numbers.** That covers the values of W(u), the geometry (where a boundary lies, where a reflection lands, the angle between two and whether that's an allowed one), that every image is found once, whether the boundaries close a basin, a closed basin's times and even fall, and the sums in stretches, which agree with the day-by-day ones to 13 digits of their terms' size. They're compared with a plain model at generated sites, both directly and through the server. They're also compared with high-precision values, a strip's steady state, a basin's water balance, and what the water has to do at each boundary.
+- **The numbers.** That covers the values of W(u), the geometry (where a boundary lies, where a reflection lands, the angle between two and whether that's an allowed one), that every image is found once, whether the boundaries close a basin, and a closed basin's times and even fall. They're compared with a plain model at generated sites, both directly and through the server. They're also compared with high-precision values, a strip's steady state, a basin's water balance, and what the water has to do at each boundary. The sums in stretches are compared with the day-by-day ones, on every day, and agree to 13 digits of their terms' size.
 - **How far a proposal is cut.** That covers that its rate is the largest whole number that passes, that a schedule's other rates are in proportion, that the registry is asked no more often, and that a refusal is the same one as without `cut_to_fit`. The rates are compared with the plain model at generated sites, and tried where a drawdown equals the limit or is a hair over it.
 - **That good checks are accepted.** That covers how many images are too many, how much work is too much, that a good registry answer isn't called garbage, and the ends of each input's range.
 - **The edges.** That covers reading the settings, reading and writing JSON, showing a `cycles` of 1 when none was sent, which stored rows a `GET` picks, that a route sends the reply that was made for it, and sign-in, which decides who's an officer.
 - **That no status, list or page tells an applicant about another's checks.** A wait for a turn at the registry does show that others are asking it.
-- **Failures and load.** That covers the request limit and each applicant's share, including the attempts that a failing registry causes, pauses, whether a failed check is called busy or unreachable and how long it's told to wait, repeated requests, crashes, and the largest check, steady or scheduled, which takes 5 to 12 seconds, or twice that if it's cut. The schedule with the most changes of rate, and cutting the largest schedules, are tried by slow/busiest.py, which the gate doesn't run.
+- **Failures and load.** That covers the request limit and each applicant's share, including the attempts that a failing registry causes, pauses, whether a failed check is called busy or unreachable and how long it's told to wait, repeated requests, crashes, and the largest check, steady or scheduled, which takes 5 to 12 seconds, or twice that if it's cut. The schedule with the most changes of rate, and cutting the largest schedules, are tried by slow/busiest.py, and the times of ordinary checks by slow/timings.py. The gate runs neither.
 
 The proofs are about calls that don't panic, and take Stet's store and HTTP client on trust. They say nothing of how an earlier version's checks were made, and that those still read as they did is only tested.
 

@@ -50,3 +50,6 @@ Smaller things:
 - README.md says that the largest check takes 5 to 12 s. A contrived one, with 10,000 neighbors at the tip of a wedge of 180°/4999, took 30 s. With `cut_to_fit` it got 503 `unavailable` at 60 s, and stored nothing.
 - Neither README.md nor NOTES.md says that a request over 64 KiB gets 413. 600 periods with 17-digit rates fit when they're indented by four spaces, but not by eight.
 - When the data folder was swapped for an older copy while the server ran, one more check got 201 and went into the folder that had been moved away. Later ones got 503. So stop the server before a restore.
+
+## Since those reviews
+The owner has decided gaps 1, 5, 6, 7, 9 and 15, and the repeats in gap 8. README.md and NOTES.md have today's rules for them.

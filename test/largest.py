@@ -51,8 +51,10 @@ def start_server(registry_port):
     return server
 
 
-def call(path, body=None, expected=200, token=APPLICANT_TOKEN):
+def call(path, body=None, expected=200, token=APPLICANT_TOKEN, key=None):
     headers = {"authorization": f"Bearer {token}", "content-type": "application/json"}
+    if key:
+        headers["idempotency-key"] = key
     request = urllib.request.Request(os.environ["URL"] + path, body and json.dumps(body).encode(), headers)
     began = time.monotonic()
     try:
@@ -65,7 +67,7 @@ def call(path, body=None, expected=200, token=APPLICANT_TOKEN):
     return text
 
 
-def submit_in_strip(duration_days, expected=201, **fields):
+def submit_in_strip(duration_days, expected=201, key=None, **fields):
     """The strip is 100 m wide, and has about 110 images for each square root of a day."""
     proposal = {
         "well": {"x": 0, "y": 0},
@@ -75,7 +77,7 @@ def submit_in_strip(duration_days, expected=201, **fields):
         "storage": 0.001,
         "boundaries": [{"kind": "barrier", "through": {"x": x, "y": 0}, "bearing_deg": 0} for x in (-50, 50)],
     }
-    return call("/checks", proposal | fields, expected)
+    return call("/checks", proposal | fields, expected, key=key)
 
 
 registry = http.server.ThreadingHTTPServer(("127.0.0.1", 0), Registry)
@@ -85,9 +87,10 @@ try:
     # The most wells, the longest ids, nearly the most bytes, and nearly the longest sum.
     largest = Registry.body = listing(10_000, id_size=100, note_size=660)
     assert 8_000_000 < len(largest) <= 8 << 20
-    created = submit_in_strip(8200)
+    created = submit_in_strip(8200, key="largest")
     check = json.loads(created)
     assert len(check["neighbors"]) == 10_000 and check["verdict"] == "over_limit"
+    assert all(neighbor["later_drawdown_without_boundaries_m"] > 0 for neighbor in check["neighbors"])
     assert check["registry_response"]["sha256"] == hashlib.sha256(largest).hexdigest()
     assert json.loads(submit_in_strip(8400, expected=422))["error"] == "too_many_images"
 
@@ -108,6 +111,8 @@ try:
     server.wait()
     server = start_server(registry.server_port)
     assert call(f"/checks/{check['id']}") == created
+    Registry.body = b"garbage"
+    assert submit_in_strip(8200, key="largest") == created
     assert call(f"/checks/{check['id']}/registry-response", token=OFFICER_TOKEN) == largest
     call(f"/checks/{check['id']}/registry-response", expected=403)
 
