@@ -1456,8 +1456,11 @@ test "whatever makes the registry busy, a caller who waits as they're told is se
       longest = max(20s, if window > 20s { window + 1s } else { 0s })
       expect 20s <= retry_after_of(refused) <= max(longest, pause_left + 1100ms)
       wait(retry_after_of(refused))
+
+      // A window of 20 s has to say 20, so the next check may wait out its second of margin.
+      margin = if window == 20s and retry_after_of(refused) == 20s { 1s } else { 0s }
       began = Clock.now()
-      expect submit(caller).status() == 201 and Clock.now() - began < 100ms
+      expect submit(caller).status() == 201 and Clock.now() - began < margin + 100ms
       break
     }
   })
