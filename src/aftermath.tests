@@ -7,7 +7,10 @@ fn power_of_ten(edit rng: random.Rng, low: F64, high: F64) -> F64 {
 
 fn expect_no_day_is_worse(ground: Ground, pumping: Steady, distance_m: F64) {
   found_m = largest_drawdown_m(ground, pumping, Offset { x: 0.0, y: distance_m })
-  rounding_m = 1e-13 * pumping.rate_m3_per_day / ground.transmissivity_m2_per_day
+
+  // Rounding goes by the size of the terms, but is no finer for subnormal ones.
+  rounding_m =
+    1e-13 * max(pumping.rate_m3_per_day / ground.transmissivity_m2_per_day, F64.smallest_normal())
   squared_m2 = max(distance_m, 0.1).powi(2)
   for day in 1..=3650 {
     expect drawdown_m(day, ground, pumping, squared_m2) <= found_m + rounding_m
