@@ -1,27 +1,19 @@
 # Notes
 
-## Open questions
-- Should the request limit and the shares outlast a restart? They're kept in memory, as a pause is, so rule 16 holds for each run of the server. After a restart inside a long window, the registry can be asked more often than it allows.
-
 ## What must always hold
-1. A check never passes with fewer neighbors. If the registry can't be reached, or any part of its answer is garbage, the check fails and nothing is stored.
+These hold for steady and scheduled checks alike, whether or not they were cut.
+
+1. A check is never answered from fewer neighbors, images or days. If the registry can't be reached, any part of its answer is garbage, or the sum is too much work, the check fails and nothing is stored.
 2. The neighbors are exactly the registry's wells that are within the radius, and each has the drawdown at its own place.
 3. An image well's sign is the product of the signs of the boundaries that it's reflected across: plus for a barrier, minus for recharge.
 4. Zero pumping predicts zero drawdown everywhere.
-5. A neighbor is flagged exactly when its drawdown is over the limit.
-6. Every stored check has the registry response that it used, whose hash is the check's `sha256`, and neither is ever changed or lost.
+5. A neighbor is flagged exactly when its `drawdown_m` is over the limit. For a schedule, no judged day has a larger drawdown than that, so it's flagged exactly when `days_over_limit` is above 0.
+6. Every stored check has the registry response that it used, whose hash is the check's `sha256`. Neither is ever changed or lost, and the check's verdict never changes.
 7. No applicant gets the registry's raw answer, or sees another's check.
-8. A new check is `within_limit` only if the same proposal with no boundaries would be too.
-9. A stored check's verdict never changes.
-10. For a schedule, no judged day has a larger drawdown at a neighbor than its `drawdown_m`, and it's flagged exactly when `days_over_limit` is above 0.
-11. The same daily rates get the same figures and verdict, however they're cut into periods and cycles.
-12. A schedule is never answered from fewer days, images or neighbors. One that's too much work is refused.
-13. A check that was cut has no flagged neighbor, and none of its rates is higher than was sent.
-14. A check that was cut has the same neighbors and figures as an ordinary check of the `proposal` that it shows, given the same registry answer.
-15. A new steady check is `within_limit` only if, with no boundaries, no neighbor would be over the limit when the pump stops, or at the end of any of the 3,650 days after.
-16. The registry is never asked more often than its limit allows, nor for one applicant more often than their share.
-
-Rules 1 to 9 hold for a schedule as they do for a steady proposal, and rules 1 to 12 and 15 hold for a check that was cut.
+8. A new check is `within_limit` only if, with no boundaries, no neighbor would be over the limit. For a steady check, that's when the pump stops and at the end of each of the 3,650 days after. For a schedule, it's on every judged day.
+9. The same daily rates get the same figures and verdict, however they're split into periods and cycles.
+10. A check that was cut has no flagged neighbor, and none of its rates is higher than was sent. It has the same neighbors and figures as an ordinary check of the `proposal` that it shows, given the same registry answer.
+11. In each run of the server, the registry is never asked more often than its limit allows, nor for one applicant more often than their share. The limit, the shares and a pause start again at a restart.
 
 ## Other rules
 - The registry's API is `GET /wells?x=&y=&radius_m=`, answered in one piece by `{"total": N, "wells": [{"id", "x", "y"}]}`. `total` is required, since without it one page of a longer list would pass for the whole list.
@@ -46,7 +38,7 @@ Rules 1 to 9 hold for a schedule as they do for a steady proposal, and rules 1 t
 - A registry answer is garbage if it has a top-level `error` that's anything but `null` or `false`, a well lacks an id or a place, an id is repeated or over 100 bytes, `total` is wrong, or it's over 10,000 wells or 8 MiB. Other fields are ignored, including an `error` inside a well. Any status but 200 fails the check, and a redirect isn't followed.
 - Each check asks the registry afresh, with up to three attempts, or fewer in a long outage. Each waits for a turn, none starts after 20 s, and one that has started has its whole 10 s. A check that gets no turn, or whose last attempt gets a 429, is `registry_busy`. One whose attempts fail in any other way, or go unanswered, is `registry_unreachable`.
 - A registry that takes over 10 s fails every check. If it allows under about three requests a second, in a window of 20 s or less, one applicant's 50 open checks can shut out the others for 20 s at a time.
-- The request limit and the shares are counted for each running server, and start again at a restart. Under a window of over 20 s, a request counts for a second longer than the window, in case it's slow to arrive.
+- Under a window of over 20 s, a request counts for a second longer than the window, in case it's slow to arrive.
 - An applicant's checks wait for their share in order, but a retry goes first. A check that gets no turn uses none of it. A name that's in both lists is only held to a share, and only uses it, by the applicant's token.
 - If the registry sends `Retry-After` with a 429 or a 503, nobody's check asks it again for that long, up to 300 s. A check whose first attempt can't wait that out gets `registry_busy`, and during the pause that message says that the registry asked for one. A 429 without a `Retry-After` pauses them for a second, and doesn't change the message.
 - `registry_busy`'s own `Retry-After` lasts until the pause is over, and until a used-up share or limit has room for one more request, which is kept for nobody. It's at least 20, and is 20 with no pause and a window of 20 s or less. It's at most a day, so under a window of `24h`, as under one of `20s`, the next check may wait out the last second. A limit of over 4,096 requests may hold that check for up to a 4,096th of the window more.

@@ -98,7 +98,7 @@ A check that fails stores nothing. It gets 400 for a bad field, 422 `unsupported
 | `REGISTRY_MAX_REQUESTS`, `REGISTRY_WINDOW` | The registry's request limit, by default `5` in any `1s` |
 | `HOST`, `PORT`, `DATA` | By default `127.0.0.1`, `8080` and the folder `data` |
 
-Where `REGISTRY_WINDOW` is over 20 s, the requests for one applicant, retries included, are at most half of `REGISTRY_MAX_REQUESTS`, rounded up, in any window. Past that share, their checks wait up to 20 s for a turn or get `registry_busy`, and take nothing from others. Two applicants together can still use it all. Officers are bound only by the whole limit.
+Where `REGISTRY_WINDOW` is over 20 s, the requests for one applicant, retries included, are at most half of `REGISTRY_MAX_REQUESTS`, rounded up, in any window. Past that share, their checks wait up to 20 s for a turn or get `registry_busy`, and take nothing from others. Two applicants together can still use it all. Officers are bound only by the whole limit. The limit, the shares and a pause are for each run of the server, and start again at a restart.
 
 ## What's proved, and what's tested
 Proved, of any prediction that's made:
