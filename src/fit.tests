@@ -1,13 +1,9 @@
 import ./model
-import ./samples { line, sample_proposal, sample_terms, scheduled }
+import ./samples { line, sample_terms, scheduled, steady_at }
 import ./cone
 
 fn two_wells() -> List<Well> {
   [Well { id: "W-23", x: -300.0, y: 400.0 }, Well { id: "W-17", x: 100.0, y: 0.0 }]
-}
-
-fn steady_at(rate_m3_per_day: Rate) -> Proposal {
-  Proposal { ..sample_proposal(), rate_m3_per_day }
 }
 
 fn rate_under(limit_m: F64, sent: Proposal) -> F64 {

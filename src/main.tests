@@ -18,15 +18,22 @@ import ./model
 import ./plane { Location }
 import ./prediction { Neighbor }
 import ./proposal { Proposal }
-import ./samples { line, periods_of, sample_proposal, scheduled, wedge }
+import ./registry { Well }
+import ./samples { in_clay, in_silt, line, sample_proposal, scheduled, steady_at, wedge }
 
+// W-40 is outside the radius. At 2500 m³/day for 100 days and with no boundaries, W-17 falls
+// 6.8701 m and W-23 falls 4.3105 m.
 const three_wells = """
   \{"total": 3, "wells": [
-    \{"id": "near", "x": 100, "y": 0},
-    \{"id": "outside", "x": 900, "y": 900},
-    \{"id": "far", "x": -300, "y": 400}
+    \{"id": "W-17", "x": 100, "y": 0},
+    \{"id": "W-40", "x": 900, "y": 900},
+    \{"id": "W-23", "x": -300, "y": 400}
   ]}
   """
+
+fn listing_of(wells: [Well]) -> Text {
+  json.object().put("total", wells.size).put("wells", wells).finish()
+}
 
 shared type FakeRegistry {
   body: Text = three_wells,
@@ -39,6 +46,8 @@ shared type FakeRegistry {
 }
 
 fn FakeRegistry.answer_with(edit self, body: Str) { @body = body }
+
+fn FakeRegistry.list(edit self, wells: [Well]) { @body = listing_of(wells) }
 
 fn FakeRegistry.answer_after(edit self, delay: Duration) { @delay = delay }
 
@@ -84,7 +93,19 @@ fn with_server(scene: fn()) {
   scenarios.run(main, settings: variables, scene)
 }
 
-fn submit(client: TestClient) -> Reply { client.post("/checks", json.encode(sample_proposal())) }
+// `cut_to_fit` is left out of the request if it's none.
+fn submit(
+  proposed: Proposal = sample_proposal(),
+  by: TestClient = signed_in("ann"),
+  cut_to_fit: Bool? = none,
+) -> Reply {
+  is_asked = cut_to_fit else return by.post("/checks", json.encode(proposed))
+  by.post("/checks", with_cut_to_fit(proposed, "{is_asked}"))
+}
+
+fn with_cut_to_fit(proposed: Proposal, value: Str) -> Text {
+  json.encode(proposed).replace(`"storage"`, "\"cut_to_fit\":{value},\"storage\"")
+}
 
 fn registry_body_of(created: Reply) -> Text {
   signed_in("officer").get("/checks/{created.text_at("id")}/registry-response").body
@@ -92,13 +113,13 @@ fn registry_body_of(created: Reply) -> Text {
 
 test "a check flags the neighbors that are over the limit, and names its registry response" {
   with_server(() => {
-    reply = submit(signed_in("ann"))
+    reply = submit()
     expect reply.status() == 201 and reply.text_at("verdict") == "over_limit"
     expect reply.int_at("neighbors.size") == 2
-    expect reply.text_at("neighbors.0.well.id") == "near"
+    expect reply.text_at("neighbors.0.well.id") == "W-17"
     expect reply.json_at("neighbors.0.drawdown_m").starts_with("2.748040")
     expect reply.json_at("neighbors.0.is_over_limit") == "true"
-    expect reply.text_at("neighbors.1.well.id") == "far"
+    expect reply.text_at("neighbors.1.well.id") == "W-23"
     expect reply.json_at("neighbors.1.is_over_limit") == "false"
     expect reply.text_at("registry_response.path") == "/wells?x=0&y=0&radius_m=1000"
     expect reply.text_at("registry_response.sha256") == codec.hex(sha256.sha256(three_wells))
@@ -108,11 +129,11 @@ test "a check flags the neighbors that are over the limit, and names its registr
 test "at any site, what's sent and stored is the plain model's check of the answer" (seed: u64) {
   with_server(() => {
     site = model.site_from(seed)
-    listing = json.object().put("total", site.wells.size).put("wells", site.wells).finish()
+    listing = listing_of(site.wells)
     Peers.answer_with(listing)
     start(["RADIUS_M={site.terms.radius_m}", "DRAWDOWN_LIMIT_M={site.terms.limit_m}"])
     ann = signed_in("ann")
-    reply = ann.post("/checks", json.encode(site.proposal))
+    reply = submit(site.proposal, by: ann)
 
     neighbors = json.decode<List<Neighbor>>(reply.json_at("neighbors"))
     model.expect_as_modeled(neighbors, site)
@@ -136,14 +157,12 @@ test "at any site, no boundaries get a well through that wouldn't pass without t
   with_server(() => {
     model.Site { proposal, terms, wells } = model.site_from(seed)
     start(["RADIUS_M={terms.radius_m}", "DRAWDOWN_LIMIT_M={terms.limit_m}"])
-    ann = signed_in("ann")
 
     // Each well is checked alone, so that another's flag doesn't settle the verdict.
     for well in wells.first_items(5) {
-      Peers.answer_with(json.object().put("total", 1).put("wells", [well]).finish())
-      if ann.post("/checks", json.encode(proposal)).text_at("verdict") == "within_limit" {
-        unbounded = json.encode(Proposal { ..proposal, boundaries: [] })
-        expect ann.post("/checks", unbounded).text_at("verdict") == "within_limit"
+      Peers.list([well])
+      if submit(proposal).text_at("verdict") == "within_limit" {
+        expect submit(Proposal { ..proposal, boundaries: [] }).text_at("verdict") == "within_limit"
       }
     }
   })
@@ -155,15 +174,14 @@ test "at any site, a steady check doesn't pass a limit that a neighbor would eve
 ) {
   with_server(() => {
     model.Site { proposal, wells, .. } = model.site_from(seed)
-    ann = signed_in("ann")
 
     // Each well is checked alone, under a limit that's only just too low for it.
     for well in wells.first_items(3) {
       limit_m = model.worst_unbounded_drawdown(well, proposal) - 1e-5
       if limit_m < 0.0 { continue }
       start(["DRAWDOWN_LIMIT_M={limit_m}"])
-      Peers.answer_with(json.object().put("total", 1).put("wells", [well]).finish())
-      reply = ann.post("/checks", with_cut_to_fit(proposal, "{may_cut}"))
+      Peers.list([well])
+      reply = submit(proposal, cut_to_fit: may_cut)
       if reply.text_at("verdict") == "within_limit" {
         permitted = json.decode<Proposal>(reply.json_at("proposal"))
         expect model.worst_unbounded_drawdown(well, permitted) <= limit_m + 1e-6
@@ -172,28 +190,16 @@ test "at any site, a steady check doesn't pass a limit that a neighbor would eve
   })
 }
 
-fn submit_with(boundaries: [Boundary]) -> Reply {
-  signed_in("ann").post("/checks", json.encode(Proposal { ..sample_proposal(), boundaries }))
-}
-
 test "a barrier puts both neighbors over the limit, and a river keeps both under it" {
   with_server(() => {
-    walled = submit_with([line(:barrier, 300.0, 0.0, 0.0)])
+    walled = submit(Proposal { ..sample_proposal(), boundaries: [line(:barrier, 300.0, 0.0, 0.0)] })
     expect walled.json_at("neighbors.1.is_over_limit") == "true"
     expect walled.text_at("proposal.boundaries.0.kind") == "barrier"
-    beside_river = submit_with([line(:recharge, 300.0, 0.0, 0.0)])
+    beside_river =
+      submit(Proposal { ..sample_proposal(), boundaries: [line(:recharge, 300.0, 0.0, 0.0)] })
     expect of_both(beside_river, "is_over_limit") == ["false", "false"]
     expect beside_river.text_at("verdict") == "needs_review"
   })
-}
-
-const two_wells = `{"total":2,"wells":[{"id":"W-17","x":100,"y":0},{"id":"W-23","x":-300,"y":400}]}`
-
-// At 2500 m³/day and with no boundaries, W-17 falls 6.8701 m and W-23 falls 4.3105 m.
-fn submit_near_two_wells(rate_m3_per_day: F64, boundaries: [Boundary]) -> Reply {
-  Peers.answer_with(two_wells)
-  proposed = Proposal { ..sample_proposal(), rate_m3_per_day, boundaries }
-  signed_in("ann").post("/checks", json.encode(proposed))
 }
 
 fn of_both(reply: Reply, field: Str) -> List<Text> {
@@ -221,7 +227,7 @@ test "barriers that hide the neighbors get a check reviewed, unless it would pas
       (500.0, "within_limit", "1.3740", "0.8621"),
       (0.0, "within_limit", "0.0000", "0.0000"),
     ] {
-      reply = submit_near_two_wells(rate, barriers)
+      reply = submit(Proposal { ..steady_at(rate), boundaries: barriers })
       expect_verdict(reply, verdict)
       expect of_both(reply, "is_beyond_boundary") == ["true", "true"]
       expect of_both(reply, "is_over_limit") == ["false", "false"]
@@ -233,7 +239,7 @@ test "barriers that hide the neighbors get a check reviewed, unless it would pas
 
 test "a river that keeps the neighbors under the limit gets a check reviewed" {
   with_server(() => {
-    reply = submit_near_two_wells(2500.0, [line(:recharge, 101.0, 0.0, 0.0)])
+    reply = submit(Proposal { ..steady_at(2500.0), boundaries: [line(:recharge, 101.0, 0.0, 0.0)] })
     expect_verdict(reply, "needs_review")
     expect of_both(reply, "is_beyond_boundary") == ["false", "false"]
     expect meters_of_both(reply, "drawdown_m") == ["0.0315", "0.3963"]
@@ -242,7 +248,7 @@ test "a river that keeps the neighbors under the limit gets a check reviewed" {
 
 test "one flagged neighbor puts a check over the limit, even if a barrier hides another" {
   with_server(() => {
-    reply = submit_near_two_wells(2500.0, [line(:barrier, 50.0, 0.0, 0.0)])
+    reply = submit(Proposal { ..steady_at(2500.0), boundaries: [line(:barrier, 50.0, 0.0, 0.0)] })
     expect_verdict(reply, "over_limit")
     expect of_both(reply, "is_beyond_boundary") == ["true", "false"]
     expect of_both(reply, "is_over_limit") == ["false", "true"]
@@ -253,11 +259,11 @@ test "one flagged neighbor puts a check over the limit, even if a barrier hides 
 test "a drawdown without boundaries that equals the limit needs no review, whatever the limit is later" {
   with_server(() => {
     river = [line(:recharge, 101.0, 0.0, 0.0)]
-    reviewed = submit_near_two_wells(2500.0, river)
+    reviewed = submit(Proposal { ..steady_at(2500.0), boundaries: river })
     start(["DRAWDOWN_LIMIT_M={reviewed.json_at("neighbors.0.drawdown_without_boundaries_m")}"])
     expect_verdict(reviewed, "needs_review")
 
-    passed = submit_near_two_wells(2500.0, river)
+    passed = submit(Proposal { ..steady_at(2500.0), boundaries: river })
     expect_verdict(passed, "within_limit")
     start(["DRAWDOWN_LIMIT_M=2"])
     expect_verdict(passed, "within_limit")
@@ -267,7 +273,7 @@ test "a drawdown without boundaries that equals the limit needs no review, whate
 test "boundaries that can't be modeled are refused before the registry is asked" {
   with_server(() => {
     since = checkpoint()
-    reply = submit_with(wedge(:barrier, :barrier, 60.1))
+    reply = submit(Proposal { ..sample_proposal(), boundaries: wedge(:barrier, :barrier, 60.1) })
     expect reply.status() == 422 and reply.text_at("error") == "unsupported_boundaries"
     expect reply.text_at("message").starts_with("boundaries[0] and [1] meet at 60.1°.")
     expect since.outgoing_calls("GET").is_empty()
@@ -278,11 +284,16 @@ test "a corner has to be square to nine decimals" {
   with_server(() => {
     east = line(:barrier, 300.0, 0.0, 0.0)
     for bearing_deg in [90.005, 89.995, 90.00000001] {
-      reply = submit_near_two_wells(2500.0, [east, line(:barrier, 0.0, 600.0, bearing_deg)])
+      reply = submit(Proposal {
+        ..steady_at(2500.0),
+        boundaries: [east, line(:barrier, 0.0, 600.0, bearing_deg)],
+      })
+
       expect reply.status() == 422 and reply.text_at("error") == "unsupported_boundaries"
     }
 
-    square = submit_near_two_wells(2500.0, [east, line(:barrier, 0.0, 600.0, 90.0)])
+    square =
+      submit(Proposal { ..steady_at(2500.0), boundaries: [east, line(:barrier, 0.0, 600.0, 90.0)] })
     expect_verdict(square, "over_limit")
     expect meters_of_both(square, "drawdown_m") == ["16.9029", "13.9305"]
   })
@@ -291,32 +302,31 @@ test "a corner has to be square to nine decimals" {
 test "a well that doesn't pump is within the limit" {
   with_server(() => {
     idle = Proposal { ..sample_proposal(), rate_m3_per_day: 0.0 }
-    reply = signed_in("ann").post("/checks", json.encode(idle))
+    reply = submit(idle)
     expect reply.text_at("verdict") == "within_limit"
     expect reply.json_at("neighbors.0.drawdown_m") == "0"
   })
 }
 
 // Thirty years of pumping from a confined aquifer, in a valley that's 100 m wide.
-fn in_valley(ends: [Boundary]) -> Text {
-  json.encode(Proposal {
+fn in_valley(ends: [Boundary]) -> Proposal {
+  Proposal {
     ..sample_proposal(),
     duration_days: 10_950.0,
     transmissivity_m2_per_day: 1000.0,
     storage: 1e-4,
     boundaries: ends + [line(:recharge, -50.0, 0.0, 0.0), line(:barrier, 50.0, 0.0, 0.0)],
-  })
+  }
 }
 
 test "a well with no neighbors is within the limit, however many images it has" {
   with_server(() => {
-    ann = signed_in("ann")
     closed = in_valley([line(:barrier, 0.0, -15_000.0, 90.0), line(:barrier, 0.0, 15_000.0, 90.0)])
-    Peers.answer_with(`{"total":1,"wells":[{"id":"A","x":10,"y":100}]}`)
-    expect ann.post("/checks", closed).text_at("error") == "too_many_images"
+    Peers.list([Well { id: "A", x: 10.0, y: 100.0 }])
+    expect submit(closed).text_at("error") == "too_many_images"
 
-    Peers.answer_with(`{"total":0,"wells":[]}`)
-    reply = ann.post("/checks", closed)
+    Peers.list([])
+    reply = submit(closed)
     expect reply.status() == 201 and reply.text_at("verdict") == "within_limit"
   })
 }
@@ -324,21 +334,16 @@ test "a well with no neighbors is within the limit, however many images it has" 
 test "wells outside a valley don't stop a check of the one that's in it" {
   with_server(() => {
     wells = List.filled_by(2000, i => {
-      registry.Well { id: "W{i}", x: if i == 0 { 10.0 } else { 500.0 }, y: 100.0 }
+      Well { id: "W{i}", x: if i == 0 { 10.0 } else { 500.0 }, y: 100.0 }
     })
 
-    Peers.answer_with(json.object().put("total", wells.size).put("wells", wells).finish())
-    reply = signed_in("ann").post("/checks", in_valley([]))
+    Peers.list(wells)
+    reply = submit(in_valley([]))
     expect reply.status() == 201 and reply.int_at("neighbors.size") == 2000
 
     // This is the strip's steady state, from its closed form.
     expect reply.json_at("neighbors.0.drawdown_m").starts_with("0.076157938")
   })
-}
-
-fn check_two_wells(proposed: Proposal) -> Reply {
-  Peers.answer_with(two_wells)
-  signed_in("ann").post("/checks", json.encode(proposed))
 }
 
 // A neighbor's drawdown, its worst day, its days over the limit and the first of those.
@@ -350,7 +355,7 @@ fn figures_of(reply: Reply, index: Int) -> (Text, Int?, Int?, Int?) {
 
 test "a schedule is judged on each neighbor's worst day, and reads the same after a restart" {
   with_server(() => {
-    reply = check_two_wells(scheduled([(100, 2500.0)]))
+    reply = submit(scheduled([(100, 2500.0)]))
     expect_verdict(reply, "over_limit")
     expect figures_of(reply, 0) == ("6.8701", 100, 108, 1)
     expect figures_of(reply, 1) == ("4.3105", 100, 103, 6)
@@ -366,18 +371,18 @@ test "a schedule is judged on each neighbor's worst day, and reads the same afte
 
 test "cutting the same daily rates another way changes nothing, and a rest first only shifts the days" {
   with_server(() => {
-    whole = check_two_wells(scheduled([(100, 2500.0)]))
+    whole = submit(scheduled([(100, 2500.0)]))
     for proposed in [
       scheduled([(25, 2500.0)], 4),
       scheduled([(40, 2500.0), (60, 2500.0), (50, 0.0)]),
     ] {
-      reply = check_two_wells(proposed)
+      reply = submit(proposed)
       expect_verdict(reply, "over_limit")
       expect reply.json_at("neighbors") == whole.json_at("neighbors")
       expect reply.json_at("proposal.schedule") == json.encode(proposed.schedule)
     }
 
-    later = check_two_wells(scheduled([(10, 0.0), (100, 2500.0)]))
+    later = submit(scheduled([(10, 0.0), (100, 2500.0)]))
     expect_verdict(later, "over_limit")
     expect figures_of(later, 0) == ("6.8701", 110, 108, 11)
     expect figures_of(later, 1) == ("4.3105", 110, 103, 16)
@@ -388,13 +393,13 @@ test "cutting the same daily rates another way changes nothing, and a rest first
 test "one season is within the limit, and ten are over it" {
   with_server(() => {
     season = Proposal { ..scheduled([(120, 1400.0), (245, 0.0)]), storage: 0.1 }
-    one = check_two_wells(season)
+    one = submit(season)
     expect_verdict(one, "within_limit")
     expect figures_of(one, 0) == ("1.8799", 120, 0, none)
     expect figures_of(one, 1) == ("0.5487", 129, 0, none)
     expect not one.contains("first_day_over_limit")
 
-    ten = check_two_wells(Proposal { ..season, cycles: 10 })
+    ten = submit(Proposal { ..season, cycles: 10 })
     expect_verdict(ten, "over_limit")
     expect ten.int_at("proposal.cycles") == 10
     expect figures_of(ten, 0) == ("2.2620", 3405, 367, 484)
@@ -404,25 +409,13 @@ test "one season is within the limit, and ten are over it" {
 
 test "a schedule finds a peak after the pump stops, which gets a steady proposal reviewed" {
   with_server(() => {
-    fortnight = Proposal {
-      ..scheduled([(14, 1500.0)]),
-      transmissivity_m2_per_day: 20.0,
-      storage: 0.1,
-    }
-
-    reply = check_two_wells(fortnight)
+    reply = submit(in_silt(scheduled([(14, 1500.0)])))
     expect_verdict(reply, "over_limit")
     expect figures_of(reply, 0) == ("2.3490", 22, 16, 17)
     expect figures_of(reply, 1) == ("0.0984", 319, 0, none)
     expect not reply.contains("later_")
 
-    steady = check_two_wells(Proposal {
-      ..fortnight,
-      schedule: none,
-      rate_m3_per_day: 1500.0,
-      duration_days: 14.0,
-    })
-
+    steady = submit(in_silt(steady_at(1500.0, 14.0)))
     expect_verdict(steady, "needs_review")
     expect meters_of_both(steady, "drawdown_m")[0] == "1.5723"
     for field in ["worst_day", "days_over_limit", "first_day_over_limit", "schedule", "cycles"] {
@@ -434,13 +427,13 @@ test "a schedule finds a peak after the pump stops, which gets a steady proposal
 test "the drawdown without boundaries is taken on its own worst day" {
   with_server(() => {
     pumping = scheduled([(2, 1200.0), (28, 0.0), (1000, 600.0)])
-    reply = check_two_wells(Proposal { ..pumping, boundaries: [line(:recharge, 300.0, 0.0, 0.0)] })
+    reply = submit(Proposal { ..pumping, boundaries: [line(:recharge, 300.0, 0.0, 0.0)] })
     expect_verdict(reply, "needs_review")
     expect figures_of(reply, 0) == ("1.1851", 2, 0, none)
     expect figures_of(reply, 1) == ("0.3992", 2, 0, none)
     expect meters_of_both(reply, "drawdown_without_boundaries_m") == ["2.0893", "1.4746"]
 
-    unbounded = check_two_wells(pumping)
+    unbounded = submit(pumping)
     expect of_both(unbounded, "worst_day") == ["1030", "1030"]
     expect of_both(unbounded, "drawdown_m") == of_both(reply, "drawdown_without_boundaries_m")
   })
@@ -449,7 +442,7 @@ test "the drawdown without boundaries is taken on its own worst day" {
 test "barriers that hide the neighbors get a schedule reviewed" {
   with_server(() => {
     barriers = [line(:barrier, 50.0, 0.0, 0.0), line(:barrier, -50.0, 0.0, 0.0)]
-    reply = check_two_wells(Proposal { ..scheduled([(100, 2500.0)]), boundaries: barriers })
+    reply = submit(Proposal { ..scheduled([(100, 2500.0)]), boundaries: barriers })
     expect_verdict(reply, "needs_review")
     expect of_both(reply, "is_beyond_boundary") == ["true", "true"]
     expect of_both(reply, "drawdown_m") == ["0", "0"]
@@ -467,7 +460,7 @@ test "a schedule that never pumps is within the limit" {
       line(:barrier, 0.0, -600.0, 90.0),
     ]
 
-    reply = check_two_wells(Proposal { ..scheduled([(365, 0.0)], 100), boundaries: sealed })
+    reply = submit(Proposal { ..scheduled([(365, 0.0)], 100), boundaries: sealed })
     expect_verdict(reply, "within_limit")
     for field in ["drawdown_m", "drawdown_without_boundaries_m", "worst_day", "days_over_limit"] {
       expect of_both(reply, field) == ["0", "0"]
@@ -483,15 +476,15 @@ test "at any site, a schedule's check is the plain model's, and no boundary gets
     // the model in prediction.tests, and go through the built server in test/schedules.py.
     var site = model.scheduled_site_from(seed)
     site.proposal.boundaries.truncate(2)
-    Peers.answer_with(json.object().put("total", site.wells.size).put("wells", site.wells).finish())
+    Peers.list(site.wells)
     start(["RADIUS_M={site.terms.radius_m}", "DRAWDOWN_LIMIT_M={site.terms.limit_m}"])
     ann = signed_in("ann")
-    reply = ann.post("/checks", json.encode(site.proposal))
+    reply = submit(site.proposal, by: ann)
     neighbors = json.decode<List<Neighbor>>(reply.json_at("neighbors"))
     model.expect_schedule_as_modeled(neighbors, site)
     expect reply.json_at("proposal") == json.encode(site.proposal)
 
-    unbounded = ann.post("/checks", json.encode(Proposal { ..site.proposal, boundaries: [] }))
+    unbounded = submit(Proposal { ..site.proposal, boundaries: [] }, by: ann)
     expect reply.text_at("verdict")
       == if neighbors.any(neighbor => neighbor.is_over_limit) {
         "over_limit"
@@ -573,31 +566,20 @@ test "a schedule that's refused with 422 stores nothing" {
   with_server(() => {
     season = scheduled([(100, 2500.0)])
     askew = [line(:barrier, 300.0, 0.0, 0.0), line(:barrier, 0.0, 600.0, 88.0)]
-    unsupported = check_two_wells(Proposal { ..season, boundaries: askew })
+    unsupported = submit(Proposal { ..season, boundaries: askew })
     expect unsupported.status() == 422 and unsupported.text_at("error") == "unsupported_boundaries"
     expect Peers.asked_at.is_empty()
 
     // W-17 is in both of these strips.
     for (y, code) in [(0.5, "schedule_too_large"), (0.25, "too_many_images")] {
       strip = [line(:barrier, 0.0, y, 90.0), line(:barrier, 0.0, -y, 90.0)]
-      reply = check_two_wells(Proposal { ..season, boundaries: strip })
+      reply = submit(Proposal { ..season, boundaries: strip })
       expect reply.status() == 422 and reply.text_at("error") == code
     }
 
     expect stored_count() == 0
   })
 }
-
-fn with_cut_to_fit(proposed: Proposal, value: Str = "true") -> Text {
-  json.encode(proposed).replace(`"storage"`, "\"cut_to_fit\":{value},\"storage\"")
-}
-
-fn fit_two_wells(proposed: Proposal, value: Str = "true") -> Reply {
-  Peers.answer_with(two_wells)
-  signed_in("ann").post("/checks", with_cut_to_fit(proposed, value))
-}
-
-fn steady_at(rate_m3_per_day: F64) -> Proposal { Proposal { ..sample_proposal(), rate_m3_per_day } }
 
 // The newest check is of this proposal, and was cut from this rate, wherever it's shown.
 fn expect_cut(created: Reply, shown: Proposal, from: Str, verdict: Str = "within_limit") {
@@ -618,13 +600,12 @@ fn expect_uncut(created: Reply, sent: Proposal, verdict: Str = "within_limit") {
 
 test "a proposal is cut to the rate that passes, and only that check is stored" {
   with_server(() => {
-    Peers.answer_with(two_wells)
     ann = signed_in("ann").with_header("idempotency-key", "k")
-    reply = ann.post("/checks", with_cut_to_fit(steady_at(2500.0)))
+    reply = submit(steady_at(2500.0), by: ann, cut_to_fit: true)
     expect_cut(reply, steady_at(727.0), "2500")
     expect meters_of_both(reply, "drawdown_m") == ["1.9978", "1.2535"]
     expect Peers.asked_at.size == 1 and stored_count() == 1
-    expect ann.post("/checks", with_cut_to_fit(steady_at(2500.0))).body == reply.body
+    expect submit(steady_at(2500.0), by: ann, cut_to_fit: true).body == reply.body
 
     power_loss()
     start([])
@@ -634,25 +615,25 @@ test "a proposal is cut to the rate that passes, and only that check is stored" 
     again = signed_in("ann").post("/checks", reply.json_at("proposal"))
     expect_uncut(again, steady_at(727.0))
     expect again.json_at("neighbors") == reply.json_at("neighbors")
-    expect_uncut(check_two_wells(steady_at(728.0)), steady_at(728.0), "over_limit")
+    expect_uncut(submit(steady_at(728.0)), steady_at(728.0), "over_limit")
   })
 }
 
 test "a proposal is only cut if it asks to be, and would be over the limit" {
   with_server(() => {
-    expect_cut(fit_two_wells(steady_at(727.9)), steady_at(727.0), "727.9")
-    for (rate, value, verdict, meters) in [
-      (727.5, "true", "within_limit", "1.9992"),
-      (500.0, "true", "within_limit", "1.3740"),
-      (2500.0, "false", "over_limit", "6.8701"),
+    expect_cut(submit(steady_at(727.9), cut_to_fit: true), steady_at(727.0), "727.9")
+    for (rate, cut_to_fit, verdict, meters) in [
+      (727.5, true, "within_limit", "1.9992"),
+      (500.0, true, "within_limit", "1.3740"),
+      (2500.0, false, "over_limit", "6.8701"),
     ] {
-      reply = fit_two_wells(steady_at(rate), value)
+      reply = submit(steady_at(rate), cut_to_fit: cut_to_fit)
       expect_uncut(reply, steady_at(rate), verdict)
       expect meters_of_both(reply, "drawdown_m")[0] == meters
     }
 
-    Peers.answer_with(`{"total":0,"wells":[]}`)
-    alone = signed_in("ann").post("/checks", with_cut_to_fit(steady_at(2500.0)))
+    Peers.list([])
+    alone = submit(steady_at(2500.0), cut_to_fit: true)
     expect_uncut(alone, steady_at(2500.0))
   })
 }
@@ -660,10 +641,8 @@ test "a proposal is only cut if it asks to be, and would be over the limit" {
 test "a barrier makes the cut deeper" {
   with_server(() => {
     sent = Proposal { ..steady_at(2500.0), boundaries: [line(:barrier, 300.0, 0.0, 0.0)] }
-    reply = fit_two_wells(sent)
+    reply = submit(sent, cut_to_fit: true)
     expect_cut(reply, Proposal { ..sent, rate_m3_per_day: 447.0 }, "2500")
-
-    // W-23 falls 1.349546 m, which is within 0.0001 of the ticket's 1.3496.
     expect meters_of_both(reply, "drawdown_m") == ["1.9991", "1.3495"]
     expect meters_of_both(reply, "drawdown_without_boundaries_m") == ["1.2284", "0.7707"]
   })
@@ -674,13 +653,17 @@ test "a cut rate that only passes because of a boundary is reviewed, like any ot
   with_server(() => {
     sent = Proposal { ..steady_at(2500.0), boundaries: [line(:recharge, 300.0, 0.0, 0.0)] }
     cut = Proposal { ..sent, rate_m3_per_day: 1953.0 }
-    expect_cut(fit_two_wells(sent), cut, "2500", "needs_review")
-    expect_uncut(fit_two_wells(cut), cut, "needs_review")
-    expect_verdict(check_two_wells(Proposal { ..sent, rate_m3_per_day: 1954.0 }), "over_limit")
+    expect_cut(submit(sent, cut_to_fit: true), cut, "2500", "needs_review")
+    expect_uncut(submit(cut, cut_to_fit: true), cut, "needs_review")
+    expect_verdict(submit(Proposal { ..sent, rate_m3_per_day: 1954.0 }), "over_limit")
 
     // This barrier hides W-17, so W-23 sets the rate. W-17 would pass at that with no barrier.
     hiding = Proposal { ..sent, boundaries: [line(:barrier, 50.0, 0.0, 0.0)] }
-    expect_cut(fit_two_wells(hiding), Proposal { ..hiding, rate_m3_per_day: 593.0 }, "2500")
+    expect_cut(
+      submit(hiding, cut_to_fit: true),
+      Proposal { ..hiding, rate_m3_per_day: 593.0 },
+      "2500",
+    )
   })
 }
 
@@ -690,43 +673,33 @@ fn seasons(pairs: [(Int, F64)], cycles: Int) -> Proposal {
 
 test "a schedule's rates are all cut in proportion, and its days and cycles stay" {
   with_server(() => {
-    reply = fit_two_wells(seasons([(245, 400.0), (120, 1600.0)], 10))
+    reply = submit(seasons([(245, 400.0), (120, 1600.0)], 10), cut_to_fit: true)
     expect_cut(reply, seasons([(245, 274.75), (120, 1099.0)], 10), "1600")
     expect figures_of(reply, 0) == ("1.9987", 3650, 0, none)
     expect figures_of(reply, 1) == ("0.9244", 3657, 0, none)
 
-    ten = fit_two_wells(seasons([(120, 1400.0), (245, 0.0)], 10))
+    ten = submit(seasons([(120, 1400.0), (245, 0.0)], 10), cut_to_fit: true)
     expect_cut(ten, seasons([(120, 1237.0), (245, 0.0)], 10), "1400")
     expect figures_of(ten, 0) == ("1.9987", 3405, 0, none)
 
     one = seasons([(120, 1400.0), (245, 0.0)], 1)
-    expect_uncut(fit_two_wells(one), one)
+    expect_uncut(submit(one, cut_to_fit: true), one)
   })
 }
 
 test "a schedule is cut for a peak after the pump stops, and a steady proposal isn't" {
   with_server(() => {
-    sent = Proposal { ..scheduled([(14, 1500.0)]), transmissivity_m2_per_day: 20.0, storage: 0.1 }
-    reply = fit_two_wells(sent)
-    expect_cut(reply, Proposal { ..sent, schedule: periods_of([(14, 1277.0)]), cycles: 1 }, "1500")
+    sent = in_silt(scheduled([(14, 1500.0)]))
+    reply = submit(sent, cut_to_fit: true)
+    expect_cut(reply, in_silt(scheduled([(14, 1277.0)], 1)), "1500")
     expect figures_of(reply, 0) == ("1.9998", 22, 0, none)
 
-    steady = Proposal { ..sent, schedule: none, rate_m3_per_day: 1500.0, duration_days: 14.0 }
-    uncut = fit_two_wells(steady)
+    steady = in_silt(steady_at(1500.0, 14.0))
+    uncut = submit(steady, cut_to_fit: true)
     expect_uncut(uncut, steady, "needs_review")
     expect meters_of_both(uncut, "drawdown_m")[0] == "1.5723"
     expect later_of_both(uncut)[0] == "2.3490"
   })
-}
-
-// Here the water goes on falling for days after the pump stops.
-fn in_silt(rate_m3_per_day: F64, duration_days: F64 = 14.0) -> Proposal {
-  Proposal {
-    ..steady_at(rate_m3_per_day),
-    duration_days,
-    transmissivity_m2_per_day: 20.0,
-    storage: 0.1,
-  }
 }
 
 fn later_of_both(reply: Reply) -> List<Text> {
@@ -735,32 +708,32 @@ fn later_of_both(reply: Reply) -> List<Text> {
 
 test "a cut rate that harms a neighbor after the pump stops is reviewed" {
   with_server(() => {
-    reply = fit_two_wells(in_silt(2500.0))
-    expect_cut(reply, in_silt(1908.0), "2500", "needs_review")
+    reply = submit(in_silt(steady_at(2500.0, 14.0)), cut_to_fit: true)
+    expect_cut(reply, in_silt(steady_at(1908.0, 14.0)), "2500", "needs_review")
     expect meters_of_both(reply, "drawdown_m")[0] == "1.9999"
     expect of_both(reply, "is_over_limit") == ["false", "false"]
     expect later_of_both(reply) == ["2.9879", "0.1251"]
 
     power_loss()
     start([])
-    expect_cut(reply, in_silt(1908.0), "2500", "needs_review")
+    expect_cut(reply, in_silt(steady_at(1908.0, 14.0)), "2500", "needs_review")
   })
 }
 
 test "a steady check is reviewed exactly when a later drawdown is over the limit" {
   with_server(() => {
     for (sent, verdict, at_stop, later) in [
-      (in_silt(1278.0), "needs_review", "1.3396", "2.0014"),
-      (in_silt(1277.0), "within_limit", "1.3385", "1.9998"),
-      (in_silt(40_000.0, 0.5), "needs_review", "0.0000", "2.3413"),
+      (in_silt(steady_at(1278.0, 14.0)), "needs_review", "1.3396", "2.0014"),
+      (in_silt(steady_at(1277.0, 14.0)), "within_limit", "1.3385", "1.9998"),
+      (in_silt(steady_at(40_000.0, 0.5)), "needs_review", "0.0000", "2.3413"),
       (steady_at(2500.0), "over_limit", "6.8701", "3.6647"),
     ] {
-      reply = check_two_wells(sent)
+      reply = submit(sent)
       expect_verdict(reply, verdict)
       expect meters_of_both(reply, "drawdown_m")[0] == at_stop and later_of_both(reply)[0] == later
     }
 
-    recovering = check_two_wells(steady_at(727.0))
+    recovering = submit(steady_at(727.0))
     expect_verdict(recovering, "within_limit")
     expect meters_of_both(recovering, "drawdown_m") == ["1.9978", "1.2535"]
     expect later_of_both(recovering) == ["1.0657", "1.0141"]
@@ -770,13 +743,13 @@ test "a steady check is reviewed exactly when a later drawdown is over the limit
 test "a neighbor beyond a boundary has its later drawdown too, unless nothing is pumped" {
   with_server(() => {
     boundaries: List<Boundary> = [line(:barrier, 50.0, 0.0, 0.0)]
-    hidden = check_two_wells(Proposal { ..in_silt(1500.0), boundaries })
+    hidden = submit(Proposal { ..in_silt(steady_at(1500.0, 14.0)), boundaries })
     expect_verdict(hidden, "needs_review")
     expect of_both(hidden, "is_beyond_boundary")[0] == "true"
     expect of_both(hidden, "drawdown_m")[0] == "0" and later_of_both(hidden)[0] == "2.3490"
 
-    for idle in [in_silt(0.0), in_silt(1500.0, 0.0)] {
-      reply = check_two_wells(Proposal { ..idle, boundaries })
+    for idle in [in_silt(steady_at(0.0, 14.0)), in_silt(steady_at(1500.0, 0.0))] {
+      reply = submit(Proposal { ..idle, boundaries })
       expect_verdict(reply, "within_limit")
       expect of_both(reply, "later_drawdown_without_boundaries_m") == ["0", "0"]
     }
@@ -785,27 +758,23 @@ test "a neighbor beyond a boundary has its later drawdown too, unless nothing is
 
 test "a later drawdown that equals the limit needs no review" {
   with_server(() => {
-    reviewed = check_two_wells(in_silt(1500.0))
+    reviewed = submit(in_silt(steady_at(1500.0, 14.0)))
     later_m = json.decode<F64>(reviewed.json_at("neighbors.0.later_drawdown_without_boundaries_m"))
     for (limit_m, verdict) in [
       (later_m, "within_limit"),
       (later_m.nextafter(0.0), "needs_review"),
     ] {
       start(["DRAWDOWN_LIMIT_M={limit_m}"])
-      expect_verdict(check_two_wells(in_silt(1500.0)), verdict)
+      expect_verdict(submit(in_silt(steady_at(1500.0, 14.0))), verdict)
     }
   })
 }
 
-fn in_clay(proposed: Proposal) -> Proposal {
-  Proposal { ..proposed, transmissivity_m2_per_day: 0.05, storage: 0.000001 }
-}
-
 test "a proposal that can't pass at 1 m³/day is cut to 0" {
   with_server(() => {
-    steady = fit_two_wells(in_clay(steady_at(2500.0)))
+    steady = submit(in_clay(steady_at(2500.0)), cut_to_fit: true)
     expect_cut(steady, in_clay(steady_at(0.0)), "2500")
-    by_day = fit_two_wells(in_clay(scheduled([(100, 2500.0)])))
+    by_day = submit(in_clay(scheduled([(100, 2500.0)])), cut_to_fit: true)
     expect_cut(by_day, in_clay(scheduled([(100, 0.0)], 1)), "2500")
     expect of_both(by_day, "worst_day") == ["0", "0"]
     for field in ["drawdown_m", "drawdown_without_boundaries_m"] {
@@ -817,13 +786,13 @@ test "a proposal that can't pass at 1 m³/day is cut to 0" {
 test "cut_to_fit has to be true or false, and a cut check fails if the registry does" {
   with_server(() => {
     for value in [`"yes"`, `"true"`, "1", "null", "[]"] {
-      reply = fit_two_wells(steady_at(2500.0), value)
+      reply = signed_in("ann").post("/checks", with_cut_to_fit(steady_at(2500.0), value))
       expect reply.status() == 400 and reply.text_at("field") == "cut_to_fit"
     }
 
     expect Peers.asked_at.is_empty()
-    Peers.answer_with(two_wells.replace("400", "null"))
-    failed = signed_in("ann").post("/checks", with_cut_to_fit(steady_at(2500.0)))
+    Peers.answer_with(three_wells.replace("400", "null"))
+    failed = submit(steady_at(2500.0), cut_to_fit: true)
     expect failed.status() == 502 and failed.text_at("error") == "registry_garbage"
     expect stored_count() == 0
   })
@@ -843,7 +812,7 @@ test "a proposal that's refused gets the same refusal with cut_to_fit" {
       (Proposal { ..season, boundaries: strips[0] }, "schedule_too_large"),
       (Proposal { ..season, boundaries: strips[1] }, "too_many_images"),
     ] {
-      (plain, fitted) = (check_two_wells(sent), fit_two_wells(sent))
+      (plain, fitted) = (submit(sent), submit(sent, cut_to_fit: true))
       expect fitted.text_at("error") == code and fitted.status() == plain.status()
       expect fitted.text_at("message") == plain.text_at("message")
     }
@@ -860,10 +829,10 @@ test "at any site, a cut check is the ordinary check of the proposal that it sho
     // A scene has too few steps for a schedule in a closed basin. fit.tests has those.
     var site = if has_schedule { model.scheduled_site_from(seed) } else { model.site_from(seed) }
     if has_schedule { site.proposal.boundaries.truncate(2) }
-    Peers.answer_with(json.object().put("total", site.wells.size).put("wells", site.wells).finish())
+    Peers.list(site.wells)
     start(["RADIUS_M={site.terms.radius_m}", "DRAWDOWN_LIMIT_M={site.terms.limit_m}"])
     ann = signed_in("ann")
-    reply = ann.post("/checks", with_cut_to_fit(site.proposal))
+    reply = submit(site.proposal, by: ann, cut_to_fit: true)
     cut_from = json.parse(reply.body).at("cut_from_m3_per_day").opt_float()
     model.expect_cut_as_modeled(json.decode<Proposal>(reply.json_at("proposal")), cut_from, site)
     expect reply.text_at("verdict") != "over_limit" and Peers.asked_at.size == 1
@@ -878,17 +847,17 @@ test "at any site, a cut check is the ordinary check of the proposal that it sho
 test "a check fails if the registry does, even just after a good answer" {
   with_server(() => {
     ann = signed_in("ann")
-    expect submit(ann).status() == 201
+    expect submit(by: ann).status() == 201
 
     for fault in [PeerResponse.down, :stall, :drop, :status(404), :status(500), :status(503)] {
       set_peer("registry", fault)
-      reply = submit(ann)
+      reply = submit(by: ann)
       expect reply.status() == 502 and reply.text_at("error") == "registry_unreachable"
     }
 
     set_peer("registry", :ok)
     Peers.answer_with(three_wells.replace("400", "null"))
-    reply = submit(ann)
+    reply = submit(by: ann)
     expect reply.status() == 502 and reply.text_at("error") == "registry_garbage"
     expect ann.get("/checks").int_at("checks.size") == 1
   })
@@ -899,11 +868,11 @@ test "a registry's error fails the check, whatever wells come with it" {
     Peers.answer_with(
       each(
         `{"total":0,"wells":[],"error":"database offline"}`,
-        two_wells.replace("]}", `],"error":{"code":7}}`),
+        three_wells.replace("]}", `],"error":{"code":7}}`),
       )
     )
 
-    reply = submit(signed_in("ann"))
+    reply = submit()
     expect reply.status() == 502 and reply.text_at("error") == "registry_garbage"
     expect signed_in("officer").get("/checks").int_at("checks.size") == 0
   })
@@ -919,19 +888,19 @@ test "an error that's null or false, or is inside a well, is no error" {
       )
     )
 
-    expect_verdict(submit(signed_in("ann")), "within_limit")
+    expect_verdict(submit(), "within_limit")
   })
 }
 
 test "a check is stored once for each idempotency key, even across a crash" {
   with_server(() => {
     ann = signed_in("ann").with_header("idempotency-key", "k")
-    first = submit(ann)
+    first = submit(by: ann)
     expect first.status() == 201 and first.text_at("applicant") == "ann"
 
     kill()
     start([])
-    expect submit(ann).body == first.body
+    expect submit(by: ann).body == first.body
     expect ann.get("/checks").int_at("checks.size") == 1
   })
 }
@@ -940,7 +909,7 @@ test "a key in the registry's address isn't shown to an applicant" {
   with_server(() => {
     kill()
     start(["REGISTRY_URL={peer_address("registry")}?key=hunter2"])
-    reply = submit(signed_in("ann"))
+    reply = submit()
     expect reply.status() == 201 and not reply.contains("hunter2")
   })
 }
@@ -949,18 +918,17 @@ test "an answer that starts with a byte-order mark is kept byte for byte" {
   with_server(() => {
     marked = "\u{feff}{three_wells}"
     Peers.answer_with(marked)
-    ann = signed_in("ann")
-    expect registry_body_of(submit(ann)) == marked
+    expect registry_body_of(submit()) == marked
   })
 }
 
 test "a repeat gets its first reply, even if the registry has gone down since" {
   with_server(() => {
     ann = signed_in("ann").with_header("idempotency-key", "k")
-    first = submit(ann)
+    first = submit(by: ann)
     set_peer("registry", :down)
-    expect submit(ann).body == first.body
-    expect submit(signed_in("ann").with_header("idempotency-key", "new")).status() == 502
+    expect submit(by: ann).body == first.body
+    expect submit(by: signed_in("ann").with_header("idempotency-key", "new")).status() == 502
   })
 }
 
@@ -968,18 +936,18 @@ test "a repeat doesn't ask the registry, and nor does a key that's reused" {
   with_server(() => {
     start(["REGISTRY_MAX_REQUESTS=300", "REGISTRY_WINDOW=1m"])
     ann = signed_in("ann").with_header("idempotency-key", "k")
-    first = submit(ann)
+    first = submit(by: ann)
     for _ in 1..400 {
-      again = submit(ann)
+      again = submit(by: ann)
       expect Peers.asked_at.size == 1
       expect again.status() == 201 and again.body == first.body
     }
 
-    reused = ann.post("/checks", json.encode(steady_at(5.0)))
+    reused = submit(steady_at(5.0), by: ann)
     expect reused.status() == 409 and reused.text_at("error") == "key_reused"
     expect Peers.asked_at.size == 1 and stored_count() == 1
 
-    bos = submit(signed_in("bo").with_header("idempotency-key", "k"))
+    bos = submit(by: signed_in("bo").with_header("idempotency-key", "k"))
     expect bos.status() == 201 and bos.text_at("id") != first.text_at("id")
     expect Peers.asked_at.size == 2
   })
@@ -996,10 +964,10 @@ fn cause(trouble: Trouble) {
     :pause => {
       Peers.cycle_through([503])
       Peers.ask_to_wait(1m)
-      _ = submit(signed_in("officer"))
+      _ = submit(by: signed_in("officer"))
     }
-    :used_up_share => for _ in 0..4 { _ = submit(signed_in("ann")) }
-    :used_up_limit => for _ in 0..8 { _ = submit(signed_in("officer")) }
+    :used_up_share => for _ in 0..4 { _ = submit() }
+    :used_up_limit => for _ in 0..8 { _ = submit(by: signed_in("officer")) }
   }
 }
 
@@ -1011,7 +979,7 @@ test "whatever has happened since, a used key is answered at once from what was 
     start(["REGISTRY_MAX_REQUESTS=8", "REGISTRY_WINDOW=1m"])
     bodies: List<Text> = [
       json.encode(sample_proposal()),
-      with_cut_to_fit(sample_proposal()),
+      with_cut_to_fit(sample_proposal(), "true"),
       json.encode(scheduled([(5, 100.0)])),
     ]
 
@@ -1044,7 +1012,7 @@ test "a check that failed stored nothing, so its repeat asks the registry again"
   with_server(() => {
     ann = signed_in("ann").with_header("idempotency-key", "k")
     Peers.cycle_through([500, 200])
-    expect submit(ann).status() == 502 and submit(ann).status() == 201
+    expect submit(by: ann).status() == 502 and submit(by: ann).status() == 201
     expect Peers.asked_at.size == 2 and stored_count() == 1
   })
 }
@@ -1052,7 +1020,7 @@ test "a check that failed stored nothing, so its repeat asks the registry again"
 test "repeats that are sent together store one check, and all get its reply" {
   with_server(() => {
     ann = signed_in("ann").with_header("idempotency-key", "k")
-    replies = simulate(only: [], () => tasks.map_index(4, _ => submit(ann)))
+    replies = simulate(only: [], () => tasks.map_index(4, _ => submit(by: ann)))
     expect replies.all(reply => reply.status() == 201 and reply.body == replies[0].body)
     expect stored_count() == 1
   })
@@ -1065,7 +1033,7 @@ test "a repeat that fails while the first is being stored gets that one's reply"
     Peers.answer_after(2s)
     replies = tasks.map_index(2, i => {
       wait(1s * i)
-      submit(ann)
+      submit(by: ann)
     })
 
     expect replies[1].status() == 201 and replies[1].body == replies[0].body
@@ -1075,21 +1043,21 @@ test "a repeat that fails while the first is being stored gets that one's reply"
 test "a repeat gets its first reply when the disk is full, and a new check gets 507" {
   with_server(() => {
     ann = signed_in("ann").with_header("idempotency-key", "k")
-    first = submit(ann)
+    first = submit(by: ann)
     scenarios.set_disk_fault(:full)
-    expect submit(signed_in("ann").with_header("idempotency-key", "new")).status() == 507
-    expect submit(ann).body == first.body
+    expect submit(by: signed_in("ann").with_header("idempotency-key", "new")).status() == 507
+    expect submit(by: ann).body == first.body
   })
 }
 
 test "an idempotency key lasts for a day" {
   with_server(() => {
     ann = signed_in("ann").with_header("idempotency-key", "k")
-    first = submit(ann)
+    first = submit(by: ann)
     wait(23h)
-    expect submit(ann).body == first.body
+    expect submit(by: ann).body == first.body
     wait(3h)
-    expect submit(ann).text_at("id") != first.text_at("id")
+    expect submit(by: ann).text_at("id") != first.text_at("id")
   })
 }
 
@@ -1122,8 +1090,8 @@ test "a request that's cut off or isn't JSON never reaches the registry" {
 
 test "only someone with a token can submit a check" {
   with_server(() => {
-    expect submit(anonymous()).status() == 401
-    expect submit(signed_in("stranger")).status() == 401
+    expect submit(by: anonymous()).status() == 401
+    expect submit(by: signed_in("stranger")).status() == 401
   })
 }
 
@@ -1194,12 +1162,12 @@ test "the server doesn't start without a radius and a limit that it can use" {
 test "a stored check keeps its own registry response and terms when those change" {
   with_server(() => {
     ann = signed_in("ann")
-    first = submit(ann)
-    no_wells = `{"total":0,"wells":[]}`
+    first = submit(by: ann)
+    no_wells = listing_of([])
     Peers.answer_with(no_wells)
     power_loss()
     start(["DRAWDOWN_LIMIT_M=5"])
-    second = submit(ann)
+    second = submit(by: ann)
     expect second.int_at("neighbors.size") == 0 and second.json_at("policy.limit_m") == "5"
 
     expect ann.get("/checks/{first.text_at("id")}").body == first.body
@@ -1211,7 +1179,7 @@ test "a stored check keeps its own registry response and terms when those change
 test "an applicant sees only their own checks, and an officer sees them all, newest first" {
   with_server(() => {
     (ann, bo, officer) = (signed_in("ann"), signed_in("bo"), signed_in("officer"))
-    (anns, bos) = (submit(ann).text_at("id"), submit(bo).text_at("id"))
+    (anns, bos) = (submit(by: ann).text_at("id"), submit(by: bo).text_at("id"))
     expect [ann, officer, bo, anonymous()].map(it => it.get("/checks/{anns}").status())
       == [200, 200, 404, 401]
 
@@ -1225,9 +1193,9 @@ test "an applicant sees only their own checks, and an officer sees them all, new
 test "only an officer gets the registry's own answer, with its private fields" {
   with_server(() => {
     (ann, bo, officer) = (signed_in("ann"), signed_in("bo"), signed_in("officer"))
-    private = three_wells.replace(`"id": "near"`, `"id": "near", "owner": "Wilma Waters"`)
+    private = three_wells.replace(`"id": "W-17"`, `"id": "W-17", "owner": "Wilma Waters"`)
     Peers.answer_with(private)
-    created = submit(ann)
+    created = submit(by: ann)
     path = "/checks/{created.text_at("id")}/registry-response"
     expect [ann, bo, officer, anonymous()].map(it => it.get(path).status()) == [403, 404, 200, 401]
     expect officer.get(path).body == private
@@ -1254,7 +1222,7 @@ test "each summary in the list has its own check's verdict, well and time" {
     ]
     made = cases.map(((x, y, _)) => {
       wait(1m)
-      ann.post("/checks", json.encode(Proposal { ..sample_proposal(), well: Location { x, y } }))
+      submit(Proposal { ..sample_proposal(), well: Location { x, y } }, by: ann)
     })
 
     for page in [ann.get("/checks"), signed_in("officer").get("/checks")] {
@@ -1280,7 +1248,7 @@ test "a check records when the answer that it used arrived, and when it was stor
     wait(1h)
     Peers.cycle_through([503, 200])
     Peers.answer_after(3s)
-    reply = submit(signed_in("ann"))
+    reply = submit()
     received_at = time_at(reply, "registry_response.received_at")
     answered_at = Peers.asked_at[1] + 3s
     expect answered_at <= received_at < answered_at + 100ms
@@ -1296,7 +1264,7 @@ test "whatever fails, an acknowledged check is kept whole, and a retry doesn't s
   with_server(() => {
     ann = signed_in("ann")
     tries = ["a", "b"].map(key => ann.with_header("idempotency-key", key))
-    replies = simulate(() => tasks.map_index(2, i => submit(tries[i])))
+    replies = simulate(() => tasks.map_index(2, i => submit(by: tries[i])))
     for reply in replies {
       if reply.end is :status(201) {
         expect ann.get("/checks/{reply.text_at("id")}").body == reply.body
@@ -1304,7 +1272,7 @@ test "whatever fails, an acknowledged check is kept whole, and a retry doesn't s
     }
 
     for client in tries {
-      retry = submit(client)
+      retry = submit(by: client)
       expect retry.status() == 201 and retry.int_at("neighbors.size") == 2
       expect registry_body_of(retry) == three_wells
     }
@@ -1322,7 +1290,7 @@ fn most_within(window: Duration, times: [Moment]) -> Int {
 test "checks that arrive together take turns under the registry's limit" {
   with_server(() => {
     clients = [signed_in("ann"), signed_in("bo")]
-    replies = simulate(only: [], () => tasks.map_index(12, i => submit(clients[i % 2])))
+    replies = simulate(only: [], () => tasks.map_index(12, i => submit(by: clients[i % 2])))
     expect replies.all(reply => reply.status() == 201)
     expect Peers.asked_at.size == 12 and most_requests_within(1s) <= 5
     expect clients.all(client => client.get("/checks").int_at("checks.size") == 6)
@@ -1335,7 +1303,7 @@ test "the attempts that a failing registry causes count toward its limit" {
     failure = each(0, 502, 503, 504)
     Peers.cycle_through([failure])
     ann = signed_in("ann")
-    replies = tasks.map_index(8, _ => submit(ann))
+    replies = tasks.map_index(8, _ => submit(by: ann))
     expect replies.all(reply => reply.status() == 502)
     expect Peers.asked_at.size == 8 * 3 and most_requests_within(1s) <= 5
     expect ann.get("/checks").int_at("checks.size") == 0
@@ -1346,7 +1314,7 @@ test "under a registry that fails at times, each good answer makes one check, wi
   with_server(() => {
     Peers.cycle_through([503, 200, 0, 429, 200])
     clients = [signed_in("ann"), signed_in("bo")]
-    replies = simulate(only: [], () => tasks.map_index(8, i => submit(clients[i % 2])))
+    replies = simulate(only: [], () => tasks.map_index(8, i => submit(by: clients[i % 2])))
     expect Peers.asked_at.size > 8 and most_requests_within(1s) <= 5
 
     made = replies.filter(reply => reply.status() == 201)
@@ -1359,8 +1327,8 @@ test "under a registry that fails at times, each good answer makes one check, wi
 test "a check is made on the third attempt, and there's no fourth" {
   with_server(() => {
     Peers.cycle_through([503, 503, 200, 503, 503, 503, 200])
-    expect submit(signed_in("ann")).status() == 201
-    expect submit(signed_in("ann")).status() == 502
+    expect submit().status() == 201
+    expect submit().status() == 502
     expect Peers.asked_at.size == 6
   })
 }
@@ -1369,7 +1337,7 @@ test "a check gives up on a silent registry after 20 s" {
   with_server(() => {
     set_peer("registry", :stall)
     began = Clock.now()
-    reply = submit(signed_in("ann"))
+    reply = submit()
     expect reply.status() == 502 and reply.text_at("error") == "registry_unreachable"
     expect 19s < Clock.now() - began < 21s
   })
@@ -1378,9 +1346,9 @@ test "a check gives up on a silent registry after 20 s" {
 test "each attempt has 10 s" {
   with_server(() => {
     Peers.answer_after(9s)
-    expect submit(signed_in("ann")).status() == 201
+    expect submit().status() == 201
     Peers.answer_after(11s)
-    expect submit(signed_in("ann")).text_at("error") == "registry_unreachable"
+    expect submit().text_at("error") == "registry_unreachable"
   })
 }
 
@@ -1389,12 +1357,12 @@ test "a registry that asks for a pause isn't asked again until that's over, or 3
     (asked, obeyed) = each((1m, 1m), (2m, 2m), (301s, 300s), (1000h, 300s))
     Peers.cycle_through([each(429, 503), 200])
     Peers.ask_to_wait(asked)
-    expect submit(signed_in("ann")).status() != 201
+    expect submit().status() != 201
 
     wait(obeyed - 21s)
-    expect submit(signed_in("bo")).text_at("error") == "registry_busy" and Peers.asked_at.size == 1
+    expect is_busy(submit(by: signed_in("bo"))) and Peers.asked_at.size == 1
     wait(2s)
-    expect submit(signed_in("bo")).status() == 201
+    expect submit(by: signed_in("bo")).status() == 201
     expect obeyed <= Peers.asked_at[1] - Peers.asked_at[0] < obeyed + 100ms
   })
 }
@@ -1409,13 +1377,13 @@ test "a pause of a day lasts five minutes, and callers are told why and for how 
   with_server(() => {
     Peers.cycle_through([503, 200])
     Peers.ask_to_wait(24h)
-    expect submit(signed_in("ann")).text_at("error") == "registry_unreachable"
+    expect submit().text_at("error") == "registry_unreachable"
 
     wait(10s)
-    refused = submit(signed_in("bo"))
+    refused = submit(by: signed_in("bo"))
     expect is_busy(refused) and Peers.asked_at.size == 1
     wait(291s)
-    expect submit(signed_in("bo")).status() == 201
+    expect submit(by: signed_in("bo")).status() == 201
     expect retry_after_of(refused) == 290s and blames_a_pause(refused)
   })
 }
@@ -1430,7 +1398,7 @@ test "whatever makes the registry busy, a caller who waits as they're told is se
     start(["REGISTRY_MAX_REQUESTS={limit}", "REGISTRY_WINDOW={window.seconds()}s"])
     caller = signed_in(Caller.all[rng.below(3)].name)
     for _ in 0..rng.below(limit + 2) {
-      _ = submit(signed_in(Caller.all[rng.below(3)].name))
+      _ = submit(by: signed_in(Caller.all[rng.below(3)].name))
       wait(Duration.from_ms(rng.below(window.ms() / limit + 1)))
     }
 
@@ -1441,13 +1409,13 @@ test "whatever makes the registry busy, a caller who waits as they're told is se
         (Duration.from_seconds(rng.below([400, 1_000_000][rng.below(2)])), Peers.asked_at.size)
       Peers.cycle_through([[429, 503][rng.below(2)]])
       Peers.ask_to_wait(25s + pause)
-      _ = submit(signed_in("officer"))
+      _ = submit(by: signed_in("officer"))
       if Peers.asked_at.size > asked { pause_ends = Peers.asked_at[asked] + min(25s + pause, 300s) }
       Peers.cycle_through([200])
     }
 
     for i in 0..=limit {
-      refused = submit(caller.with_header("idempotency-key", "k{i}"))
+      refused = submit(by: caller.with_header("idempotency-key", "k{i}"))
       if refused.status() == 201 { continue }
       pause_left = pause_ends - Clock.now()
       expect is_busy(refused) and blames_a_pause(refused) == (pause_left > 0s)
@@ -1460,7 +1428,7 @@ test "whatever makes the registry busy, a caller who waits as they're told is se
       // A window of 20 s has to say 20, so the next check may wait out its second of margin.
       margin = if window == 20s and retry_after_of(refused) == 20s { 1s } else { 0s }
       began = Clock.now()
-      expect submit(caller).status() == 201 and Clock.now() - began < margin + 100ms
+      expect submit(by: caller).status() == 201 and Clock.now() - began < margin + 100ms
       break
     }
   })
@@ -1471,10 +1439,10 @@ test "a check doesn't wait for its share if a pause will outlast that" {
     start(["REGISTRY_MAX_REQUESTS=2", "REGISTRY_WINDOW=1m"])
     Peers.cycle_through([429])
     Peers.ask_to_wait(2m)
-    expect blames_a_pause(submit(signed_in("ann")))
+    expect blames_a_pause(submit())
     wait(50s)
     began = Clock.now()
-    expect retry_after_of(submit(signed_in("ann"))) == 70s and Clock.now() - began < 100ms
+    expect retry_after_of(submit()) == 70s and Clock.now() - began < 100ms
   })
 }
 
@@ -1483,7 +1451,7 @@ test "a 429 that names no pause holds every check back for a second" {
     Peers.cycle_through([429, 200, 200])
     statuses = tasks.map_index(2, i => {
       wait(300ms * i)
-      submit(signed_in("ann")).status()
+      submit().status()
     })
 
     expect statuses == [201, 201] and 1s <= Peers.asked_at[1] - Peers.asked_at[0] < 1200ms
@@ -1496,12 +1464,12 @@ test "a check waits out a Retry-After that ends in its 20 s, and fails at once o
       each((429, "registry_busy"), (503, "registry_unreachable"), (502, "registry_unreachable"))
     Peers.cycle_through([status, 200])
     Peers.ask_to_wait(15s)
-    expect submit(signed_in("ann")).status() == 201
+    expect submit().status() == 201
     expect 15s <= Peers.asked_at[1] - Peers.asked_at[0] < 16s
 
     Peers.ask_to_wait(25s)
     began = Clock.now()
-    expect submit(signed_in("ann")).text_at("error") == code and Clock.now() - began < 1s
+    expect submit().text_at("error") == code and Clock.now() - began < 1s
   })
 }
 
@@ -1511,7 +1479,7 @@ test "a retry doesn't go to the back of the queue" {
     Peers.cycle_through([502, 200, 200, 200])
     statuses = tasks.map_index(6, i => {
       wait(10ms * i)
-      submit(signed_in("ann")).status()
+      submit().status()
     })
 
     expect statuses[0] == 201 and statuses.count(status => status == 503) == 3
@@ -1522,10 +1490,9 @@ test "a long outage gets fewer retries" {
   with_server(() => {
     start(["REGISTRY_MAX_REQUESTS=1000"])
     Peers.cycle_through([502])
-    ann = signed_in("ann")
     tasks.each_index(120, i => {
       wait(500ms * i)
-      expect submit(ann).text_at("error") == "registry_unreachable"
+      expect submit().text_at("error") == "registry_unreachable"
     })
 
     // The last 30 s have 60 checks, which would otherwise make 180 attempts.
@@ -1538,7 +1505,7 @@ test "a long outage gets fewer retries" {
 test "a redirect isn't followed" {
   with_server(() => {
     Peers.cycle_through([307, 200])
-    expect submit(signed_in("ann")).text_at("error") == "registry_unreachable"
+    expect submit().text_at("error") == "registry_unreachable"
     expect Peers.asked_at.size == 1
   })
 }
@@ -1549,15 +1516,15 @@ test "a check that can't get a turn in time fails, and says when to try again" {
     kill()
     start(["REGISTRY_MAX_REQUESTS={limit}", "REGISTRY_WINDOW=1m"])
     sender = signed_in(name)
-    refused = tasks.map_index(5, _ => submit(sender)).filter(reply => reply.status() != 201)
+    refused = tasks.map_index(5, _ => submit(by: sender)).filter(reply => reply.status() != 201)
     expect refused.size == 3 and Peers.asked_at.size == 2
     for reply in refused {
-      expect reply.status() == 503 and reply.text_at("error") == "registry_busy"
+      expect is_busy(reply)
       expect reply.header("retry-after") == "61" and not blames_a_pause(reply)
     }
 
     wait(2m)
-    expect submit(sender).status() == 201
+    expect submit(by: sender).status() == 201
     expect sender.get("/checks").int_at("checks.size") == 3
   })
 }
@@ -1565,17 +1532,17 @@ test "a check that can't get a turn in time fails, and says when to try again" {
 test "a registry that says it's over its limit fails the check" {
   with_server(() => {
     set_peer("registry", :status(429))
-    expect submit(signed_in("ann")).text_at("error") == "registry_busy"
+    expect is_busy(submit())
   })
 }
 
 test "one applicant's flood doesn't shut out another" {
   with_server(() => {
     (flood, other) = tasks.all(
-      () => tasks.map_index(120, _ => submit(signed_in("ann")).status()),
+      () => tasks.map_index(120, _ => submit().status()),
       () => {
         wait(1s)
-        submit(signed_in("bo"))
+        submit(by: signed_in("bo"))
       },
     )
 
@@ -1592,17 +1559,17 @@ fn is_busy(reply: Reply) -> Bool {
 test "an applicant gets half of a long window's requests, and leaves the rest to others" {
   with_server(() => {
     start(["REGISTRY_MAX_REQUESTS=300", "REGISTRY_WINDOW=1m"])
-    ann = signed_in("ann")
-    replies = List.filled_by(160, i => ann.post("/checks", json.encode(steady_at(F64(i)))))
+    replies = List.filled_by(160, i => submit(steady_at(F64(i))))
     expect replies[..150].all(reply => reply.status() == 201) and replies[150..].all(is_busy)
     expect Peers.asked_at.size == 150
 
     began = Clock.now()
-    expect submit(signed_in("bo")).status() == 201 and submit(signed_in("officer")).status() == 201
+    expect submit(by: signed_in("bo")).status() == 201
+      and submit(by: signed_in("officer")).status() == 201
     expect Clock.now() - began < 100ms
 
     wait(retry_after_of(replies[159]))
-    expect submit(ann).status() == 201
+    expect submit().status() == 201
   })
 }
 
@@ -1612,8 +1579,8 @@ test "a share is rounded up, and binds neither an officer nor anyone under a win
       each(("ann", "1m", 3), ("officer", "1m", 5), ("ann", "20001ms", 3), ("ann", "20s", 5))
     start(["REGISTRY_MAX_REQUESTS=5", "REGISTRY_WINDOW={window}"])
     began = Clock.now()
-    for _ in 0..allowed { expect submit(signed_in(name)).status() == 201 }
-    expect is_busy(submit(signed_in(name))) and Peers.asked_at.size == allowed
+    for _ in 0..allowed { expect submit(by: signed_in(name)).status() == 201 }
+    expect is_busy(submit(by: signed_in(name))) and Peers.asked_at.size == allowed
     expect Clock.now() - began < 500ms
   })
 }
@@ -1626,16 +1593,15 @@ test "a name in both lists is only held to a share by the applicant's token" {
       "OFFICER_TOKENS=ann:{token_of("at-work")}",
     ])
     names = ["at-work", "ann", "ann", "ann", "ann", "at-work"]
-    expect names.map(name => submit(signed_in(name)).status()) == [201, 201, 201, 201, 503, 201]
+    expect names.map(name => submit(by: signed_in(name)).status()) == [201, 201, 201, 201, 503, 201]
   })
 }
 
 test "checks past a share wait for it in order, but for a retry, and hold up nobody else" {
   with_server(() => {
     start(["REGISTRY_MAX_REQUESTS=6", "REGISTRY_WINDOW=1m"])
-    ann = signed_in("ann")
     for _ in 0..3 {
-      expect submit(ann).status() == 201
+      expect submit().status() == 201
       wait(5s)
     }
 
@@ -1644,7 +1610,7 @@ test "checks past a share wait for it in order, but for a retry, and hold up nob
     Peers.cycle_through([200, 200, 200, 200, 502, 200, 200])
     statuses = tasks.map_index(5, i => {
       wait(100ms * i)
-      submit(signed_in(if i == 4 { "bo" } else { "ann" })).status()
+      submit(by: signed_in(if i == 4 { "bo" } else { "ann" })).status()
     })
 
     expect statuses == [201, 201, 503, 503, 201]
@@ -1656,11 +1622,11 @@ test "checks past a share wait for it in order, but for a retry, and hold up nob
 test "a check that gets no turn uses none of its share" {
   with_server(() => {
     start(["REGISTRY_MAX_REQUESTS=2", "REGISTRY_WINDOW=1m"])
-    for _ in 0..2 { expect submit(signed_in("officer")).status() == 201 }
+    for _ in 0..2 { expect submit(by: signed_in("officer")).status() == 201 }
     wait(30s)
-    for _ in 0..3 { expect is_busy(submit(signed_in("ann"))) }
+    for _ in 0..3 { expect is_busy(submit()) }
     wait(32s)
-    expect submit(signed_in("ann")).status() == 201
+    expect submit().status() == 201
   })
 }
 
@@ -1668,17 +1634,17 @@ test "checks that are refused for their share don't cost anyone else a retry" {
   with_server(() => {
     start(["REGISTRY_MAX_REQUESTS=6", "REGISTRY_WINDOW=1h"])
     Peers.cycle_through([200, 200, 200, 502, 502, 200])
-    expect List.filled_by(300, _ => submit(signed_in("ann"))).count(is_busy) == 297
-    expect submit(signed_in("bo")).status() == 201 and Peers.asked_at.size == 6
+    expect List.filled_by(300, _ => submit()).count(is_busy) == 297
+    expect submit(by: signed_in("bo")).status() == 201 and Peers.asked_at.size == 6
   })
 }
 
 test "checks that race for a share get all of it, and no more" {
   with_server(() => {
     start(["REGISTRY_MAX_REQUESTS=5", "REGISTRY_WINDOW=1m"])
-    replies = simulate(only: [], () => tasks.map_index(8, _ => submit(signed_in("ann"))))
+    replies = simulate(only: [], () => tasks.map_index(8, _ => submit()))
     expect replies.count(reply => reply.status() == 201) == 3 and replies.count(is_busy) == 5
-    expect Peers.asked_at.size == 3 and submit(signed_in("bo")).status() == 201
+    expect Peers.asked_at.size == 3 and submit(by: signed_in("bo")).status() == 201
   })
 }
 
@@ -1686,7 +1652,7 @@ test "checks that lose a race for a long window's turns are all told to wait for
   with_server(() => {
     start(["REGISTRY_MAX_REQUESTS=2", "REGISTRY_WINDOW=10m"])
     clients = [signed_in("officer"), signed_in("officer"), signed_in("ann")]
-    replies = simulate(only: [], () => tasks.map_index(6, i => submit(clients[i % 3])))
+    replies = simulate(only: [], () => tasks.map_index(6, i => submit(by: clients[i % 3])))
     refused = replies.filter(is_busy)
     expect refused.size == 4 and refused.all(reply => retry_after_of(reply) > 9m)
   })
@@ -1695,7 +1661,7 @@ test "checks that lose a race for a long window's turns are all told to wait for
 test "with no pause, a window of 20 s or less always has a Retry-After of 20" {
   with_server(() => {
     start(["REGISTRY_MAX_REQUESTS=1", "REGISTRY_WINDOW={each(1, 20)}s"])
-    refused = tasks.map_index(30, _ => submit(signed_in("ann"))).filter(is_busy)
+    refused = tasks.map_index(30, _ => submit()).filter(is_busy)
     expect not refused.is_empty()
     expect refused.all(reply => reply.header("retry-after") == "20" and not blames_a_pause(reply))
   })
@@ -1706,10 +1672,10 @@ test "a caller who waits as they're told is served under the longest window too"
   with_server(() => {
     start(["REGISTRY_MAX_REQUESTS=70", "REGISTRY_WINDOW=24h"])
     (name, allowed) = each(("ann", 35), ("officer", 70))
-    for _ in 0..allowed { expect submit(signed_in(name)).status() == 201 }
-    expect retry_after_of(submit(signed_in(name))) == 24h
+    for _ in 0..allowed { expect submit(by: signed_in(name)).status() == 201 }
+    expect retry_after_of(submit(by: signed_in(name))) == 24h
     wait(24h)
-    expect submit(signed_in(name)).status() == 201
+    expect submit(by: signed_in(name)).status() == 201
   })
 }
 
@@ -1731,7 +1697,7 @@ fn send_crowd(edit rng: random.Rng, window: Duration) -> List<Visit> {
     wait(after)
     proposed = Proposal { ..sample_proposal(), well: Location { x: F64(i), y: 0.0 } }
     sent_at = Clock.now()
-    Visit { caller, sent_at, reply: signed_in(caller.name).post("/checks", json.encode(proposed)) }
+    Visit { caller, sent_at, reply: submit(proposed, by: signed_in(caller.name)) }
   })
 }
 
@@ -1785,10 +1751,8 @@ test "a crowd of checks never gets a healthy registry reported as unreachable" {
   with_server(() => {
     Peers.answer_after(1500ms)
     clients = [signed_in("ann"), signed_in("bo"), signed_in("officer")]
-    replies = tasks.map_index(150, i => submit(clients[i % 3]))
-    for reply in replies.filter(reply => reply.status() != 201) {
-      expect reply.status() == 503 and reply.text_at("error") == "registry_busy"
-    }
+    replies = tasks.map_index(150, i => submit(by: clients[i % 3]))
+    for reply in replies.filter(reply => reply.status() != 201) { expect is_busy(reply) }
 
     expect stored_count() == replies.count(reply => reply.status() == 201)
   })
@@ -1811,13 +1775,13 @@ test "in any crowd, each request to a healthy registry makes a check, and the ot
     replies = tasks.map_index(crowd_size, i => {
       wait(Duration.from_ms(gap_ms * i))
       began = Clock.now()
-      reply = submit(signed_in("ann"))
+      reply = submit()
       expect Clock.now() - began < 20_100ms + Duration.from_ms(answer_ms)
       reply
     })
 
     refused = replies.filter(reply => reply.status() != 201)
-    expect refused.all(reply => reply.status() == 503 and reply.text_at("error") == "registry_busy")
+    expect refused.all(is_busy)
     expect refused.size < crowd_size
     expect Peers.asked_at.size == crowd_size - refused.size
       and stored_count() == Peers.asked_at.size
@@ -1829,18 +1793,17 @@ test "in any crowd, each request to a healthy registry makes a check, and the ot
 test "a check whose only attempt really fails is told so, however long it waited for its turn" {
   with_server(() => {
     start(["REGISTRY_MAX_REQUESTS=1", "REGISTRY_WINDOW=15s"])
-    ann = signed_in("ann")
-    expect submit(ann).status() == 201
+    expect submit().status() == 201
     set_peer("registry", each(PeerResponse.down, :stall, :drop, :status(502), :slow(11s)))
-    expect submit(ann).text_at("error") == "registry_unreachable"
+    expect submit().text_at("error") == "registry_unreachable"
   })
 }
 
 fn set_up_customer(name: Str) -> Customer {
   applicant = signed_in(name)
-  Peers.answer_with(three_wells.replace("near", name))  // A leak is recognized by this name.
-  expect submit(applicant).status() == 201
-  expect applicant.post("/checks", json.encode(scheduled([(5, 100.0)], 2))).status() == 201
+  Peers.answer_with(three_wells.replace("W-17", name))  // A leak is recognized by this name.
+  expect submit(by: applicant).status() == 201
+  expect submit(scheduled([(5, 100.0)], 2), by: applicant).status() == 201
   Peers.answer_with(three_wells)
   Customer {
     people: [applicant],
@@ -1860,17 +1823,17 @@ test "an applicant can't tell that another has a check" {
   two_worlds.run(with_server, worlds => {
     start(["REGISTRY_MAX_REQUESTS=1000"])
     (ann, bo) = (signed_in("ann"), signed_in("bo"))
-    expect submit(bo).status() == 201
-    _ = worlds.secretly(owner: ann, outsiders: [bo, anonymous()], () => submit(ann))
-    expect submit(bo).status() == 201
+    expect submit(by: bo).status() == 201
+    _ = worlds.secretly(owner: ann, outsiders: [bo, anonymous()], () => submit(by: ann))
+    expect submit(by: bo).status() == 201
     worlds.also_get(["/checks?limit=1", "/checks?limit=2"])
   })
 }
 
 test "one applicant's idempotency key doesn't fetch another's check" {
   with_server(() => {
-    anns = submit(signed_in("ann").with_header("idempotency-key", "k"))
-    bos = submit(signed_in("bo").with_header("idempotency-key", "k"))
+    anns = submit(by: signed_in("ann").with_header("idempotency-key", "k"))
+    bos = submit(by: signed_in("bo").with_header("idempotency-key", "k"))
     expect bos.text_at("applicant") == "bo" and bos.text_at("id") != anns.text_at("id")
   })
 }
@@ -1878,11 +1841,11 @@ test "one applicant's idempotency key doesn't fetch another's check" {
 test "a name in both lists is one person, who sees others' checks only by the officer's token" {
   with_server(() => {
     start(["OFFICER_TOKENS=ann:{token_of("ann-at-work")}"])
-    by_officer = submit(signed_in("ann-at-work"))
+    by_officer = submit(by: signed_in("ann-at-work"))
     expect by_officer.text_at("applicant") == "ann"
     expect signed_in("ann").get("/checks/{by_officer.text_at("id")}").body == by_officer.body
 
-    bos = "/checks/{submit(signed_in("bo")).text_at("id")}"
+    bos = "/checks/{submit(by: signed_in("bo")).text_at("id")}"
     expect signed_in("ann-at-work").get(bos).status() == 200
     expect signed_in("ann").get(bos).status() == 404
 

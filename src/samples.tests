@@ -19,6 +19,20 @@ pub fn sample_proposal() -> Proposal {
   }
 }
 
+pub fn steady_at(rate_m3_per_day: F64, duration_days: F64 = 100.0) -> Proposal {
+  Proposal { ..sample_proposal(), rate_m3_per_day, duration_days }
+}
+
+// Here the water goes on falling for days after the pump stops.
+pub fn in_silt(proposed: Proposal) -> Proposal {
+  Proposal { ..proposed, transmissivity_m2_per_day: 20.0, storage: 0.1 }
+}
+
+// Here even 1 m³/day puts a neighbor over the limit.
+pub fn in_clay(proposed: Proposal) -> Proposal {
+  Proposal { ..proposed, transmissivity_m2_per_day: 0.05, storage: 0.000001 }
+}
+
 pub fn line(kind: Kind, x: F64, y: F64, bearing_deg: F64) -> Boundary {
   Boundary { kind, through: Location { x, y }, bearing_deg }
 }
