@@ -9,8 +9,8 @@ import server/access_test { Customer }
 import server/fakes
 import server/request_search
 import server/scenarios {
-  FakeResponse, PeerRequest, PeerResponse, Peers, Reply, TestClient, anonymous, as_user, checkpoint,
-  kill, peer_address, power_loss, set_peer, start, wait,
+  PeerResponse, Peers, Reply, anonymous, checkpoint, kill, peer_address, power_loss, set_peer,
+  start, wait,
 }
 import server/two_worlds
 import ./aquifer { Boundary }
@@ -20,96 +20,14 @@ import ./prediction { Neighbor }
 import ./proposal { Proposal }
 import ./registry { Well }
 import ./samples { in_clay, in_silt, line, sample_proposal, scheduled, steady_at, wedge }
-
-// W-40 is outside the radius. At 2500 m³/day for 100 days and with no boundaries, W-17 falls
-// 6.8701 m and W-23 falls 4.3105 m.
-const three_wells = """
-  \{"total": 3, "wells": [
-    \{"id": "W-17", "x": 100, "y": 0},
-    \{"id": "W-40", "x": 900, "y": 900},
-    \{"id": "W-23", "x": -300, "y": 400}
-  ]}
-  """
-
-fn listing_of(wells: [Well]) -> Text {
-  json.object().put("total", wells.size).put("wells", wells).finish()
-}
-
-shared type FakeRegistry {
-  body: Text = three_wells,
-  delay: Duration = 0s,
-  statuses: List<Int> = [200],    // It goes round these, one for each request.
-  retry_after: Duration? = none,  // This is sent with any status but 200.
-  asked_at: List<Moment> = [],
-  asked_about_x: List<Text> = [],
-  answered_with: List<Int> = [],
-}
-
-fn FakeRegistry.answer_with(edit self, body: Str) { @body = body }
-
-fn FakeRegistry.list(edit self, wells: [Well]) { @body = listing_of(wells) }
-
-fn FakeRegistry.answer_after(edit self, delay: Duration) { @delay = delay }
-
-fn FakeRegistry.cycle_through(edit self, statuses: [Int]) { @statuses = copy statuses }
-
-fn FakeRegistry.ask_to_wait(edit self, pause: Duration) { @retry_after = pause }
-
-FakeRegistry is Peers {
-  fn respond(edit self, request: PeerRequest) -> FakeResponse {
-    expect request.route == ["GET", "wells"]
-    status = @statuses[@asked_at.size % @statuses.size]
-    @asked_at.push(request.at)
-    @asked_about_x.push(request.query.get("x") else panic("it names no place"))
-    @answered_with.push(status)
-    var headers: List<(Text, Text)> = if status == 307 { [("location", "/wells")] } else { [] }
-    if status != 200 and @retry_after is some(pause) {
-      headers.push(("retry-after", "{pause.seconds()}"))
-    }
-
-    FakeResponse { status, headers, body: @body, delay_ms: @delay.ms() }
-  }
+import ./scenes/fake_registry { FakeRegistry, listing_of, most_within, three_wells }
+import ./scenes/rig {
+  Caller, blames_a_pause, expect_verdict, figures_of, is_busy, later_of_both, meters_of_both,
+  of_both, registry_body_of, retry_after_of, signed_in, stored_count, submit, token_of,
+  with_cut_to_fit, with_server,
 }
 
 with scenarios, Peers = FakeRegistry {}
-
-fn token_of(name: Str) -> Text { "0123456789abcdef-{name}" }
-
-fn signed_in(name: Str) -> TestClient {
-  as_user(name).with_header("authorization", "Bearer {token_of(name)}")
-}
-
-fn with_server(scene: fn()) {
-  var applicants: List<Text> = ["ann", "bo"]
-  for name in access_test.names { applicants.push_unique(name) }
-  variables: [Str] = [
-    "APPLICANT_TOKENS={applicants.map(name => "{name}:{token_of(name)}").join(",")}",
-    "OFFICER_TOKENS=officer:{token_of("officer")}",
-    "REGISTRY_URL={peer_address("registry")}",
-    "RADIUS_M=1000",
-    "DRAWDOWN_LIMIT_M=2",
-  ]
-
-  scenarios.run(main, settings: variables, scene)
-}
-
-// `cut_to_fit` is left out of the request if it's none.
-fn submit(
-  proposed: Proposal = sample_proposal(),
-  by: TestClient = signed_in("ann"),
-  cut_to_fit: Bool? = none,
-) -> Reply {
-  is_asked = cut_to_fit else return by.post("/checks", json.encode(proposed))
-  by.post("/checks", with_cut_to_fit(proposed, "{is_asked}"))
-}
-
-fn with_cut_to_fit(proposed: Proposal, value: Str) -> Text {
-  json.encode(proposed).replace(`"storage"`, "\"cut_to_fit\":{value},\"storage\"")
-}
-
-fn registry_body_of(created: Reply) -> Text {
-  signed_in("officer").get("/checks/{created.text_at("id")}/registry-response").body
-}
 
 test "a check flags the neighbors that are over the limit, and names its registry response" {
   with_server(() => {
@@ -200,23 +118,6 @@ test "a barrier puts both neighbors over the limit, and a river keeps both under
     expect of_both(beside_river, "is_over_limit") == ["false", "false"]
     expect beside_river.text_at("verdict") == "needs_review"
   })
-}
-
-fn of_both(reply: Reply, field: Str) -> List<Text> {
-  List.filled_by(2, i => reply.json_at("neighbors.{i}.{field}"))
-}
-
-fn meters_of_both(reply: Reply, field: Str) -> List<Text> {
-  of_both(reply, field).map(text => (text.to_float() else panic("it isn't a number")).to_fixed(4))
-}
-
-// The newest check has this verdict wherever it's shown.
-fn expect_verdict(created: Reply, verdict: Str) {
-  expect created.status() == 201 and created.text_at("verdict") == verdict
-  for reader in [signed_in("ann"), signed_in("officer")] {
-    expect reader.get("/checks/{created.text_at("id")}").body == created.body
-    expect reader.get("/checks").text_at("checks.0.verdict") == verdict
-  }
 }
 
 test "barriers that hide the neighbors get a check reviewed, unless it would pass without them" {
@@ -344,13 +245,6 @@ test "wells outside a valley don't stop a check of the one that's in it" {
     // This is the strip's steady state, from its closed form.
     expect reply.json_at("neighbors.0.drawdown_m").starts_with("0.076157938")
   })
-}
-
-// A neighbor's drawdown, its worst day, its days over the limit and the first of those.
-fn figures_of(reply: Reply, index: Int) -> (Text, Int?, Int?, Int?) {
-  found = json.decode<Neighbor>(reply.json_at("neighbors.{index}"))
-  expect found.is_over_limit == (found.days_over_limit != 0)
-  (found.drawdown_m.to_fixed(4), found.worst_day, found.days_over_limit, found.first_day_over_limit)
 }
 
 test "a schedule is judged on each neighbor's worst day, and reads the same after a restart" {
@@ -700,10 +594,6 @@ test "a schedule is cut for a peak after the pump stops, and a steady proposal i
     expect meters_of_both(uncut, "drawdown_m")[0] == "1.5723"
     expect later_of_both(uncut)[0] == "2.3490"
   })
-}
-
-fn later_of_both(reply: Reply) -> List<Text> {
-  meters_of_both(reply, "later_drawdown_without_boundaries_m")
 }
 
 test "a cut rate that harms a neighbor after the pump stops is reviewed" {
@@ -1281,18 +1171,12 @@ test "whatever fails, an acknowledged check is kept whole, and a retry doesn't s
   })
 }
 
-fn most_requests_within(window: Duration) -> Int { most_within(window, copy Peers.asked_at) }
-
-fn most_within(window: Duration, times: [Moment]) -> Int {
-  times.map(first => times.count(at => first <= at < first + window)).max() else 0
-}
-
 test "checks that arrive together take turns under the registry's limit" {
   with_server(() => {
     clients = [signed_in("ann"), signed_in("bo")]
     replies = simulate(only: [], () => tasks.map_index(12, i => submit(by: clients[i % 2])))
     expect replies.all(reply => reply.status() == 201)
-    expect Peers.asked_at.size == 12 and most_requests_within(1s) <= 5
+    expect Peers.asked_at.size == 12 and Peers.most_requests_within(1s) <= 5
     expect clients.all(client => client.get("/checks").int_at("checks.size") == 6)
   })
 }
@@ -1305,7 +1189,7 @@ test "the attempts that a failing registry causes count toward its limit" {
     ann = signed_in("ann")
     replies = tasks.map_index(8, _ => submit(by: ann))
     expect replies.all(reply => reply.status() == 502)
-    expect Peers.asked_at.size == 8 * 3 and most_requests_within(1s) <= 5
+    expect Peers.asked_at.size == 8 * 3 and Peers.most_requests_within(1s) <= 5
     expect ann.get("/checks").int_at("checks.size") == 0
   })
 }
@@ -1315,7 +1199,7 @@ test "under a registry that fails at times, each good answer makes one check, wi
     Peers.cycle_through([503, 200, 0, 429, 200])
     clients = [signed_in("ann"), signed_in("bo")]
     replies = simulate(only: [], () => tasks.map_index(8, i => submit(by: clients[i % 2])))
-    expect Peers.asked_at.size > 8 and most_requests_within(1s) <= 5
+    expect Peers.asked_at.size > 8 and Peers.most_requests_within(1s) <= 5
 
     made = replies.filter(reply => reply.status() == 201)
     expect made.size == Peers.answered_with.count(status => status == 200)
@@ -1366,12 +1250,6 @@ test "a registry that asks for a pause isn't asked again until that's over, or 3
     expect obeyed <= Peers.asked_at[1] - Peers.asked_at[0] < obeyed + 100ms
   })
 }
-
-fn retry_after_of(reply: Reply) -> Duration {
-  Duration.from_seconds(reply.header("retry-after").to_int() else panic("it isn't a number"))
-}
-
-fn blames_a_pause(reply: Reply) -> Bool { reply.text_at("message").contains("asked for a pause") }
 
 test "a pause of a day lasts five minutes, and callers are told why and for how long" {
   with_server(() => {
@@ -1552,10 +1430,6 @@ test "one applicant's flood doesn't shut out another" {
   })
 }
 
-fn is_busy(reply: Reply) -> Bool {
-  reply.status() == 503 and reply.text_at("error") == "registry_busy"
-}
-
 test "an applicant gets half of a long window's requests, and leaves the rest to others" {
   with_server(() => {
     start(["REGISTRY_MAX_REQUESTS=300", "REGISTRY_WINDOW=1m"])
@@ -1679,8 +1553,6 @@ test "a caller who waits as they're told is served under the longest window too"
   })
 }
 
-type Caller = ann | bo | officer
-
 // One check of a crowd. Its well's x is its position there, so the registry can tell them apart.
 data Visit { caller: Caller, sent_at: Moment, reply: Reply }
 
@@ -1720,7 +1592,7 @@ test "in any crowd, nobody has more than their share, and nobody waits while the
     start(["REGISTRY_MAX_REQUESTS={limit}", "REGISTRY_WINDOW={window.seconds()}s"])
     Peers.cycle_through(List.filled_by(5, _ => [200, 200, 200, 502, 0][rng.below(5)]))
     crowd = send_crowd(edit rng, window)
-    expect most_requests_within(window) <= limit
+    expect Peers.most_requests_within(window) <= limit
 
     for i, visit in crowd {
       own = times_asked_for(j => crowd[j].caller == visit.caller)
@@ -1735,16 +1607,6 @@ test "in any crowd, nobody has more than their share, and nobody waits while the
       }
     }
   })
-}
-
-fn stored_count() -> Int {
-  var count = 0, from = ""
-  loop {
-    page = signed_in("officer").get("/checks?from={from}")
-    count += page.int_at("checks.size")
-    if page.json_at("next") == "null" { return count }
-    from = page.text_at("next")
-  }
 }
 
 test "a crowd of checks never gets a healthy registry reported as unreachable" {
@@ -1785,7 +1647,7 @@ test "in any crowd, each request to a healthy registry makes a check, and the ot
     expect refused.size < crowd_size
     expect Peers.asked_at.size == crowd_size - refused.size
       and stored_count() == Peers.asked_at.size
-    expect most_requests_within(Duration.from_seconds(window_seconds)) == 1
+    expect Peers.most_requests_within(Duration.from_seconds(window_seconds)) == 1
   })
 }
 
