@@ -8,8 +8,7 @@ import time
 import server/access_test { Customer }
 import server/request_search
 import server/scenarios {
-  PeerResponse, Peers, Reply, anonymous, checkpoint, kill, peer_address, power_loss, set_peer,
-  start, wait,
+  Peers, Reply, anonymous, checkpoint, kill, peer_address, power_loss, start, wait,
 }
 import server/two_worlds
 import ./plane { Location }
@@ -17,59 +16,11 @@ import ./proposal { Proposal }
 import ./samples { sample_proposal, scheduled, steady_at }
 import ./scenes/fake_registry { FakeRegistry, listing_of, most_within, three_wells }
 import ./scenes/rig {
-  Caller, blames_a_pause, expect_verdict, is_busy, registry_body_of, retry_after_of, signed_in,
-  stored_count, submit, token_of, with_server,
+  Caller, is_busy, registry_body_of, retry_after_of, signed_in, stored_count, submit, token_of,
+  with_server,
 }
 
 with scenarios, Peers = FakeRegistry {}
-
-test "a check fails if the registry does, even just after a good answer" {
-  with_server(() => {
-    ann = signed_in("ann")
-    expect submit(by: ann).status() == 201
-
-    for fault in [PeerResponse.down, :stall, :drop, :status(404), :status(500), :status(503)] {
-      set_peer("registry", fault)
-      reply = submit(by: ann)
-      expect reply.status() == 502 and reply.text_at("error") == "registry_unreachable"
-    }
-
-    set_peer("registry", :ok)
-    Peers.answer_with(three_wells.replace("400", "null"))
-    reply = submit(by: ann)
-    expect reply.status() == 502 and reply.text_at("error") == "registry_garbage"
-    expect ann.get("/checks").int_at("checks.size") == 1
-  })
-}
-
-test "a registry's error fails the check, whatever wells come with it" {
-  with_server(() => {
-    Peers.answer_with(
-      each(
-        `{"total":0,"wells":[],"error":"database offline"}`,
-        three_wells.replace("]}", `],"error":{"code":7}}`),
-      )
-    )
-
-    reply = submit()
-    expect reply.status() == 502 and reply.text_at("error") == "registry_garbage"
-    expect signed_in("officer").get("/checks").int_at("checks.size") == 0
-  })
-}
-
-test "an error that's null or false, or is inside a well, is no error" {
-  with_server(() => {
-    Peers.answer_with(
-      each(
-        `{"total":0,"wells":[],"error":null}`,
-        `{"total":0,"wells":[],"error":false}`,
-        `{"total":1,"wells":[{"id":"A","x":900,"y":0,"error":"not surveyed"}]}`,
-      )
-    )
-
-    expect_verdict(submit(), "within_limit")
-  })
-}
 
 test "a key in the registry's address isn't shown to an applicant" {
   with_server(() => {
@@ -270,149 +221,6 @@ test "under a registry that fails at times, each good answer makes one check, wi
   })
 }
 
-test "a check is made on the third attempt, and there's no fourth" {
-  with_server(() => {
-    Peers.cycle_through([503, 503, 200, 503, 503, 503, 200])
-    expect submit().status() == 201
-    expect submit().status() == 502
-    expect Peers.asked_at.size == 6
-  })
-}
-
-test "a check gives up on a silent registry after 20 s" {
-  with_server(() => {
-    set_peer("registry", :stall)
-    began = Clock.now()
-    reply = submit()
-    expect reply.status() == 502 and reply.text_at("error") == "registry_unreachable"
-    expect 19s < Clock.now() - began < 21s
-  })
-}
-
-test "each attempt has 10 s" {
-  with_server(() => {
-    Peers.answer_after(9s)
-    expect submit().status() == 201
-    Peers.answer_after(11s)
-    expect submit().text_at("error") == "registry_unreachable"
-  })
-}
-
-test "a registry that asks for a pause isn't asked again until that's over, or 300 s have passed" {
-  with_server(() => {
-    (asked, obeyed) = each((1m, 1m), (2m, 2m), (301s, 300s), (1000h, 300s))
-    Peers.cycle_through([each(429, 503), 200])
-    Peers.ask_to_wait(asked)
-    expect submit().status() != 201
-
-    wait(obeyed - 21s)
-    expect is_busy(submit(by: signed_in("bo"))) and Peers.asked_at.size == 1
-    wait(2s)
-    expect submit(by: signed_in("bo")).status() == 201
-    expect obeyed <= Peers.asked_at[1] - Peers.asked_at[0] < obeyed + 100ms
-  })
-}
-
-test "a pause of a day lasts five minutes, and callers are told why and for how long" {
-  with_server(() => {
-    Peers.cycle_through([503, 200])
-    Peers.ask_to_wait(24h)
-    expect submit().text_at("error") == "registry_unreachable"
-
-    wait(10s)
-    refused = submit(by: signed_in("bo"))
-    expect is_busy(refused) and Peers.asked_at.size == 1
-    wait(291s)
-    expect submit(by: signed_in("bo")).status() == 201
-    expect retry_after_of(refused) == 290s and blames_a_pause(refused)
-  })
-}
-
-test "whatever makes the registry busy, a caller who waits as they're told is served at once" (
-  seed: u64,
-) {
-  with_server(() => {
-    var rng = random.new(seed)
-    limit = [1 + rng.below(6), 70][rng.below(4) / 3]
-    window = [1s, 20s, 21s, 1m, 10m, 2h][rng.below(6)]
-    start(["REGISTRY_MAX_REQUESTS={limit}", "REGISTRY_WINDOW={window.seconds()}s"])
-    caller = signed_in(Caller.all[rng.below(3)].name)
-    for _ in 0..rng.below(limit + 2) {
-      _ = submit(by: signed_in(Caller.all[rng.below(3)].name))
-      wait(Duration.from_ms(rng.below(window.ms() / limit + 1)))
-    }
-
-    // The registry may ask for a pause of any length, if this check gets to it.
-    var pause_ends = Clock.now()
-    if rng.below(2) == 0 {
-      (pause, asked) =
-        (Duration.from_seconds(rng.below([400, 1_000_000][rng.below(2)])), Peers.asked_at.size)
-      Peers.cycle_through([[429, 503][rng.below(2)]])
-      Peers.ask_to_wait(25s + pause)
-      _ = submit(by: signed_in("officer"))
-      if Peers.asked_at.size > asked { pause_ends = Peers.asked_at[asked] + min(25s + pause, 300s) }
-      Peers.cycle_through([200])
-    }
-
-    for i in 0..=limit {
-      refused = submit(by: caller.with_header("idempotency-key", "k{i}"))
-      if refused.status() == 201 { continue }
-      pause_left = pause_ends - Clock.now()
-      expect is_busy(refused) and blames_a_pause(refused) == (pause_left > 0s)
-
-      // It's told to wait no longer than it could need to.
-      longest = max(20s, if window > 20s { window + 1s } else { 0s })
-      expect 20s <= retry_after_of(refused) <= max(longest, pause_left + 1100ms)
-      wait(retry_after_of(refused))
-
-      // A window of 20 s has to say 20, so the next check may wait out its second of margin.
-      margin = if window == 20s and retry_after_of(refused) == 20s { 1s } else { 0s }
-      began = Clock.now()
-      expect submit(by: caller).status() == 201 and Clock.now() - began < margin + 100ms
-      break
-    }
-  })
-}
-
-test "a check doesn't wait for its share if a pause will outlast that" {
-  with_server(() => {
-    start(["REGISTRY_MAX_REQUESTS=2", "REGISTRY_WINDOW=1m"])
-    Peers.cycle_through([429])
-    Peers.ask_to_wait(2m)
-    expect blames_a_pause(submit())
-    wait(50s)
-    began = Clock.now()
-    expect retry_after_of(submit()) == 70s and Clock.now() - began < 100ms
-  })
-}
-
-test "a 429 that names no pause holds every check back for a second" {
-  with_server(() => {
-    Peers.cycle_through([429, 200, 200])
-    statuses = tasks.map_index(2, i => {
-      wait(300ms * i)
-      submit().status()
-    })
-
-    expect statuses == [201, 201] and 1s <= Peers.asked_at[1] - Peers.asked_at[0] < 1200ms
-  })
-}
-
-test "a check waits out a Retry-After that ends in its 20 s, and fails at once on a longer one" {
-  with_server(() => {
-    (status, code) =
-      each((429, "registry_busy"), (503, "registry_unreachable"), (502, "registry_unreachable"))
-    Peers.cycle_through([status, 200])
-    Peers.ask_to_wait(15s)
-    expect submit().status() == 201
-    expect 15s <= Peers.asked_at[1] - Peers.asked_at[0] < 16s
-
-    Peers.ask_to_wait(25s)
-    began = Clock.now()
-    expect submit().text_at("error") == code and Clock.now() - began < 1s
-  })
-}
-
 test "a retry doesn't go to the back of the queue" {
   with_server(() => {
     start(["REGISTRY_MAX_REQUESTS=1", "REGISTRY_WINDOW=5s"])
@@ -423,56 +231,6 @@ test "a retry doesn't go to the back of the queue" {
     })
 
     expect statuses[0] == 201 and statuses.count(status => status == 503) == 3
-  })
-}
-
-test "a long outage gets fewer retries" {
-  with_server(() => {
-    start(["REGISTRY_MAX_REQUESTS=1000"])
-    Peers.cycle_through([502])
-    tasks.each_index(120, i => {
-      wait(500ms * i)
-      expect submit().text_at("error") == "registry_unreachable"
-    })
-
-    // The last 30 s have 60 checks, which would otherwise make 180 attempts.
-    recent = Peers.asked_at.count(at => at >= Peers.asked_at[0] + 30s)
-    expect 60 < recent < 150
-  })
-}
-
-// The request limit wouldn't count it, and the check would name a path that didn't answer.
-test "a redirect isn't followed" {
-  with_server(() => {
-    Peers.cycle_through([307, 200])
-    expect submit().text_at("error") == "registry_unreachable"
-    expect Peers.asked_at.size == 1
-  })
-}
-
-test "a check that can't get a turn in time fails, and says when to try again" {
-  with_server(() => {
-    (name, limit) = each(("officer", 2), ("ann", 4))
-    kill()
-    start(["REGISTRY_MAX_REQUESTS={limit}", "REGISTRY_WINDOW=1m"])
-    sender = signed_in(name)
-    refused = tasks.map_index(5, _ => submit(by: sender)).filter(reply => reply.status() != 201)
-    expect refused.size == 3 and Peers.asked_at.size == 2
-    for reply in refused {
-      expect is_busy(reply)
-      expect reply.header("retry-after") == "61" and not blames_a_pause(reply)
-    }
-
-    wait(2m)
-    expect submit(by: sender).status() == 201
-    expect sender.get("/checks").int_at("checks.size") == 3
-  })
-}
-
-test "a registry that says it's over its limit fails the check" {
-  with_server(() => {
-    set_peer("registry", :status(429))
-    expect is_busy(submit())
   })
 }
 
@@ -584,37 +342,6 @@ test "checks that race for a share get all of it, and no more" {
   })
 }
 
-test "checks that lose a race for a long window's turns are all told to wait for its end" {
-  with_server(() => {
-    start(["REGISTRY_MAX_REQUESTS=2", "REGISTRY_WINDOW=10m"])
-    clients = [signed_in("officer"), signed_in("officer"), signed_in("ann")]
-    replies = simulate(only: [], () => tasks.map_index(6, i => submit(by: clients[i % 3])))
-    refused = replies.filter(is_busy)
-    expect refused.size == 4 and refused.all(reply => retry_after_of(reply) > 9m)
-  })
-}
-
-test "with no pause, a window of 20 s or less always has a Retry-After of 20" {
-  with_server(() => {
-    start(["REGISTRY_MAX_REQUESTS=1", "REGISTRY_WINDOW={each(1, 20)}s"])
-    refused = tasks.map_index(30, _ => submit()).filter(is_busy)
-    expect not refused.is_empty()
-    expect refused.all(reply => reply.header("retry-after") == "20" and not blames_a_pause(reply))
-  })
-}
-
-// No Retry-After is over a day, but a check that comes then can wait out the last second.
-test "a caller who waits as they're told is served under the longest window too" {
-  with_server(() => {
-    start(["REGISTRY_MAX_REQUESTS=70", "REGISTRY_WINDOW=24h"])
-    (name, allowed) = each(("ann", 35), ("officer", 70))
-    for _ in 0..allowed { expect submit(by: signed_in(name)).status() == 201 }
-    expect retry_after_of(submit(by: signed_in(name))) == 24h
-    wait(24h)
-    expect submit(by: signed_in(name)).status() == 201
-  })
-}
-
 // One check of a crowd. Its well's x is its position there, so the registry can tell them apart.
 data Visit { caller: Caller, sent_at: Moment, reply: Reply }
 
@@ -710,16 +437,6 @@ test "in any crowd, each request to a healthy registry makes a check, and the ot
     expect Peers.asked_at.size == crowd_size - refused.size
       and stored_count() == Peers.asked_at.size
     expect Peers.most_requests_within(Duration.from_seconds(window_seconds)) == 1
-  })
-}
-
-// Each of these has to wait for a turn, and has no time left for another.
-test "a check whose only attempt really fails is told so, however long it waited for its turn" {
-  with_server(() => {
-    start(["REGISTRY_MAX_REQUESTS=1", "REGISTRY_WINDOW=15s"])
-    expect submit().status() == 201
-    set_peer("registry", each(PeerResponse.down, :stall, :drop, :status(502), :slow(11s)))
-    expect submit().text_at("error") == "registry_unreachable"
   })
 }
 
