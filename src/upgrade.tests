@@ -1,10 +1,11 @@
-// These tests start the server on data that an earlier version stored.
+// These tests start the server on data that an earlier version stored. A version has the number of
+// the file in saved/ that records its types.
 import json { Json }
 import server/private_rows { Private }
 import server/rules
 import server/saved_state { Tx }
 import server/saved_state_disk
-import server/scenarios { TestClient, as_user, peer_address, start }
+import server/scenarios { TestClient, peer_address, start }
 import server/store
 import ./aquifer { Boundary }
 import ./main
@@ -13,10 +14,11 @@ import ./policy { Policy }
 import ./proposal { Proposal }
 import ./registry { Well }
 import ./samples { line, origin, sample_terms }
+import ./scenes/rig { signed_in, token_of }
 import ./state { Receipt }
 
-// The stored types, from before there were schedules or `drawdown_without_boundaries_m`.
-data OldProposal is Json {
+// Version 1, from before there were schedules or `drawdown_without_boundaries_m`.
+data ProposalV1 is Json {
   well: Location,
   rate_m3_per_day: F64,
   duration_days: F64,
@@ -25,7 +27,7 @@ data OldProposal is Json {
   boundaries: List<Boundary> = [],
 }
 
-data OldNeighbor is Json {
+data NeighborV1 is Json {
   well: Well,
   distance_m: F64,
   drawdown_m: F64,
@@ -33,29 +35,29 @@ data OldNeighbor is Json {
   is_beyond_boundary: Bool,
 }
 
-data OldCheck {
+data CheckV1 {
   created_at: Moment,
-  proposal: OldProposal,
+  proposal: ProposalV1,
   policy: Policy,
   registry_response: Receipt,
-  neighbors: List<OldNeighbor>,
+  neighbors: List<NeighborV1>,
 }
 
-type OldState { checks: store.Table<Text, Private<OldCheck>, store.OnDisk> = store.Table() }
-OldState is store.Tables
+type StateV1 { checks: store.Table<Text, Private<CheckV1>, store.OnDisk> = store.Table() }
+StateV1 is store.Tables
 
-OldState is saved_state.Stored {
-  fn rules(_before: OldState, _after: OldState, edit _tx: Tx) {}
+StateV1 is saved_state.Stored {
+  fn rules(_before: StateV1, _after: StateV1, edit _tx: Tx) {}
 }
 
-const old_database = saved_state.Database<OldState>.new()
+const database_v1 = saved_state.Database<StateV1>.new()
 
 // With no boundaries, both of these neighbors would be over the limit.
-fn check_between_barriers() -> OldCheck {
+fn check_between_barriers() -> CheckV1 {
   wells = [Well { id: "W-17", x: 100.0, y: 0.0 }, Well { id: "W-23", x: -300.0, y: 400.0 }]
-  OldCheck {
+  CheckV1 {
     created_at: Moment.epoch(),
-    proposal: OldProposal {
+    proposal: ProposalV1 {
       well: origin,
       rate_m3_per_day: 2500.0,
       duration_days: 100.0,
@@ -65,7 +67,7 @@ fn check_between_barriers() -> OldCheck {
     },
     policy: sample_terms,
     registry_response: Receipt { path: "", received_at: Moment.epoch(), sha256: "" },
-    neighbors: wells.map(well => OldNeighbor {
+    neighbors: wells.map(well => NeighborV1 {
       well,
       distance_m: well.x.hypot(well.y),
       drawdown_m: 0.0,
@@ -75,8 +77,8 @@ fn check_between_barriers() -> OldCheck {
   }
 }
 
-// The stored types, from before there was `later_drawdown_without_boundaries_m`.
-data CutNeighbor is Json {
+// Version 4, which had schedules and `cut_to_fit`, but not `later_drawdown_without_boundaries_m`.
+data NeighborV4 is Json {
   well: Well,
   distance_m: F64,
   drawdown_m: F64,
@@ -88,27 +90,27 @@ data CutNeighbor is Json {
   first_day_over_limit: Size? = none,
 }
 
-data CutCheck {
+data CheckV4 {
   created_at: Moment,
   proposal: Proposal,
   policy: Policy,
   registry_response: Receipt,
-  neighbors: List<CutNeighbor>,
+  neighbors: List<NeighborV4>,
   cut_from_m3_per_day: F64? = none,
 }
 
-type CutState { checks: store.Table<Text, Private<CutCheck>, store.OnDisk> = store.Table() }
-CutState is store.Tables
+type StateV4 { checks: store.Table<Text, Private<CheckV4>, store.OnDisk> = store.Table() }
+StateV4 is store.Tables
 
-CutState is saved_state.Stored {
-  fn rules(_before: CutState, _after: CutState, edit _tx: Tx) {}
+StateV4 is saved_state.Stored {
+  fn rules(_before: StateV4, _after: StateV4, edit _tx: Tx) {}
 }
 
-const cut_database = saved_state.Database<CutState>.new()
+const database_v4 = saved_state.Database<StateV4>.new()
 
 // This neighbor would go on to fall 2.99 m.
-fn check_cut_to_1908() -> CutCheck {
-  CutCheck {
+fn check_cut_to_1908() -> CheckV4 {
+  CheckV4 {
     created_at: Moment.epoch(),
     proposal: Proposal {
       well: origin,
@@ -120,7 +122,7 @@ fn check_cut_to_1908() -> CutCheck {
     policy: sample_terms,
     registry_response: Receipt { path: "", received_at: Moment.epoch(), sha256: "" },
     neighbors: [
-      CutNeighbor {
+      NeighborV4 {
         well: Well { id: "W-17", x: 100.0, y: 0.0 },
         distance_m: 100.0,
         drawdown_m: 1.9999,
@@ -134,9 +136,9 @@ fn check_cut_to_1908() -> CutCheck {
 }
 
 fn any_version() -> u8 {
-  if Env.get("VERSION") == "new" { return main.main() }
+  if Env.get("VERSION") == "today" { return main.main() }
   {
-    if Env.get("VERSION") == "cut" { store_cut_check() } else { store_old_check() }
+    if Env.get("VERSION") == "4" { store_v4_check() } else { store_v1_check() }
   } catch _ {
     return 1
   }
@@ -144,17 +146,17 @@ fn any_version() -> u8 {
   0
 }
 
-fn store_old_check() {
-  with saved_state.Store = saved_state_disk.open(old_database) {
-    old_database.change(rules.no_caller(), (stored, _) => {
+fn store_v1_check() {
+  with saved_state.Store = saved_state_disk.open(database_v1) {
+    database_v1.change(rules.no_caller(), (stored, _) => {
       stored.checks.insert("old", Private("ann", check_between_barriers()))
     })
   }
 }
 
-fn store_cut_check() {
-  with saved_state.Store = saved_state_disk.open(cut_database) {
-    cut_database.change(rules.no_caller(), (stored, _) => {
+fn store_v4_check() {
+  with saved_state.Store = saved_state_disk.open(database_v4) {
+    database_v4.change(rules.no_caller(), (stored, _) => {
       stored.checks.insert("old", Private("ann", check_cut_to_1908()))
     })
   }
@@ -162,10 +164,9 @@ fn store_cut_check() {
 
 // Has that version store its check, and then gives the scene Ann's client for today's.
 fn after_upgrade_from(version: Str, scene: fn(TestClient)) {
-  token = "0123456789abcdef-ann"
   variables: [Str] = [
     "VERSION={version}",
-    "APPLICANT_TOKENS=ann:{token}",
+    "APPLICANT_TOKENS=ann:{token_of("ann")}",
     "REGISTRY_URL={peer_address("registry")}",
     "RADIUS_M=1000",
     "DRAWDOWN_LIMIT_M=2",
@@ -173,13 +174,13 @@ fn after_upgrade_from(version: Str, scene: fn(TestClient)) {
 
   scenarios.run(any_version, autostart: false, settings: variables, () => {
     expect scenarios.run_command("").exit_code == 0
-    start(["VERSION=new"])
-    scene(as_user("ann").with_header("authorization", "Bearer {token}"))
+    start(["VERSION=today"])
+    scene(signed_in("ann"))
   })
 }
 
 test "a check from before needs_review keeps its verdict, and gains no field" with scenarios {
-  after_upgrade_from("old", ann => {
+  after_upgrade_from("1", ann => {
     reply = ann.get("/checks/old")
     expect reply.text_at("verdict") == "within_limit"
     expect reply.json_at("proposal") == json.encode(check_between_barriers().proposal)
@@ -190,7 +191,7 @@ test "a check from before needs_review keeps its verdict, and gains no field" wi
 }
 
 test "a check from before later drawdowns keeps its verdict, and gains no field" with scenarios {
-  after_upgrade_from("cut", ann => {
+  after_upgrade_from("4", ann => {
     reply = ann.get("/checks/old")
     expect reply.text_at("verdict") == "within_limit"
       and reply.int_at("cut_from_m3_per_day") == 2500
