@@ -10,6 +10,7 @@ import urllib.error
 import urllib.request
 
 TOKEN = "0123456789abcdef-ann"
+TWO_WELLS = [{"id": "W-17", "x": 100, "y": 0}, {"id": "W-23", "x": -300, "y": 400}]
 
 
 class Registry(http.server.BaseHTTPRequestHandler):
@@ -46,10 +47,10 @@ def at_y(y):
     return {"kind": "barrier", "through": {"x": 0, "y": y}, "bearing_deg": 90}
 
 
-def submit(periods, cycles, well_count, boundaries=(), expected=201, **fields):
-    """Each period is its days and its rate. The first two wells are W-17 and W-23."""
-    Registry.wells = [{"id": "W-17", "x": 100, "y": 0}, {"id": "W-23", "x": -300, "y": 400}]
-    Registry.wells += [{"id": str(i), "x": 1 + i % 250, "y": 10} for i in range(well_count - 2)]
+def submit(periods, cycles, well_count, boundaries=(), expected=201, first_wells=TWO_WELLS, **fields):
+    """Each period is its days and its rate. After the first wells come those at (1, 10), (2, 10) and so on."""
+    row = [{"id": str(i), "x": 1 + i % 250, "y": 10} for i in range(well_count - len(first_wells))]
+    Registry.wells = first_wells + row
     proposal = {
         "well": {"x": 0, "y": 0},
         "schedule": [{"days": days, "rate_m3_per_day": rate} for days, rate in periods],
@@ -115,6 +116,14 @@ def seasons_in_a_basin():
     expect(check, 2, drawdown_m=1.1514, worst_day=10705)
 
 
+def narrow_basin_fits_few_neighbors():
+    narrow = [at_x(50), at_x(-50), at_y(1500), at_y(-1500)]
+    check = submit(*SEASONS, 9, narrow, first_wells=[])
+    assert check["verdict"] == "over_limit"
+    expect(check, 0, drawdown_m=12.8728, worst_day=10705)
+    assert submit(*SEASONS, 10, narrow, expected=422, first_wells=[])["error"] == "schedule_too_large"
+
+
 def fortnight_in_a_valley():
     check = submit([(14, 100)], 1, 20, [at_x(450), at_x(-450)], transmissivity_m2_per_day=1000, storage=0.0001)
     assert check["verdict"] == "within_limit"
@@ -172,6 +181,7 @@ if __name__ == "__main__":
         sealed_basin_never_recovers,
         thirty_years_by_the_month,
         seasons_in_a_basin,
+        narrow_basin_fits_few_neighbors,
         fortnight_in_a_valley,
         largest_schedules,
         cut_schedules,

@@ -18,7 +18,7 @@ fn submit_pumping(fields: Str) -> Reply {
 
 fn schedule_of(periods: [Str]) -> Text { "\"schedule\":[{periods.join(",")}]" }
 
-// The body and its fields
+// A request and its fields
 
 test "a request that's cut off or isn't JSON never reaches the registry" {
   with_server(() => {
@@ -43,6 +43,40 @@ test "a request that's cut off or isn't JSON never reaches the registry" {
       (reply, _) =
         fakes.send_request(8090, request, half_close: body.size < length, read_delay_ms: 0)
       expect reply.starts_with("HTTP/1.1 {status} ")
+    }
+  })
+}
+
+test "a request may have 64 KiB, and one that's longer never reaches the registry" {
+  with_server(() => {
+    (ann, body) = (signed_in("ann"), json.encode(steady_at(2500.0)))
+    refused = ann.post("/checks", body.pad_end(65_537))
+    expect refused.status() == 413 and refused.text_at("error") == "too_large"
+    expect Peers.asked_at.is_empty()
+    expect ann.post("/checks", body.pad_end(65_536)).status() == 201
+  })
+}
+
+test "a page may have 1 to 100 checks" {
+  with_server(() => {
+    ann = signed_in("ann")
+    for limit in [1, 100] { expect ann.get("/checks?limit={limit}").status() == 200 }
+    for limit in [0, 101] {
+      reply = ann.get("/checks?limit={limit}")
+      expect reply.status() == 400 and reply.text_at("field") == "limit"
+    }
+  })
+}
+
+test "of two bad fields, the one that comes first in the body is named" {
+  with_server(() => {
+    good = json.encode(steady_at(2500.0))
+    for (fields, named) in [
+      (`"storage":0,"cut_to_fit":"yes"`, "storage"),
+      (`"cut_to_fit":"yes","storage":0`, "cut_to_fit"),
+    ] {
+      reply = signed_in("ann").post("/checks", good.replace(`"storage":0.001`, fields))
+      expect reply.status() == 400 and reply.text_at("field") == named
     }
   })
 }

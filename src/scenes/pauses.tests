@@ -39,6 +39,17 @@ test "a pause of a day lasts five minutes, and callers are told why and for how 
   })
 }
 
+test "a pause ends at a restart" {
+  with_server(() => {
+    start(["REGISTRY_WINDOW={each("1s", "1m")}"])
+    Peers.cycle_through([429, 200])
+    Peers.ask_to_wait(2m)
+    expect blames_a_pause(submit())
+    start([])
+    expect submit().status() == 201 and Peers.asked_at[1] - Peers.asked_at[0] < 10s
+  })
+}
+
 test "a check doesn't wait for its share if a pause will outlast that" {
   with_server(() => {
     start(["REGISTRY_MAX_REQUESTS=2", "REGISTRY_WINDOW=1m"])

@@ -69,6 +69,22 @@ test "a share is rounded up, and binds neither an officer nor anyone under a win
   })
 }
 
+test "two applicants can use the whole limit, and it starts again at a restart, as a share does" {
+  with_server(() => {
+    start(["REGISTRY_MAX_REQUESTS=5", "REGISTRY_WINDOW=1m"])
+    for (name, allowed) in [("ann", 3), ("bo", 2), ("officer", 0)] {
+      for _ in 0..allowed { expect submit(by: signed_in(name)).status() == 201 }
+      expect is_busy(submit(by: signed_in(name)))
+    }
+
+    start([])
+    for _ in 0..3 { expect submit().status() == 201 }
+    expect is_busy(submit())
+      and Peers.asked_at.last() is some(last)
+      and last - Peers.asked_at[0] < 10s
+  })
+}
+
 test "a name in both lists is only held to a share by the applicant's token" {
   with_server(() => {
     start([
