@@ -41,7 +41,7 @@ These hold for steady and scheduled checks alike, whether or not they were cut.
 - Under a window of over 20 s, a request counts for a second longer than the window, in case it's slow to arrive.
 - An applicant's checks wait for their share in order, but a retry goes first. A check that gets no turn uses none of it. A name that's in both lists is only held to a share, and only uses it, by the applicant's token.
 - If the registry sends `Retry-After` with a 429 or a 503, nobody's check asks it again for that long, up to 300 s. A check whose first attempt can't wait that out gets `registry_busy`, and during the pause that message says that the registry asked for one. A 429 without a `Retry-After` pauses them for a second, and doesn't change the message.
-- `registry_busy`'s own `Retry-After` lasts until the pause is over, and until a used-up share or limit has room for one more request, which is kept for nobody. It's at least 20, and is 20 with no pause and a window of 20 s or less. It's at most a day, so under a window of `24h`, as under one of `20s`, the next check may wait out the last second. A limit of over 4,096 requests may hold that check for up to a 4,096th of the window more.
+- `registry_busy`'s own `Retry-After` lasts until the pause is over, and until a used-up share or limit has room for one more request, which is kept for nobody. It's at least 20, and is 20 with no pause and a window of 20 s or less. It's at most a day, so under a window of `24h`, as under one of `20s`, the next check may wait out the last second.
 - An `Idempotency-Key` lasts for a day. A repeat of a stored check gets its first reply at once, and another request under its key gets 409, with no turn at the registry. A repeat that's sent before the first is stored is worked out too, but only one is stored, and both get its reply.
 - A check keeps the radius and the limit that it was made under. A proposal with a field that we don't know is refused.
 - `created_at` is cut to a whole millisecond and `received_at` isn't, so a check can seem to be stored up to a millisecond before its response arrived.

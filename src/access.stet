@@ -3,14 +3,14 @@ import error
 import server/http { SignedIn }
 import server/private_rows { Private }
 import ./state { Check }
+import ./turns { Asker }
 
 pub const officer_role = 1
 
 pub fn is_officer(caller: SignedIn<Text>) -> Bool { caller.role == officer_role }
 
-// Whose share of the registry's requests this caller uses. An officer has only the whole limit.
-pub fn share_holder(caller: SignedIn<Text>) -> Text? {
-  if is_officer(caller) { none } else { copy caller.id }
+pub fn as_asker(caller: SignedIn<Text>) -> Asker {
+  if is_officer(caller) { :officer } else { :applicant(caller.id) }
 }
 
 // An applicant sees their own checks, and an officer sees everyone's.

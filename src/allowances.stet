@@ -4,6 +4,7 @@
 // holds a place in an allowance's line, and is only counted once it has its turn.
 must only panic explicitly  // A panic in one of the port's methods would end the server.
 
+import rate_limit
 import tasks
 import ./tally { Tally }
 
@@ -11,10 +12,13 @@ pub type Allowance = whole | share_of(Text)
 
 pub locked port Allowances = Lines
 
+// The whole allowance is `most` requests in any `span`.
 pub port type Lines { most: Size, span: Duration, by_allowance: Map<Allowance, Line> = Map() }
 
-// The whole allowance is `most` requests in any `span`.
-pub fn Lines.new(most: Size, span: Duration) -> Lines { Lines { most, span } }
+// Each request counts for a second longer than the window, in case it's slow to arrive.
+pub fn Lines.new(limit: rate_limit.WindowLimit) -> Lines {
+  Lines { most: limit.n, span: limit.per + 1s }
+}
 
 // Those at the front, for whom there's room, are holding it while they wait for a turn.
 type Line { sent: Tally, waiting: List<Waiter> = [] }

@@ -238,7 +238,7 @@ fn investigate(
 
   authority = settings.Given<Authority>.get()
   terms = authority.policy
-  answer = authority.registry.wells_near(proposed.well, terms.radius_m, access.share_holder(caller))
+  answer = authority.registry.wells_near(proposed.well, terms.radius_m, access.as_asker(caller))
   Outcome { proposal, neighbors, cut_from_m3_per_day } =
     take request.compute(() => predict_or_refuse(proposed, cut_to_fit, terms, answer))
   receipt = receipt_for(answer)

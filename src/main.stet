@@ -76,7 +76,7 @@ fn main() {
   with saved_state.Store = saved_state_disk.open(database),
       settings.Given = settings.give(authority),
       turns.RequestLimit = turns.Pace(request_limit),
-      allowances.Allowances = turns.allowances_under(request_limit) {
+      allowances.Allowances = allowances.Lines(request_limit) {
     cores.each(config.core_count(port), _ => {
       with Http = client.new_pool() {
         http.serve(

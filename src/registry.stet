@@ -6,7 +6,7 @@ import rate_limit
 import settings
 import web
 import ./plane { Coordinate, Location }
-import ./turns { Holdup, InTurn }
+import ./turns { Asker, Holdup, InTurn }
 
 const max_wells = 10_000
 const max_answer_bytes = 8 << 20
@@ -60,9 +60,8 @@ pub fn limit_from_settings() -> rate_limit.WindowLimit {
   rate_limit.WindowLimit { n, per }
 }
 
-// The answer may have wells outside the radius too, as from a registry that searches a square. The
-// requests come out of the applicant's share, if there's an applicant.
-pub fn Registry.wells_near(self, center: Location, radius_m: F64, applicant: Text?) -> Answer {
+// The answer may have wells outside the radius too, as from a registry that searches a square.
+pub fn Registry.wells_near(self, center: Location, radius_m: F64, asker: Asker) -> Answer {
   claim if succeeds { known_path(center, radius_m) == result.path }
   claim if succeeds {
     any web.Client.send(_, asked, _) returned sent {
@@ -79,19 +78,19 @@ pub fn Registry.wells_near(self, center: Location, radius_m: F64, applicant: Tex
   }
 
   path = path_for(center, radius_m)
-  var attempts = InTurn(applicant)
+  var attempts = InTurn(asker)
   outcome = with web.Http = edit attempts {
     @api.send(path, web.Request { max_body: max_answer_bytes })
   }
 
-  if not attempts.has_had_turn { fail busy(turns.holdup_for(applicant)) }
+  if not attempts.has_had_turn { fail busy(turns.holdup_for(asker)) }
   response = match outcome {
     :response(whole) => whole
     :too_large(_, _) => fail garbage("it has too many bytes")
     else => fail unreachable("no whole response came")
   }
 
-  if response.status == 429 { fail busy(turns.holdup_for(applicant)) }
+  if response.status == 429 { fail busy(turns.holdup_for(asker)) }
 
   // Not even another 2xx will do: a 206 is a part, and a 202 or a 204 isn't a result.
   if response.status != 200 { fail unreachable("its status was {response.status}") }

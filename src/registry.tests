@@ -4,10 +4,12 @@ import tasks
 import server/fakes
 import ./allowances
 
+const high_limit = rate_limit.WindowLimit { n: 1000, per: 1s }
+
 with fake_net.Network = fake_net.new_fake_network(fake_net.no_faults),
   Net, Dns = fake_net.FakeNet {},
-  turns.RequestLimit = turns.Pace(rate_limit.WindowLimit { n: 1000, per: 1s }),
-  allowances.Allowances = allowances.Lines(1000, 1s)
+  turns.RequestLimit = turns.Pace(high_limit),
+  allowances.Allowances = allowances.Lines(high_limit)
 
 const two_wells =
   `{"total":2,"wells":[{"id":"A","x":1,"y":2.5},{"id":"B","x":-3,"y":4,"use":"farm"}]}`
@@ -19,7 +21,7 @@ fn http_reply(status: Int, body: Str) -> Text {
 fn ask() -> Answer {
   _ = tasks.sleep(10ms)  // The fake has to be listening first.
   registry = Registry { api: web.Client { site: web.site("http://127.0.0.1:9000/v1") } }
-  registry.wells_near(Location { x: 500000.25, y: -20.0 }, 1500.0, none)
+  registry.wells_near(Location { x: 500000.25, y: -20.0 }, 1500.0, :officer)
 }
 
 // Returns the code of the error that this reply leads to, or else "accepted".

@@ -1,84 +1,96 @@
 // Taking turns under the registry's request limit. The HTTP client's own `max_rate` won't do: one
 // deadline covers its wait for a turn and the attempt, so a late turn's attempt is cut off, and a
 // healthy registry looks unreachable.
+//
+//
+// One thing keeps the limit: the limiter under a short window, and allowances.stet under a long
+// one. Under both, the limiter's line is where checks wait out a pause.
 import rate_limit
 import tasks
 import web
 import ./allowances { Allowance, Allowances }
+import ./pause { Pause }
 
 // No attempt starts after this long.
 const max_wait = 20s
 
+// Nobody needs a share of a window that a check can wait out.
+const max_short_window = max_wait
+
+// A caller who gets no turn is told to wait at least this long.
+const min_retry_after = 20s
+
 // A longer Retry-After is cut to this, so that one wrong answer can't stop every check for a day.
 const max_pause = 300s
 
+// The highest that a limiter takes, which no server could reach.
+const no_limit = rate_limit.WindowLimit { n: 0x7fff_ffff, per: 1s }
+
+// Whom the registry is asked for.
+pub type Asker = applicant(Text) | officer
+
+type Window = short | long
+
 pub locked port RequestLimit = Pace
 
-// A window is long if a check can't wait it out.
-pub port type Pace {
-  limiter: rate_limit.Limiter,
-  is_long_window: Bool,
-  asked_pause_ends: MonotonicTime = MonotonicTime.distant_past(),
-}
+pub port type Pace { window: Window, limiter: rate_limit.Limiter, pause: Pause = Pause() }
 
 pub fn Pace.new(limit: rate_limit.WindowLimit) -> Pace {
-  if limit.per <= max_wait {
-    return Pace { limiter: rate_limit.Limiter.new(limit), is_long_window: false }
+  if limit.per <= max_short_window {
+    Pace { window: :short, limiter: rate_limit.Limiter.new(limit) }
+  } else {
+    Pace { window: :long, limiter: rate_limit.Limiter.new(no_limit) }
   }
-
-  // The allowances come first and have the margin, so the limiter should have room when they do.
-  exact_limit = rate_limit.WindowLimit { ..limit, exact: 4096 }
-  Pace { limiter: rate_limit.Limiter.new(exact_limit, margin: 0s), is_long_window: true }
-}
-
-// Each request counts for a second longer than the window, in case it's slow to arrive.
-pub fn allowances_under(limit: rate_limit.WindowLimit) -> allowances.Lines {
-  allowances.Lines(limit.n, limit.per + 1s)
 }
 
 // The share is first, so that a check that's waiting for it holds nothing that others could use.
-internal fn Pace.allowances_for(self, applicant: Text?) -> List<Allowance> {
-  if not @is_long_window { return [] }
-  if applicant is some(name) { [:share_of(name), :whole] } else { [:whole] }
+internal fn Pace.allowances_for(self, asker: Asker) -> List<Allowance> {
+  match (@window, asker) {
+    (:short, _) => []
+    (:long, :applicant(name)) => [:share_of(name), :whole]
+    (:long, :officer) => [:whole]
+  }
 }
 
+// `pause` decides, and the limiter is told what's left of it whenever a check asks for a turn.
 internal fn Pace.handle(edit self, request: rate_limit.Request) -> rate_limit.Response {
+  pause_left = @pause.ends - Clock.monotonic()
+  if pause_left > 0s { @limiter.pause(pause_left) }
   @limiter.handle(request)
 }
 
-internal fn Pace.back_off(edit self) { @limiter.pause(1s) }
+internal fn Pace.current_pause(self) -> Pause { @pause }
 
-internal fn Pace.pause_as_asked(edit self, pause: Duration) {
-  @limiter.pause(pause)
-  @asked_pause_ends = max(@asked_pause_ends, Clock.monotonic() + pause)
+internal fn Pace.pause_as_asked(edit self, length: Duration) {
+  @pause.extend_as_asked(Clock.monotonic(), length)
 }
 
-internal fn Pace.pause_ends(self) -> MonotonicTime { @asked_pause_ends }
+internal fn Pace.back_off(edit self) { @pause.back_off(Clock.monotonic()) }
 
 // Why a check can't have a turn, and how long its caller should wait before trying again.
 pub data Holdup { is_asked_pause: Bool, retry_after: Duration }
 
-pub fn holdup_for(applicant: Text?) -> Holdup {
-  pause_ends = RequestLimit.pause_ends()
+pub fn holdup_for(asker: Asker) -> Holdup {
+  pause_ends = RequestLimit.current_pause().asked_part_ends
   var ends = pause_ends
-  for allowance in RequestLimit.allowances_for(applicant) {
+  for allowance in RequestLimit.allowances_for(asker) {
     ends = max(ends, Allowances.next_room_at(allowance))
   }
 
   now = Clock.monotonic()
-  Holdup { is_asked_pause: now < pause_ends, retry_after: max(ends - now, max_wait) }
+  Holdup { is_asked_pause: now < pause_ends, retry_after: max(ends - now, min_retry_after) }
 }
 
 // Sends each attempt of one call in its own turn. Only the wait for that turn has a deadline.
 pub type InTurn {
-  applicant: Text?,  // whose share the attempts come out of, if anyone's
+  asker: Asker,
   last_start: MonotonicTime,
   retry_after: Duration = 0s,
   pub readonly has_had_turn: Bool = false,
 }
 
-pub fn InTurn.new(applicant: Text?) -> InTurn {
-  InTurn { applicant, last_start: Clock.monotonic() + max_wait }
+pub fn InTurn.new(asker: Asker) -> InTurn {
+  InTurn { asker, last_start: Clock.monotonic() + max_wait }
 }
 
 pub InTurn is web.Http {
@@ -116,13 +128,13 @@ pub InTurn is web.Http {
 // Fails as soon as it's clear that no turn will come in time.
 fn InTurn.wait_for_turn(self) {
   time_left = @last_start - Clock.monotonic()
-  if @retry_after >= time_left or RequestLimit.pause_ends() > @last_start {
+  if @retry_after >= time_left or RequestLimit.current_pause().asked_part_ends > @last_start {
     fail tasks.CancelReason.timed_out
   }
 
   tasks.limit_waits(time_left, () => {
     if @retry_after > 0s { _ = tasks.sleep(@retry_after) }
-    allowances.spend(RequestLimit.allowances_for(@applicant), @has_had_turn, @last_start, () => {
+    allowances.spend(RequestLimit.allowances_for(@asker), @has_had_turn, @last_start, () => {
       rate_limit.wait_for_turn_from(request => RequestLimit.handle(request), @has_had_turn)
     })
   })
