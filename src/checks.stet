@@ -16,10 +16,11 @@ import ./cone { TooManyImages }
 import ./fit { Outcome }
 import ./plane { Location }
 import ./policy { Policy }
-import ./prediction { Neighbor, ScheduleTooLarge }
+import ./prediction { Neighbor }
 import ./proposal { BadPumping, Proposal, Rate, Submission }
 import ./registry { Registry }
 import ./schedule
+import ./scheduled_prediction { ScheduleTooLarge }
 import ./state { database, Check, Receipt, State }
 
 // What main gives the routes.

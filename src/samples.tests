@@ -3,6 +3,7 @@ import ./aquifer { Boundary, Kind }
 import ./plane { Location }
 import ./policy { Policy }
 import ./proposal { Proposal }
+import ./registry { Well }
 import ./schedule { Cycles, Period, Periods, Timeline }
 
 pub const origin = Location { x: 0.0, y: 0.0 }
@@ -32,6 +33,8 @@ pub fn in_silt(proposed: Proposal) -> Proposal {
 pub fn in_clay(proposed: Proposal) -> Proposal {
   Proposal { ..proposed, transmissivity_m2_per_day: 0.05, storage: 0.000001 }
 }
+
+pub fn well_at(x: F64, y: F64) -> Well { Well { id: "{x},{y}", x, y } }
 
 pub fn line(kind: Kind, x: F64, y: F64, bearing_deg: F64) -> Boundary {
   Boundary { kind, through: Location { x, y }, bearing_deg }

@@ -1,0 +1,193 @@
+// Predicts each neighbor's figures for a schedule, from its drawdown on every judged day.
+import ./aquifer { BadLayout, can_model, is_beyond }
+import ./growth { Growth }
+import ./hydrograph { Figures, daily_m, is_largest }
+import ./neighborhood { count_inside, is_in_radius, offset_of }
+import ./plane { Offset }
+import ./policy { Policy }
+import ./prediction { Neighbor }
+import ./proposal { Ground }
+import ./registry { Well }
+import ./schedule { Timeline }
+
+// At their slowest, these take about as long as the largest steady check does.
+const max_schedule_steps = 25_000_000_000
+
+// A schedule is too much work. Leaving out days, images or neighbors could understate the drawdown.
+pub data ScheduleTooLarge {}
+
+pub fn predict_scheduled(
+  ground: Ground,
+  timeline: Timeline,
+  terms: Policy,
+  wells: [Well],
+) -> List<Neighbor> {
+  claim if succeeds {
+    every neighbor in result { neighbor.drawdown_m >= 0.0 }
+  }
+
+  claim if succeeds {
+    every neighbor in result {
+      neighbor.days_over_limit is some(days) and neighbor.is_over_limit == (days > 0)
+    }
+  }
+
+  // Unless it's beyond a boundary, its figures are those of every judged day, at its own place.
+  claim if succeeds and not ground.boundaries.is_empty() {
+    any Growth.new(_, _, radius_m, _) returned made {
+      any within_steps(_, offered, _, _) returned chosen {
+        identical(radius_m, terms.radius_m)
+          and identical(offered, made)
+          and every neighbor in result {
+            neighbor.is_beyond_boundary
+              or (made.is_made_for(ground, timeline.span_days())
+                and is_judged_by(neighbor, chosen, ground, timeline, terms))
+          }
+      }
+    }
+  }
+
+  claim if succeeds {
+    every neighbor in result {
+      if neighbor.is_beyond_boundary or timeline.changes.is_empty() { never_falls(neighbor) }
+    }
+  }
+
+  // Beyond a boundary or not, each also has the largest drawdown that it would have with none.
+  claim if succeeds {
+    any Growth.new(_, _, _, _) returned made {
+      every neighbor in result {
+        made.is_made_for(ground.without_boundaries(), timeline.span_days())
+          and has_unbounded_peak_of(neighbor, made, ground, timeline)
+          and (not ground.boundaries.is_empty()
+            or is_judged_by(neighbor, made, ground, timeline, terms))
+      }
+    }
+  }
+
+  // Only a layout that can't be modeled is refused as one. Any other refusal takes pumping and a
+  // neighbor.
+  claim (fails BadLayout) == not can_model(ground.well, ground.boundaries)
+  claim if timeline.changes.is_empty() { succeeds or fails BadLayout }
+  claim if not wells.any(well => is_in_radius(well.location(), ground.well, terms.radius_m)) {
+    succeeds or fails BadLayout
+  }
+
+  nearby = wells.filter(well => is_in_radius(well.location(), ground.well, terms.radius_m))
+  inside_count = count_inside(nearby, ground)
+  daily = Growth(ground, timeline.span_days(), terms.radius_m, inside_count)
+  unbounded = Growth(ground.without_boundaries(), timeline.span_days(), terms.radius_m, nearby.size)
+  prove nearby.is_empty()
+    or wells.any(well => is_in_radius(well.location(), ground.well, terms.radius_m))
+  steps_left = max_schedule_steps - nearby.size * hydrograph.steps_for(timeline, unbounded)
+  bounded_count = if ground.boundaries.is_empty() { 0 } else { inside_count }
+  cones = within_steps(steps_left, daily, timeline, bounded_count)
+  nearby.map(well => judge(well, ground, timeline, terms, cones, unbounded))
+}
+
+// Summing each day by itself is what's proved, and gives a steady check's figures to the last bit.
+// So the cones are only summed in stretches if that would be too much work.
+fn within_steps(steps: Int, daily: Growth, timeline: Timeline, place_count: Size) -> Growth {
+  claim if succeeds {
+    place_count * hydrograph.steps_for(timeline, result) <= steps
+  }
+
+  claim if place_count * hydrograph.steps_for(timeline, daily) <= steps {
+    succeeds and identical(result, daily)
+  } else {
+    fails or identical(result, daily.in_stretches())
+  }
+
+  if place_count * hydrograph.steps_for(timeline, daily) <= steps { return daily }
+  quicker = daily.in_stretches()
+  if place_count * hydrograph.steps_for(timeline, quicker) > steps { fail ScheduleTooLarge {} }
+  quicker
+}
+
+fn judge(
+  well: Well,
+  ground: Ground,
+  timeline: Timeline,
+  terms: Policy,
+  cones: Growth,
+  unbounded: Growth,
+) -> Neighbor {
+  claim identical(result.well, well) and has_unbounded_peak_of(result, unbounded, ground, timeline)
+  claim if ground.boundaries.is_empty() {
+    is_judged_by(result, unbounded, ground, timeline, terms)
+  } else {
+    is_judged_by(result, cones, ground, timeline, terms)
+  }
+
+  claim if cones.last_cone.area.is_around(ground.well, ground.boundaries) {
+    result.is_beyond_boundary == is_beyond(ground.well, ground.boundaries, offset_of(well, ground))
+      and (not result.is_beyond_boundary or never_falls(result))
+  }
+
+  claim if timeline.changes.is_empty() { never_falls(result) }
+  claim result.drawdown_without_boundaries_m is some(unbounded_m)
+    and identical(
+      unbounded_m,
+      figures_at(offset_of(well, ground), timeline, unbounded, terms).peak_m,
+    )
+    and (not ground.boundaries.is_empty() or identical(result.drawdown_m, unbounded_m))
+
+  at = well.location().offset_from(ground.well)
+  proof aquifer.outside_is_beyond(cones.last_cone.area, ground.well, ground.boundaries, at)
+  alone = figures_at(at, timeline, unbounded, terms)
+  figures = if ground.boundaries.is_empty() {
+    alone
+  } else {
+    figures_at(at, timeline, cones, terms)
+  }
+
+  Neighbor {
+    well,
+    distance_m: at.length(),
+    drawdown_m: figures.peak_m,
+    drawdown_without_boundaries_m: alone.peak_m,
+    is_over_limit: figures.peak_m > terms.limit_m,
+    is_beyond_boundary: not cones.last_cone.area.contains(at),
+    worst_day: figures.worst_day,
+    days_over_limit: figures.days_over_limit,
+    first_day_over_limit: figures.first_day_over_limit,
+  }
+}
+
+fn figures_at(at: Offset, timeline: Timeline, cones: Growth, terms: Policy) -> Figures {
+  Figures.of(hydrograph.drawdowns_m(timeline, cones, at), terms.limit_m)
+}
+
+// Whether its figures are those of every judged day that these cones give at its own place.
+spec fn is_judged_by(
+  neighbor: Neighbor,
+  cones: Growth,
+  ground: Ground,
+  timeline: Timeline,
+  terms: Policy,
+) -> Bool {
+  opaque
+  days_m = daily_m(timeline, cones, offset_of(neighbor.well, ground))
+  is_largest(neighbor.drawdown_m, days_m)
+    and neighbor.worst_day == days_m.find_where(day_m => day_m >= neighbor.drawdown_m - 0.000001)
+    and neighbor.days_over_limit == days_m.count(day_m => day_m > terms.limit_m)
+    and neighbor.first_day_over_limit == days_m.find_where(day_m => day_m > terms.limit_m)
+}
+
+spec fn has_unbounded_peak_of(
+  neighbor: Neighbor,
+  cones: Growth,
+  ground: Ground,
+  timeline: Timeline,
+) -> Bool {
+  opaque
+  neighbor.drawdown_without_boundaries_m is some(unbounded_m)
+    and is_largest(unbounded_m, daily_m(timeline, cones, offset_of(neighbor.well, ground)))
+}
+
+spec fn never_falls(neighbor: Neighbor) -> Bool {
+  neighbor.drawdown_m == 0.0
+    and neighbor.worst_day == 0
+    and neighbor.days_over_limit == 0
+    and neighbor.first_day_over_limit is none
+}
