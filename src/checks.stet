@@ -20,8 +20,8 @@ import ./prediction { Neighbor }
 import ./proposal { BadPumping, Proposal, Rate, Submission }
 import ./registry { Registry }
 import ./schedule
-import ./scheduled_prediction { ScheduleTooLarge }
 import ./state { database, Check, Receipt, State }
+import ./work { ScheduleTooLarge }
 
 // What main gives the routes.
 pub data Authority { policy: Policy, registry: Registry }

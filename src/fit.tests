@@ -1,7 +1,7 @@
 import ./cone
 import ./model
 import ./samples { line, sample_terms, scheduled, steady_at }
-import ./scheduled_prediction
+import ./work
 
 fn two_wells() -> List<Well> {
   [Well { id: "W-23", x: -300.0, y: 400.0 }, Well { id: "W-17", x: 100.0, y: 0.0 }]
@@ -91,5 +91,5 @@ test "a schedule is refused if its cut is too much work" {
   sent = scheduled([(1, 1e6)] + List.filled_by(499, i => (1, F64(i % 2) * 2e-200)), 73)
   wells = [Well { id: "W-17", x: 100.0, y: 0.0 }]
   expect as_sent(sent, sample_terms, wells).neighbors[0].is_over_limit
-  expect cut_to_fit(sent, sample_terms, wells) fails scheduled_prediction.ScheduleTooLarge {}
+  expect cut_to_fit(sent, sample_terms, wells) fails work.ScheduleTooLarge {}
 }

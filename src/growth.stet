@@ -13,11 +13,14 @@ import ./theis { lanes }
 pub type Growth {
   pub readonly last_cone: Cone,
   pub readonly transmissivity: Transmissivity,
-  spreads_m2: List<F64>,
+  pub readonly spreads_m2: List<F64>,
   even_falls: List<F64>,
-  pub readonly is_in_stretches: Bool = false,
 }
   claim @spreads_m2.size > 0
+
+// How the wells' W(u) are added up for every day. Stretches are far less work, and only change the
+// rounding.
+pub type Summing = day_by_day | in_stretches
 
 // Whether this sums the well and its images in this ground, with Theis's spread on each of these
 // days. It doesn't say that every image is there, or what the numbers of a closed basin are.
@@ -37,12 +40,11 @@ spec fn Growth.spread_on(self, day: Size) -> F64 { @spreads_m2[min(day, @spreads
 
 // The sum of ±W(u) over the wells at the end of this day, or zero if that's less. That a sum in
 // stretches comes to the same is only tested.
-pub spec fn Growth.fall_on(self, day: Int, at: Offset) -> F64 {
+pub spec fn Growth.fall_on(self, day: Int, at: Offset, summing: Summing) -> F64 {
   if not 0 <= day < @even_falls.size { return 0.0 }
-  sum = if @is_in_stretches {
-    @known_sum_in_stretches(min(day, @spreads_m2.size - 1), at) else 0.0
-  } else {
-    cone.sum_over(@last_cone.wells, at, @spread_on(day))
+  sum = match summing {
+    :day_by_day => cone.sum_over(@last_cone.wells, at, @spread_on(day))
+    :in_stretches => @known_sum_in_stretches(min(day, @spreads_m2.size - 1), at) else 0.0
   }
 
   total = sum + @even_falls[day]
@@ -56,8 +58,7 @@ pub fn Growth.new(ground: Ground, days: Size, radius_m: F64, place_count: Size) 
   }
 
   claim if succeeds and place_count > 0 { result.is_made_for(ground, days) }
-  claim if succeeds { not result.is_in_stretches }
-  claim if succeeds and days == 0 { result.term_count() == 0 }
+  claim if succeeds and days == 0 { result.spreads_m2.size == 1 }
   claim (fails aquifer.BadLayout) == not aquifer.can_model(ground.well, ground.boundaries)
   claim if days == 0 or place_count == 0 or ground.boundaries.is_empty() {
     succeeds or fails aquifer.BadLayout
@@ -85,25 +86,15 @@ pub fn Growth.new(ground: Ground, days: Size, radius_m: F64, place_count: Size) 
   Growth { last_cone, transmissivity, spreads_m2, even_falls: stages.map(stage => stage.1) }
 }
 
-// The same cones, but summed a stretch of days at a time, which only changes the rounding.
-pub fn Growth.in_stretches(self) -> Growth { Growth { ..self, is_in_stretches: true } }
-
-// How many values of the well function `falls_at` works out, after day 0.
-pub fn Growth.term_count(self) -> Size {
-  samples = if @is_in_stretches { stretches.samples_of(@spreads_m2).size } else { @spreads_m2.size }
-  @last_cone.wells.size * (samples - 1)
-}
-
-// How many days `falls_at` fills in from those, after day 0.
-pub fn Growth.filled_day_count(self) -> Size {
-  if @is_in_stretches { @spreads_m2.size - 1 } else { 0 }
-}
-
 // The drawdown at the end of each day from day 0, in units of Q / 4πT, at a place in the aquifer.
-pub fn Growth.falls_at(self, at: Offset) -> List<Finite> {
-  claim every day, fall in result { identical(fall, @fall_on(day, at)) }
+pub fn Growth.falls_at(self, at: Offset, summing: Summing) -> List<Finite> {
+  claim every day, fall in result { identical(fall, @fall_on(day, at, summing)) }
 
-  sums = if @is_in_stretches { @sums_in_stretches(at) } else { @sums_at(at, @spreads_m2) }
+  sums = match summing {
+    :day_by_day => @sums_at(at, @spreads_m2)
+    :in_stretches => @sums_in_stretches(at)
+  }
+
   List.filled_by(@even_falls.size, day => {
     total = sums[min(day, @spreads_m2.size - 1)] + @even_falls[day]
     Finite(if total < 0.0 { 0.0 } else { total })

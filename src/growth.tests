@@ -5,7 +5,7 @@ import ./samples { box, sample_proposal }
 
 // The two add the same terms in the same order, so not even their last bits differ.
 fn expect_as_steady(ground: Ground, days: Size, at: Offset) {
-  falls = Growth(ground, days, 1000.0, 1).falls_at(at)
+  falls = Growth(ground, days, 1000.0, 1).falls_at(at, :day_by_day)
   expect falls.size == days + 1
   for day, fall in falls {
     steady = Cone(ground, Steady { rate_m3_per_day: 7.0, duration_days: F64(day) }, 1000.0, 1)
@@ -34,10 +34,10 @@ test "a closed basin isn't summed again once it has settled, and still has the s
 
 // Rounding goes by the size of the terms, which rivers don't lessen, and not by their sum.
 fn expect_same_in_stretches(ground: Ground, days: Size, at: Offset) {
-  daily = Growth(ground, days, 1000.0, 1)
-  (expected, found) = (daily.falls_at(at), daily.in_stretches().falls_at(at))
+  cones = Growth(ground, days, 1000.0, 1)
+  (expected, found) = (cones.falls_at(at, :day_by_day), cones.falls_at(at, :in_stretches))
   walls = ground.boundaries.map(line => aquifer.Boundary { ..line, kind: :barrier })
-  sizes = Growth(Ground { ..ground, boundaries: walls }, days, 1000.0, 1).falls_at(at)
+  sizes = Growth(Ground { ..ground, boundaries: walls }, days, 1000.0, 1).falls_at(at, :day_by_day)
   expect found.size == days + 1
   for day, fall in found {
     expect (fall - expected[day]).abs() <= 1e-13 * (1.0 + sizes[day])

@@ -1,7 +1,7 @@
 // The drawdown at one place on each judged day, and the figures that are reported of it.
 import math { pi }
 import ./cone { Finite }
-import ./growth { Growth }
+import ./growth { Growth, Summing }
 import ./plane { Offset }
 import ./schedule { Change, Timeline }
 import ./theis { NotNegative }
@@ -9,39 +9,51 @@ import ./theis { NotNegative }
 // On a plateau, rounding alone would pick the worst day, so a day this near the peak ties with it.
 const tie_m = 0.000001
 
-pub spec fn daily_m(timeline: Timeline, cones: Growth, at: Offset) -> [F64] {
-  range_list(0, timeline.last_day + 1).map(day => drawdown_on(day, timeline, cones, at))
+pub spec fn daily_m(timeline: Timeline, cones: Growth, summing: Summing, at: Offset) -> [F64] {
+  range_list(0, timeline.last_day + 1).map(day => drawdown_on(day, timeline, cones, summing, at))
 }
 
 // The sum of each earlier change of rate, times the drawdown per unit for the time since.
-spec fn drawdown_on(day: Int, timeline: Timeline, cones: Growth, at: Offset) -> F64 {
+spec fn drawdown_on(
+  day: Int,
+  timeline: Timeline,
+  cones: Growth,
+  summing: Summing,
+  at: Offset,
+) -> F64 {
   if not cones.last_cone.area.contains(at) { return 0.0 }
-  total_m = sum_of(timeline.changes, day, cones, at)
+  total_m = sum_of(timeline.changes, day, cones, summing, at)
   if total_m < 0.0 { 0.0 } else { total_m }
 }
 
-spec fn sum_of(changes: [Change], day: Int, cones: Growth, at: Offset) -> F64 {
+spec fn sum_of(changes: [Change], day: Int, cones: Growth, summing: Summing, at: Offset) -> F64 {
   last = changes.last() else return 0.0
-  earlier_m = sum_of(changes[..changes.size - 1], day, cones, at)
+  earlier_m = sum_of(changes[..changes.size - 1], day, cones, summing, at)
   if day < last.day { return earlier_m }
   earlier_m
-    + last.by_m3_per_day / (4.0 * pi * cones.transmissivity) * cones.fall_on(day - last.day, at)
+    + last.by_m3_per_day / (4.0 * pi * cones.transmissivity)
+      * cones.fall_on(day - last.day, at, summing)
 }
 
 // The drawdown at the end of each judged day, from day 0. Each change of rate acts as a new well,
 // which starts on that day and never stops. `cones` has to cover the timeline's span.
-pub fn drawdowns_m(timeline: Timeline, cones: Growth, at: Offset) -> List<NotNegative> {
-  claim identical(result, daily_m(timeline, cones, at))
+pub fn drawdowns_m(
+  timeline: Timeline,
+  cones: Growth,
+  summing: Summing,
+  at: Offset,
+) -> List<NotNegative> {
+  claim identical(result, daily_m(timeline, cones, summing, at))
   claim if timeline.changes.is_empty() or not cones.last_cone.area.contains(at) {
     every day_m in result { day_m == 0.0 }
   }
 
   var totals_m = List.filled(timeline.last_day + 1, 0.0)
   if cones.last_cone.area.contains(at) {
-    falls = cones.falls_at(at)
+    falls = cones.falls_at(at, summing)
     for done, change in timeline.changes {
       invariant every day, total_m in totals_m {
-        identical(total_m, sum_of(timeline.changes[..done], day, cones, at))
+        identical(total_m, sum_of(timeline.changes[..done], day, cones, summing, at))
       }
 
       scale_m = change.by_m3_per_day / (4.0 * pi * cones.transmissivity)
@@ -61,22 +73,6 @@ simd fn add_scaled(edit totals_m: [F64], scale_m: F64, falls: [Finite]) {
   }
 
   for day in 0..totals_m.size { totals_m[day] += scale_m * falls[day] }
-}
-
-// The work of one place's drawdowns and figures. A step is one pass of the loop in `add_scaled`,
-// and the other weights were measured against that, each at its slowest.
-pub fn steps_for(timeline: Timeline, cones: Growth) -> Size {
-  claim if timeline.changes.is_empty() and cones.term_count() == 0 and not cones.is_in_stretches {
-    result == 0
-  }
-
-  sum_steps = timeline.changes.sum(change => {
-    // Such a change's products may be subnormal, which takes a processor far longer.
-    weight = if change.by_m3_per_day.abs() < 1e-200 { 50 } else { 1 }
-    weight * (timeline.last_day - change.day)
-  })
-
-  200 * cones.term_count() + 100 * cones.filled_day_count() + sum_steps + 20 * timeline.last_day
 }
 
 pub data Figures {

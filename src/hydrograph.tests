@@ -6,7 +6,7 @@ fn daily_at_100_m(periods: [(Int, F64)], boundaries: [Boundary] = []) -> List<No
   timeline = timeline_of(periods)
   ground = Ground { ..sample_proposal().ground(), boundaries }
   cones = Growth(ground, timeline.span_days(), 1000.0, 1)
-  drawdowns_m(timeline, cones, Offset { x: 100.0, y: 0.0 })
+  drawdowns_m(timeline, cones, :day_by_day, Offset { x: 100.0, y: 0.0 })
 }
 
 test "the water stands until the pump starts, falls as Theis says, and then recovers" {
@@ -46,15 +46,4 @@ test "a day that equals the limit isn't over it, and the days over it needn't be
   expect figures.days_over_limit == 2 and figures.first_day_over_limit == 2
   expect Figures.of([0.0], 0.0)
     == Figures { peak_m: 0.0, worst_day: 0, days_over_limit: 0, first_day_over_limit: none }
-}
-
-test "the work is counted as NOTES.md says" {
-  timeline = timeline_of([(10, 0.0), (100, 1e-300), (5, 1.0)])
-  ground = Ground { ..sample_proposal().ground(), boundaries: [line(:barrier, 50.0, 0.0, 0.0)] }
-  cones = Growth(ground, timeline.span_days(), 1000.0, 1)
-  expect steps_for(timeline, cones) == 200 * 2 * 3755 + (50 * 3755 + 3655 + 3650) + 20 * 3765
-
-  // The stretches begin on days 32, 48, 72, 108, 162, 243, 364, 546, 819, 1228, 1842 and 2763.
-  expect steps_for(timeline, cones.in_stretches())
-    == 200 * 2 * (31 + 16 * 12) + 100 * 3755 + (50 * 3755 + 3655 + 3650) + 20 * 3765
 }

@@ -1,6 +1,6 @@
 // Predicts each neighbor's figures for a schedule, from its drawdown on every judged day.
 import ./aquifer { BadLayout, can_model, is_beyond }
-import ./growth { Growth }
+import ./growth { Growth, Summing }
 import ./hydrograph { Figures, daily_m, is_largest }
 import ./neighborhood { count_inside, is_in_radius, offset_of }
 import ./plane { Offset }
@@ -9,12 +9,7 @@ import ./prediction { Neighbor }
 import ./proposal { Ground }
 import ./registry { Well }
 import ./schedule { Timeline }
-
-// At their slowest, these take about as long as the largest steady check does.
-const max_schedule_steps = 25_000_000_000
-
-// A schedule is too much work. Leaving out days, images or neighbors could understate the drawdown.
-pub data ScheduleTooLarge {}
+import ./work
 
 pub fn predict_scheduled(
   ground: Ground,
@@ -35,13 +30,13 @@ pub fn predict_scheduled(
   // Unless it's beyond a boundary, its figures are those of every judged day, at its own place.
   claim if succeeds and not ground.boundaries.is_empty() {
     any Growth.new(_, _, radius_m, _) returned made {
-      any within_steps(_, offered, _, _) returned chosen {
+      any work.summing_within(_, _, offered, _) returned chosen {
         identical(radius_m, terms.radius_m)
           and identical(offered, made)
           and every neighbor in result {
             neighbor.is_beyond_boundary
               or (made.is_made_for(ground, timeline.span_days())
-                and is_judged_by(neighbor, chosen, ground, timeline, terms))
+                and is_judged_by(neighbor, made, chosen, ground, timeline, terms))
           }
       }
     }
@@ -60,7 +55,7 @@ pub fn predict_scheduled(
         made.is_made_for(ground.without_boundaries(), timeline.span_days())
           and has_unbounded_peak_of(neighbor, made, ground, timeline)
           and (not ground.boundaries.is_empty()
-            or is_judged_by(neighbor, made, ground, timeline, terms))
+            or is_judged_by(neighbor, made, :day_by_day, ground, timeline, terms))
       }
     }
   }
@@ -75,33 +70,14 @@ pub fn predict_scheduled(
 
   nearby = wells.filter(well => is_in_radius(well.location(), ground.well, terms.radius_m))
   inside_count = count_inside(nearby, ground)
-  daily = Growth(ground, timeline.span_days(), terms.radius_m, inside_count)
+  cones = Growth(ground, timeline.span_days(), terms.radius_m, inside_count)
   unbounded = Growth(ground.without_boundaries(), timeline.span_days(), terms.radius_m, nearby.size)
   prove nearby.is_empty()
     or wells.any(well => is_in_radius(well.location(), ground.well, terms.radius_m))
-  steps_left = max_schedule_steps - nearby.size * hydrograph.steps_for(timeline, unbounded)
+  steps_left = work.max_steps - nearby.size * work.steps_for(timeline, unbounded, :day_by_day)
   bounded_count = if ground.boundaries.is_empty() { 0 } else { inside_count }
-  cones = within_steps(steps_left, daily, timeline, bounded_count)
-  nearby.map(well => judge(well, ground, timeline, terms, cones, unbounded))
-}
-
-// Summing each day by itself is what's proved, and gives a steady check's figures to the last bit.
-// So the cones are only summed in stretches if that would be too much work.
-fn within_steps(steps: Int, daily: Growth, timeline: Timeline, place_count: Size) -> Growth {
-  claim if succeeds {
-    place_count * hydrograph.steps_for(timeline, result) <= steps
-  }
-
-  claim if place_count * hydrograph.steps_for(timeline, daily) <= steps {
-    succeeds and identical(result, daily)
-  } else {
-    fails or identical(result, daily.in_stretches())
-  }
-
-  if place_count * hydrograph.steps_for(timeline, daily) <= steps { return daily }
-  quicker = daily.in_stretches()
-  if place_count * hydrograph.steps_for(timeline, quicker) > steps { fail ScheduleTooLarge {} }
-  quicker
+  summing = work.summing_within(steps_left, timeline, cones, bounded_count)
+  nearby.map(well => judge(well, ground, timeline, terms, cones, summing, unbounded))
 }
 
 fn judge(
@@ -110,13 +86,14 @@ fn judge(
   timeline: Timeline,
   terms: Policy,
   cones: Growth,
+  summing: Summing,
   unbounded: Growth,
 ) -> Neighbor {
   claim identical(result.well, well) and has_unbounded_peak_of(result, unbounded, ground, timeline)
   claim if ground.boundaries.is_empty() {
-    is_judged_by(result, unbounded, ground, timeline, terms)
+    is_judged_by(result, unbounded, :day_by_day, ground, timeline, terms)
   } else {
-    is_judged_by(result, cones, ground, timeline, terms)
+    is_judged_by(result, cones, summing, ground, timeline, terms)
   }
 
   claim if cones.last_cone.area.is_around(ground.well, ground.boundaries) {
@@ -128,17 +105,17 @@ fn judge(
   claim result.drawdown_without_boundaries_m is some(unbounded_m)
     and identical(
       unbounded_m,
-      figures_at(offset_of(well, ground), timeline, unbounded, terms).peak_m,
+      figures_at(offset_of(well, ground), timeline, unbounded, :day_by_day, terms).peak_m,
     )
     and (not ground.boundaries.is_empty() or identical(result.drawdown_m, unbounded_m))
 
   at = well.location().offset_from(ground.well)
   proof aquifer.outside_is_beyond(cones.last_cone.area, ground.well, ground.boundaries, at)
-  alone = figures_at(at, timeline, unbounded, terms)
+  alone = figures_at(at, timeline, unbounded, :day_by_day, terms)
   figures = if ground.boundaries.is_empty() {
     alone
   } else {
-    figures_at(at, timeline, cones, terms)
+    figures_at(at, timeline, cones, summing, terms)
   }
 
   Neighbor {
@@ -154,20 +131,27 @@ fn judge(
   }
 }
 
-fn figures_at(at: Offset, timeline: Timeline, cones: Growth, terms: Policy) -> Figures {
-  Figures.of(hydrograph.drawdowns_m(timeline, cones, at), terms.limit_m)
+fn figures_at(
+  at: Offset,
+  timeline: Timeline,
+  cones: Growth,
+  summing: Summing,
+  terms: Policy,
+) -> Figures {
+  Figures.of(hydrograph.drawdowns_m(timeline, cones, summing, at), terms.limit_m)
 }
 
 // Whether its figures are those of every judged day that these cones give at its own place.
 spec fn is_judged_by(
   neighbor: Neighbor,
   cones: Growth,
+  summing: Summing,
   ground: Ground,
   timeline: Timeline,
   terms: Policy,
 ) -> Bool {
   opaque
-  days_m = daily_m(timeline, cones, offset_of(neighbor.well, ground))
+  days_m = daily_m(timeline, cones, summing, offset_of(neighbor.well, ground))
   is_largest(neighbor.drawdown_m, days_m)
     and neighbor.worst_day == days_m.find_where(day_m => day_m >= neighbor.drawdown_m - 0.000001)
     and neighbor.days_over_limit == days_m.count(day_m => day_m > terms.limit_m)
@@ -182,7 +166,10 @@ spec fn has_unbounded_peak_of(
 ) -> Bool {
   opaque
   neighbor.drawdown_without_boundaries_m is some(unbounded_m)
-    and is_largest(unbounded_m, daily_m(timeline, cones, offset_of(neighbor.well, ground)))
+    and is_largest(
+      unbounded_m,
+      daily_m(timeline, cones, :day_by_day, offset_of(neighbor.well, ground)),
+    )
 }
 
 spec fn never_falls(neighbor: Neighbor) -> Bool {

@@ -3,6 +3,7 @@ import ./aquifer { Boundary, Kind }
 import ./cone { Cone }
 import ./proposal { Steady }
 import ./samples { line, sample_proposal, sample_terms, timeline_of, well_at }
+import ./work { ScheduleTooLarge }
 
 // A valley that's 900 m to 4 km wide, which may be closed at one end or both.
 fn ordinary_ground(edit rng: random.Rng) -> Ground {
@@ -75,11 +76,11 @@ test "too many days, changes, images or neighbors make a schedule too large" {
 test "a schedule that fits day by day has the day-by-day figures, to the last bit" {
   (timeline, boundaries) = (timeline_of([(100, 1e9)]), strip_of_width(900.0))
   ground = Ground { ..sample_proposal().ground(), boundaries }
-  daily = Growth(ground, timeline.span_days(), 1000.0, 1)
+  cones = Growth(ground, timeline.span_days(), 1000.0, 1)
   at = Offset { x: 0.0, y: 50.0 }
   found_m = predict_for_crowd(timeline, boundaries, 1)[0].drawdown_m
-  expect found_m == figures_at(at, timeline, daily, sample_terms).peak_m
-  expect found_m != figures_at(at, timeline, daily.in_stretches(), sample_terms).peak_m
+  expect found_m == figures_at(at, timeline, cones, :day_by_day, sample_terms).peak_m
+  expect found_m != figures_at(at, timeline, cones, :in_stretches, sample_terms).peak_m
 }
 
 test "the limits on images come first, and count the days after the pump stops" {
