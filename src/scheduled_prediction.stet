@@ -69,18 +69,47 @@ pub fn predict_scheduled(
   }
 
   nearby = wells.filter(well => is_in_radius(well.location(), ground.well, terms.radius_m))
-  inside_count = count_inside(nearby, ground)
-  cones = Growth(ground, timeline.span_days(), terms.radius_m, inside_count)
-  unbounded = Growth(ground.without_boundaries(), timeline.span_days(), terms.radius_m, nearby.size)
   prove nearby.is_empty()
     or wells.any(well => is_in_radius(well.location(), ground.well, terms.radius_m))
-  steps_left = work.max_steps - nearby.size * work.steps_for(timeline, unbounded, :day_by_day)
-  bounded_count = if ground.boundaries.is_empty() { 0 } else { inside_count }
-  summing = work.summing_within(steps_left, timeline, cones, bounded_count)
-  nearby.map(well => judge(well, ground, timeline, terms, cones, summing, unbounded))
+  unbounded = Growth(ground.without_boundaries(), timeline.span_days(), terms.radius_m, nearby.size)
+  if ground.boundaries.is_empty() {
+    _ = work.steps_left_after(timeline, unbounded, nearby.size)
+    return nearby.map(well => judge_unbounded(well, ground, timeline, terms, unbounded))
+  }
+
+  // Too many images are refused before too much work is.
+  inside_count = count_inside(nearby, ground)
+  cones = Growth(ground, timeline.span_days(), terms.radius_m, inside_count)
+  steps_left = work.steps_left_after(timeline, unbounded, nearby.size)
+  summing = work.summing_within(steps_left, timeline, cones, inside_count)
+  nearby.map(well => judge_bounded(well, ground, timeline, terms, cones, summing, unbounded))
 }
 
-fn judge(
+// With no boundaries, one series of days gives both of a neighbor's drawdowns.
+fn judge_unbounded(
+  well: Well,
+  ground: Ground,
+  timeline: Timeline,
+  terms: Policy,
+  unbounded: Growth,
+) -> Neighbor {
+  claim identical(result.well, well) and has_unbounded_peak_of(result, unbounded, ground, timeline)
+  claim is_judged_by(result, unbounded, :day_by_day, ground, timeline, terms)
+  claim not result.is_beyond_boundary
+  claim if timeline.changes.is_empty() { never_falls(result) }
+  claim result.drawdown_without_boundaries_m is some(unbounded_m)
+    and identical(
+      unbounded_m,
+      figures_at(offset_of(well, ground), timeline, unbounded, :day_by_day, terms).peak_m,
+    )
+    and identical(result.drawdown_m, unbounded_m)
+
+  at = well.location().offset_from(ground.well)
+  figures = figures_at(at, timeline, unbounded, :day_by_day, terms)
+  neighbor_with(well, at, terms, figures, unbounded_m: figures.peak_m, is_beyond_boundary: false)
+}
+
+fn judge_bounded(
   well: Well,
   ground: Ground,
   timeline: Timeline,
@@ -90,12 +119,7 @@ fn judge(
   unbounded: Growth,
 ) -> Neighbor {
   claim identical(result.well, well) and has_unbounded_peak_of(result, unbounded, ground, timeline)
-  claim if ground.boundaries.is_empty() {
-    is_judged_by(result, unbounded, :day_by_day, ground, timeline, terms)
-  } else {
-    is_judged_by(result, cones, summing, ground, timeline, terms)
-  }
-
+  claim is_judged_by(result, cones, summing, ground, timeline, terms)
   claim if cones.last_cone.area.is_around(ground.well, ground.boundaries) {
     result.is_beyond_boundary == is_beyond(ground.well, ground.boundaries, offset_of(well, ground))
       and (not result.is_beyond_boundary or never_falls(result))
@@ -107,24 +131,34 @@ fn judge(
       unbounded_m,
       figures_at(offset_of(well, ground), timeline, unbounded, :day_by_day, terms).peak_m,
     )
-    and (not ground.boundaries.is_empty() or identical(result.drawdown_m, unbounded_m))
 
   at = well.location().offset_from(ground.well)
   proof aquifer.outside_is_beyond(cones.last_cone.area, ground.well, ground.boundaries, at)
-  alone = figures_at(at, timeline, unbounded, :day_by_day, terms)
-  figures = if ground.boundaries.is_empty() {
-    alone
-  } else {
-    figures_at(at, timeline, cones, summing, terms)
-  }
+  neighbor_with(
+    well,
+    at,
+    terms,
+    figures_at(at, timeline, cones, summing, terms),
+    unbounded_m: figures_at(at, timeline, unbounded, :day_by_day, terms).peak_m,
+    is_beyond_boundary: not cones.last_cone.area.contains(at),
+  )
+}
 
+fn neighbor_with(
+  well: Well,
+  at: Offset,
+  terms: Policy,
+  figures: Figures,
+  unbounded_m: F64,
+  is_beyond_boundary: Bool,
+) -> Neighbor {
   Neighbor {
     well,
     distance_m: at.length(),
     drawdown_m: figures.peak_m,
-    drawdown_without_boundaries_m: alone.peak_m,
+    drawdown_without_boundaries_m: unbounded_m,
     is_over_limit: figures.peak_m > terms.limit_m,
-    is_beyond_boundary: not cones.last_cone.area.contains(at),
+    is_beyond_boundary,
     worst_day: figures.worst_day,
     days_over_limit: figures.days_over_limit,
     first_day_over_limit: figures.first_day_over_limit,

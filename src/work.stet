@@ -4,7 +4,7 @@ import ./schedule { Timeline }
 import ./stretches
 
 // At their slowest, these take about as long as the largest steady check does.
-pub const max_steps = 25_000_000_000
+const max_steps = 25_000_000_000
 
 // A step adds one change of rate to one day's drawdown, in `hydrograph.add_scaled`. The other
 // weights were measured against that, each at its slowest.
@@ -44,9 +44,21 @@ pub fn steps_for(timeline: Timeline, cones: Growth, summing: Summing) -> Size {
     + steps_per_judged_day * timeline.last_day
 }
 
+// Every neighbor needs its drawdowns with no boundaries. This returns the steps that those leave.
+pub fn steps_left_after(timeline: Timeline, unbounded: Growth, neighbor_count: Size) -> Size {
+  steps = neighbor_count * steps_for(timeline, unbounded, :day_by_day)
+  if steps > max_steps { fail ScheduleTooLarge {} }
+  max_steps - steps
+}
+
 // Summing each day by itself is what's proved, and gives a steady check's figures to the last bit.
 // So the cones are only summed in stretches if that would take more than these steps.
-pub fn summing_within(steps: Int, timeline: Timeline, cones: Growth, place_count: Size) -> Summing {
+pub fn summing_within(
+  steps: Size,
+  timeline: Timeline,
+  cones: Growth,
+  place_count: Size,
+) -> Summing {
   claim if succeeds { place_count * steps_for(timeline, cones, result) <= steps }
   claim if place_count * steps_for(timeline, cones, :day_by_day) <= steps {
     succeeds and result is :day_by_day
