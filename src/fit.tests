@@ -71,7 +71,7 @@ test "a rate under 1, or a limit of 0, is cut to 0" {
   expect rate_under(0.0, each(steady_at(1e9), scheduled([(100, 1e9), (1, 5.0)]))) == 0.0
 }
 
-test "the same daily rates get the same cut, however they're put into periods" {
+test "the same daily rates get the same cut, however they're split into periods" {
   whole = cut_to_fit(scheduled([(10, 700.0), (40, 2500.0)], 2), sample_terms, two_wells())
   periods = [(10, 700.0), (40, 2500.0), (3, 700.0), (7, 700.0), (40, 2500.0), (9, 0.0)]
   split = cut_to_fit(scheduled(periods), sample_terms, two_wells())

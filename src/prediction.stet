@@ -103,8 +103,9 @@ pub proof fn unbounded_as_shown(proposed: Proposal, terms: Policy, wells: [Well]
   }
 }
 
-// The same daily rates get the same neighbors, or are both refused, however they're cut.
-pub proof fn cutting_changes_nothing(a: Proposal, b: Proposal, terms: Policy, wells: [Well]) {
+// The same daily rates get the same neighbors, or are both refused, however they're split into
+// periods and cycles.
+pub proof fn splitting_changes_nothing(a: Proposal, b: Proposal, terms: Policy, wells: [Well]) {
   require identical(a.ground(), b.ground())
 
   claim if a.schedule is some(a_periods)

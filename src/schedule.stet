@@ -17,7 +17,7 @@ pub type Cycles = Int where 1 <= it <= 100
 pub data Change { day: Size, by_m3_per_day: F64 }
 
 // All that a prediction knows of a schedule. It's made from the daily rates alone, so it can't show
-// how they were cut into periods and cycles. `last_day` is the last that's judged.
+// how they were split into periods and cycles. `last_day` is the last that's judged.
 pub type Timeline { pub readonly changes: List<Change>, pub readonly last_day: Size }
   claim every change in @changes { change.day <= @last_day }
   claim @last_day == if @changes.last() is some(stop) { stop.day + 3650 } else { 0 }

@@ -31,7 +31,7 @@ type Level = Int where 0 <= it <= 2
 type FewPeriods = List<(FewDays, Level)> where 1 <= it.size <= 8
 type FewCycles = Int where 1 <= it <= 10
 
-test "however the daily rates are cut, the timeline is the same" (
+test "however the daily rates are split, the timeline is the same" (
   drawn: FewPeriods,
   cycles: FewCycles,
   final_rest: FewDays,

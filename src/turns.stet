@@ -20,7 +20,8 @@ const max_short_window = max_wait
 // A caller who gets no turn is told to wait at least this long.
 const min_retry_after = 20s
 
-// A longer Retry-After is cut to this, so that one wrong answer can't stop every check for a day.
+// A longer Retry-After is shortened to this, so that one wrong answer can't stop every check for a
+// day.
 const max_pause = 300s
 
 // The highest that a limiter takes, which no server could reach.

@@ -26,7 +26,7 @@ test "a schedule is judged on each neighbor's worst day, and reads the same afte
   })
 }
 
-test "cutting the same daily rates another way changes nothing, and a rest first only shifts the days" {
+test "splitting the same daily rates another way changes nothing, and a rest first only shifts the days" {
   with_server(() => {
     whole = submit(scheduled([(100, 2500.0)]))
     for proposed in [
