@@ -4,7 +4,7 @@ import error
 import json { Json }
 import settings
 import sha256
-import server/http { Created, Reply, Request, Response, SignedIn }
+import server/http { Created, Request, Response, SignedIn }
 import server/private_rows { Private }
 import server/saved_state { Tx }
 import server/store
@@ -18,9 +18,10 @@ import ./plane { Location }
 import ./policy { Policy }
 import ./prediction { Neighbor }
 import ./proposal { BadPumping, Proposal, Rate, Submission }
+import ./refusals
 import ./registry { Registry }
-import ./schedule
 import ./state { database, Check, Receipt, State }
+import ./verdict { Verdict, verdict_on }
 import ./work { ScheduleTooLarge }
 
 // What main gives the routes.
@@ -31,29 +32,6 @@ pub fn add_routes(edit router: http.Router<Text>) {
   router.read("GET /checks", list)
   router.read("GET /checks/:id", show)
   router.read("GET /checks/:id/registry-response", show_registry_response)
-}
-
-type Verdict = within_limit | needs_review | over_limit
-
-// Nothing here can tell whether a boundary is real, so a check that only passes because of one goes
-// to an officer. So does one that only passes because it's judged as the pump stops. The verdict
-// isn't stored, so a change to this rule has to leave old checks alone.
-fn verdict_on(neighbors: [Neighbor], terms: Policy) -> Verdict {
-  claim (result is :over_limit) == any neighbor in neighbors { neighbor.is_over_limit }
-  claim (result is :within_limit) == every neighbor in neighbors {
-    not neighbor.is_over_limit
-      and not (neighbor.drawdown_without_boundaries_m is some(fall_m) and fall_m > terms.limit_m)
-      and not (neighbor.later_drawdown_without_boundaries_m is some(later_m)
-        and later_m > terms.limit_m)
-  }
-
-  if neighbors.any(neighbor => neighbor.is_over_limit) { return :over_limit }
-  may_be_harmed = neighbors.any(neighbor => {
-    (neighbor.drawdown_without_boundaries_m is some(fall_m) and fall_m > terms.limit_m)
-      or (neighbor.later_drawdown_without_boundaries_m is some(later_m) and later_m > terms.limit_m)
-  })
-
-  if may_be_harmed { :needs_review } else { :within_limit }
 }
 
 data CheckReply is Json {
@@ -124,7 +102,7 @@ fn submit(caller: SignedIn<Text>, request: Request, sent: Submission) -> Respons
 
   // This is refused at once, like a field that can't be read.
   proposed = sent.proposal()
-  _ = proposed.pumping() catch e { fail bad_request_for(e) }
+  _ = proposed.pumping() catch e { fail refusals.bad_pumping(e) }
 
   if first_reply(caller, request) is some(reply) { return reply }
   found = investigate(caller, request, proposed.with_default_cycles(), sent.cut_to_fit) catch e {
@@ -235,7 +213,7 @@ fn investigate(
   }
 
   // Don't spend a request to the registry on a layout that will be refused.
-  _ = Aquifer.around(proposed.well, proposed.boundaries) catch e { fail refusal_of(e) }
+  _ = Aquifer.around(proposed.well, proposed.boundaries) catch e { fail refusals.bad_layout(e) }
 
   authority = settings.Given<Authority>.get()
   terms = authority.policy
@@ -271,47 +249,13 @@ fn predict_or_refuse(
     }
   } catch e {
     match e {
-      BadPumping(fault) => fail bad_request_for(fault)
-      BadLayout(layout) => fail refusal_of(layout)
-      TooManyImages(_) => fail error.new(
-        422,
-        "The boundaries are so close together, for this duration, that there are too many image wells to sum.",
-        code: "too_many_images",
-      )
-      ScheduleTooLarge(_) => fail error.new(
-        422,
-        "The schedule has too many days or changes of rate to work out, for these boundaries and this many neighbors.",
-        code: "schedule_too_large",
-      )
+      BadPumping(fault) => fail refusals.bad_pumping(fault)
+      BadLayout(layout) => fail refusals.bad_layout(layout)
+      TooManyImages(_) => fail refusals.too_many_images()
+      ScheduleTooLarge(_) => fail refusals.schedule_too_large()
     }
   }
 }
-
-fn bad_request_for(fault: BadPumping) -> error.Error {
-  reason: error.Sentence = match fault {
-    :no_rate | :no_duration => "is needed, unless there's a schedule"
-    :rate_beside_schedule | :duration_beside_schedule => "can't be sent with a schedule"
-    :cycles_without_schedule => "can only be sent with a schedule"
-    :too_many_days => "must last at most {schedule.max_days} days"
-    :too_many_cycles => "make the schedule last over {schedule.max_days} days"
-  }
-
-  error.with_field(error.bad_request(reason), fault.field)
-}
-
-fn refusal_of(layout: BadLayout) -> error.Error {
-  reason: error.Sentence = match layout {
-    :touches_well(a) => "boundaries[{a}] is within {aquifer.well_radius_m} m of the well."
-    :same_side(a, b) => "boundaries[{a}] and [{b}] are parallel and on the same side of the well. Send only the nearer one."
-    :bad_angle(a, b, angle) => "boundaries[{a}] and [{b}] meet at {tidy(angle)}°. Image wells need 180°/n, such as 90°, 60° or 45°."
-    :bad_mixed_angle(a, b, angle) => "boundaries[{a}] and [{b}] meet at {tidy(angle)}°. A barrier and a river need 90°/n, such as 90°, 45° or 30°."
-  }
-
-  error.new(422, reason, code: "unsupported_boundaries")
-}
-
-// Rounds to nine decimals, so that 60.1 isn't shown as 60.099999999999994.
-fn tidy(angle_deg: F64) -> F64 { (angle_deg * 1e9).round() / 1e9 }
 
 fn receipt_for(answer: registry.Answer) -> Receipt {
   Receipt {
