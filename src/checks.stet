@@ -13,7 +13,8 @@ import ./access
 import ./aftermath
 import ./aquifer { Aquifer, BadLayout }
 import ./cone { TooManyImages }
-import ./fit { Outcome }
+import ./fit
+import ./outcome { Outcome, flags_nobody, is_made_from }
 import ./plane { Location }
 import ./policy { Policy }
 import ./prediction { Neighbor }
@@ -87,7 +88,7 @@ type Findings {
   claim @receipt.sha256 == codec.hex(sha256.sha256(@answer.body))
   claim registry.known_path(@proposal.well, @policy.radius_m) == @answer.path
   claim identical(prediction.predicted(@proposal, @policy, @answer.wells), some(@neighbors))
-  claim @cut_from_m3_per_day is none or fit.flags_nobody(@neighbors)
+  claim @cut_from_m3_per_day is none or flags_nobody(@neighbors)
 
 fn submit(caller: SignedIn<Text>, request: Request, sent: Submission) -> Response {
   claim before store.Table.insert(_, _, _) { investigate returned _ }
@@ -192,12 +193,12 @@ fn investigate(
   cut_to_fit: Bool,
 ) -> Findings {
   claim if succeeds {
-    fit.is_made_from(result.proposal, result.cut_from_m3_per_day, proposed)
+    is_made_from(result.proposal, result.cut_from_m3_per_day, proposed)
   }
 
   claim if succeeds {
     prediction.predicted(proposed, result.policy, result.answer.wells) is some(uncut)
-      and (result.cut_from_m3_per_day is not none) == (cut_to_fit and not fit.flags_nobody(uncut))
+      and (result.cut_from_m3_per_day is not none) == (cut_to_fit and not flags_nobody(uncut))
   }
 
   claim if succeeds {
@@ -235,17 +236,17 @@ fn predict_or_refuse(
   }
 
   claim if succeeds {
-    fit.is_made_from(result.proposal, result.cut_from_m3_per_day, proposed)
-      and (result.cut_from_m3_per_day is none or fit.flags_nobody(result.neighbors))
+    is_made_from(result.proposal, result.cut_from_m3_per_day, proposed)
+      and (result.cut_from_m3_per_day is none or flags_nobody(result.neighbors))
       and prediction.predicted(proposed, terms, answer.wells) is some(uncut)
-      and (result.cut_from_m3_per_day is not none) == (cut_to_fit and not fit.flags_nobody(uncut))
+      and (result.cut_from_m3_per_day is not none) == (cut_to_fit and not flags_nobody(uncut))
   }
 
   {
     if cut_to_fit {
       fit.cut_to_fit(proposed, terms, answer.wells)
     } else {
-      fit.as_sent(proposed, terms, answer.wells)
+      Outcome.as_sent(proposed, terms, answer.wells)
     }
   } catch e {
     match e {

@@ -1,35 +1,13 @@
 // Cuts a proposal down to the rate that passes.
+import ./outcome { Outcome, flags_nobody, is_made_from }
 import ./policy { Policy }
-import ./prediction { Neighbor }
-import ./proposal { Proposal, Rate, WholeRate }
+import ./prediction
+import ./proposal { Proposal, WholeRate }
 import ./registry { Well }
 
 // Rounding puts an estimate out by far less than this part of itself. Even at the highest rate, it
 // comes to under 1 m³/day.
 const estimate_slack = 1e-10
-
-// A proposal as it's checked, and its neighbors. If it was cut, it has the highest rate that was
-// sent.
-pub data Outcome {
-  proposal: Proposal,
-  neighbors: List<Neighbor>,
-  cut_from_m3_per_day: Rate? = none,
-}
-
-// Whether a check shows the proposal that was sent, or else names that one's highest rate, and only
-// lowers its rates.
-pub spec fn is_made_from(shown: Proposal, cut_from: Rate?, sent: Proposal) -> Bool {
-  from = cut_from else return identical(shown, sent)
-  shown.only_lowers(sent) and sent.has_highest_rate(from)
-}
-
-pub spec fn flags_nobody(neighbors: [Neighbor]) -> Bool {
-  every neighbor in neighbors { not neighbor.is_over_limit }
-}
-
-pub fn as_sent(sent: Proposal, terms: Policy, wells: [Well]) -> Outcome {
-  Outcome { proposal: sent, neighbors: prediction.predict(sent, terms, wells) }
-}
 
 // If a neighbor is flagged, this cuts the highest rate to the largest whole number that flags none.
 // An estimate picks that number, but it's an ordinary prediction that decides whether it passes.
@@ -49,7 +27,7 @@ pub fn cut_to_fit(sent: Proposal, terms: Policy, wells: [Well]) -> Outcome {
     some(uncut) => flags_nobody(uncut) == (succeeds and result.cut_from_m3_per_day is none)
   }
 
-  var tried = as_sent(sent, terms, wells)
+  var tried = Outcome.as_sent(sent, terms, wells)
   while tried.neighbors.any(neighbor => neighbor.is_over_limit) {
     cut = sent.cut_to(next_rate(tried, terms))
     neighbors = prediction.predict(cut, terms, wells)

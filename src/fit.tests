@@ -90,6 +90,6 @@ test "a schedule is refused if its cut is too much work" {
   // The small changes are over 1e-200 as sent, and under it once they're cut.
   sent = scheduled([(1, 1e6)] + List.filled_by(499, i => (1, F64(i % 2) * 2e-200)), 73)
   wells = [Well { id: "W-17", x: 100.0, y: 0.0 }]
-  expect as_sent(sent, sample_terms, wells).neighbors[0].is_over_limit
+  expect Outcome.as_sent(sent, sample_terms, wells).neighbors[0].is_over_limit
   expect cut_to_fit(sent, sample_terms, wells) fails work.ScheduleTooLarge {}
 }
