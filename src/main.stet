@@ -14,6 +14,7 @@ import server/saved_state_disk
 import ./access
 import ./allowances
 import ./checks
+import ./findings
 import ./policy
 import ./registry
 import ./state { database }
@@ -59,7 +60,7 @@ fn main() {
     fail settings.invalid("OFFICER_TOKENS", "has a token that's also in APPLICANT_TOKENS")
   }
 
-  authority = checks.Authority {
+  authority = findings.Authority {
     policy: policy.from_settings(),
     registry: registry.from_settings(),
   }
