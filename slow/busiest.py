@@ -4,19 +4,15 @@ and cuts the schedules that are the most work.
 
 Run it after `stet build`, as PROGRAM=tmp/main slow/busiest.py.
 """
-import os
 import sys
-import tempfile
+from pathlib import Path
 
-sys.path.insert(0, os.path.join(os.path.dirname(__file__), "..", "test"))
-import schedules
+sys.path.insert(0, str(Path(__file__).parent.parent / "test"))
+from support.rig import serving
+from support.scheduling import BASIN, BUSIEST, expect_cut, submit
 
-with tempfile.TemporaryDirectory() as data:
-    port = os.environ.setdefault("PORT", "8080")
-    os.environ.update(DATA=data, URL=f"http://127.0.0.1:{port}")
-    schedules.run(
-        lambda: schedules.submit(*schedules.BUSIEST, 30),
-        lambda: schedules.expect_cut([(1, 10_000), (1, 50)] * 250, 73, 30),
-        lambda: schedules.expect_cut([(36_500, 10_000)], 1, 2816),
-        lambda: schedules.expect_cut([(120, 10_000), (245, 0)], 30, 120, schedules.BASIN),
-    )
+with serving() as server:
+    submit(server, *BUSIEST, 30)
+    expect_cut(server, [(1, 10_000), (1, 50)] * 250, 73, 30)
+    expect_cut(server, [(36_500, 10_000)], 1, 2816)
+    expect_cut(server, [(120, 10_000), (245, 0)], 30, 120, BASIN)
