@@ -1,7 +1,6 @@
 // The drawdown with no boundaries after a steady pump stops. The cone goes on spreading, so away
 // from the well the water may fall for years before it recovers.
 import math { pi }
-import ./aquifer { well_radius_m }
 import ./cone { w_at }
 import ./plane { Offset }
 import ./proposal { Ground, Steady }
@@ -16,8 +15,8 @@ pub fn largest_drawdown_m(ground: Ground, pumping: Steady, at: Offset) -> NotNeg
   claim if pumping.rate_m3_per_day == 0.0 { result == 0.0 }
 
   // The water falls and then rises, so the worst day is one of the two around the turn.
-  squared_m2 = max(at.dot(at), well_radius_m * well_radius_m)
-  lag_days = squared_m2 * ground.storage / (4.0 * ground.transmissivity_m2_per_day)
+  squared_m2 = theis.squared_distance_m2(at)
+  lag_days = theis.lag_days(ground.transmissivity_m2_per_day, ground.storage, squared_m2)
   var early: Day = 1, late: Day = days_after_pumping
   while late - early > 1 {
     middle = (early + late) / 2
@@ -43,10 +42,10 @@ fn is_falling(lag_days: F64, pumped_days: F64, idle_days: F64) -> Bool {
 
 // Stopping the pump acts as a second well that puts the same water back.
 fn drawdown_m(day: Day, ground: Ground, pumping: Steady, squared_m2: F64) -> NotNegative {
-  Ground { transmissivity_m2_per_day, storage, .. } = ground
-  started_m2 = 4.0 * transmissivity_m2_per_day * (pumping.duration_days + F64(day)) / storage
-  stopped_m2 = 4.0 * transmissivity_m2_per_day * F64(day) / storage
-  scale_m = pumping.rate_m3_per_day / (4.0 * pi * transmissivity_m2_per_day)
+  (transmissivity, storage) = (ground.transmissivity_m2_per_day, ground.storage)
+  started_m2 = theis.spread_m2(transmissivity, storage, pumping.duration_days + F64(day))
+  stopped_m2 = theis.spread_m2(transmissivity, storage, F64(day))
+  scale_m = theis.scale_m(pumping.rate_m3_per_day, transmissivity)
   total_m = scale_m * theis.well_function(squared_m2 / started_m2)
     - scale_m * theis.well_function(squared_m2 / stopped_m2)
 

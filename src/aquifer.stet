@@ -2,9 +2,7 @@
 // offsets from that well.
 import json { Json }
 import ./plane { Location, Offset, rounding_slack_m }
-
-// Theis's drawdown is infinite at a well's center, so nothing is taken to be nearer than this.
-pub const well_radius_m = 0.1
+import ./theis { well_radius_m }
 
 // This lets 180°/7 be written as a decimal. It has to be tiny, since the error grows with each of
 // thousands of reflections.

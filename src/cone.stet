@@ -1,6 +1,6 @@
 // The cone of depression: the drawdown that a proposed well causes anywhere in its aquifer.
 import math { pi }
-import ./aquifer { Aquifer, well_radius_m }
+import ./aquifer { Aquifer }
 import ./images { Image }
 import ./plane { Offset }
 import ./proposal { Ground, Steady }
@@ -65,7 +65,7 @@ pub fn Cone.new(ground: Ground, pumping: Steady, radius_m: F64, place_count: Siz
   area = Aquifer.around(ground.well, ground.boundaries)
   transmissivity = ground.transmissivity_m2_per_day
   (spread_m2, even_fall) =
-    until_settled(area, 4.0 * transmissivity * pumping.duration_days / ground.storage)
+    until_settled(area, theis.spread_m2(transmissivity, ground.storage, pumping.duration_days))
 
   // A well has no effect beyond its reach. No image is nearer to a place than the real well is, so
   // only the places within the real well's reach need any.
@@ -80,7 +80,7 @@ pub fn Cone.new(ground: Ground, pumping: Steady, radius_m: F64, place_count: Siz
 
   Cone {
     area,
-    scale_m: pumping.rate_m3_per_day / (4.0 * pi * transmissivity),
+    scale_m: theis.scale_m(pumping.rate_m3_per_day, transmissivity),
     spread_m2,
     even_fall,
     wells,
@@ -163,7 +163,7 @@ fn Cone.superpose(self, at: Offset) -> F64 {
 
     gap = at.minus(well.at)
     prove if @only_adds_to_its_well() and done == 0 { identical(gap, at) }
-    u = max(gap.dot(gap), well_radius_m * well_radius_m) / @spread_m2
+    u = theis.squared_distance_m2(gap) / @spread_m2
     total += F64(well.sign) * theis.well_function(u)
   }
 

@@ -1,5 +1,5 @@
 // How a cone grows from day to day, once a pump starts at a steady rate.
-import ./aquifer { well_radius_m }
+import ./aquifer
 import ./cone { Cone, Finite }
 import ./images
 import ./plane { Offset }
@@ -68,7 +68,7 @@ pub fn Growth.new(ground: Ground, days: Size, radius_m: F64, place_count: Size) 
   last_cone = Cone(ground, unit, radius_m, place_count)
   transmissivity = ground.transmissivity_m2_per_day
   stages = List.filled_by(days + 1, day => {
-    spread_m2 = 4.0 * transmissivity * F64(day) / ground.storage
+    spread_m2 = theis.spread_m2(transmissivity, ground.storage, F64(day))
     cone.until_settled(last_cone.area, spread_m2)
   })
 
@@ -122,8 +122,7 @@ fn Growth.sums_at(self, at: Offset, spreads_m2: [F64]) -> List<F64> {
       identical(sum, cone.sum_over(@last_cone.wells[..done], at, spreads_m2[i]))
     }
 
-    gap = at.minus(well.at)
-    squared_m2 = max(gap.dot(gap), well_radius_m * well_radius_m)
+    squared_m2 = theis.squared_distance_m2(at.minus(well.at))
     add_well(edit sums, F64(well.sign), squared_m2, spreads_m2)
   }
 

@@ -56,7 +56,7 @@ pub fn drawdowns_m(
         identical(total_m, sum_of(timeline.changes[..done], day, cones, summing, at))
       }
 
-      scale_m = change.by_m3_per_day / (4.0 * pi * cones.transmissivity)
+      scale_m = theis.scale_m(change.by_m3_per_day, cones.transmissivity)
       add_scaled(edit totals_m[change.day..], scale_m, falls[..totals_m.size - change.day])
     }
   }

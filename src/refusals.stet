@@ -3,6 +3,7 @@ import error
 import ./aquifer { BadLayout }
 import ./proposal { BadPumping }
 import ./schedule
+import ./theis
 
 pub fn bad_pumping(fault: BadPumping) -> error.Error {
   reason: error.Sentence = match fault {
@@ -18,7 +19,7 @@ pub fn bad_pumping(fault: BadPumping) -> error.Error {
 
 pub fn bad_layout(layout: BadLayout) -> error.Error {
   reason: error.Sentence = match layout {
-    :touches_well(a) => "boundaries[{a}] is within {aquifer.well_radius_m} m of the well."
+    :touches_well(a) => "boundaries[{a}] is within {theis.well_radius_m} m of the well."
     :same_side(a, b) => "boundaries[{a}] and [{b}] are parallel and on the same side of the well. Send only the nearer one."
     :bad_angle(a, b, angle) => "boundaries[{a}] and [{b}] meet at {to_nine_decimals(angle)}°. Image wells need 180°/n, such as 90°, 60° or 45°."
     :bad_mixed_angle(a, b, angle) => "boundaries[{a}] and [{b}] meet at {to_nine_decimals(angle)}°. A barrier and a river need 90°/n, such as 90°, 45° or 30°."

@@ -1,5 +1,10 @@
-// Theis's well function. After pumping at the rate Q for the time t, the drawdown at the distance r
-// from a well is Q / 4πT × W(u), where u = r²S / 4Tt.
+// Theis's solution. After pumping at the rate Q for the time t, the drawdown at the distance r from
+// a well is Q / 4πT × W(u), where u = r²S / 4Tt.
+import math { pi }
+import ./plane { Offset }
+
+// The drawdown is infinite at a well's center, so nothing is taken to be nearer than this.
+pub const well_radius_m = 0.1
 
 // From here on, W(u) is under 4e-15, and counts as zero.
 pub const negligible_u = 30.0
@@ -7,6 +12,24 @@ pub const negligible_u = 30.0
 const euler_gamma = 0.5772156649015329
 
 pub type NotNegative = F64 where it >= 0.0
+
+// Q / 4πT, so that the drawdown is this times W(u).
+pub fn scale_m(rate_m3_per_day: F64, transmissivity: F64) -> F64 {
+  rate_m3_per_day / (4.0 * pi * transmissivity)
+}
+
+// r², for a place this far from a well.
+pub fn squared_distance_m2(gap: Offset) -> F64 { max(gap.dot(gap), well_radius_m * well_radius_m) }
+
+// 4Tt / S, so that u = r² / spread.
+pub fn spread_m2(transmissivity: F64, storage: F64, days: F64) -> F64 {
+  4.0 * transmissivity * days / storage
+}
+
+// r²S / 4T, so that u = lag / t.
+pub fn lag_days(transmissivity: F64, storage: F64, squared_m2: F64) -> F64 {
+  squared_m2 * storage / (4.0 * transmissivity)
+}
 
 // W(u), the exponential integral E₁. `u` is infinite if no time has passed.
 pub fn well_function(u: F64) -> NotNegative {
