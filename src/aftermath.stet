@@ -3,8 +3,8 @@
 import math { pi }
 import ./cone { w_at }
 import ./plane { Offset }
+import ./policy { days_after_pumping }
 import ./proposal { Ground, Steady }
-import ./schedule { days_after_pumping }
 import ./theis { NotNegative }
 
 type Day = Int where 1 <= it <= days_after_pumping

@@ -2,6 +2,9 @@
 import json { Json }
 import settings
 
+// The water may go on falling after the pump stops, so this many more days are judged.
+pub const days_after_pumping = 3650
+
 const max_meters = 1e6
 
 pub type Meters = F64 where 0.0 <= it <= max_meters

@@ -1,11 +1,9 @@
 // A pumping schedule, and the changes of rate that it comes to.
 import json { Json }
+import ./policy { days_after_pumping }
 import ./proposal { Rate }
 
 pub const max_days = 36_500
-
-// The water may go on falling after the pump stops, so this many more days are judged.
-pub const days_after_pumping = 3650
 
 pub type PeriodDays = Int where 1 <= it <= max_days
 pub data Period is Json { days: PeriodDays, rate_m3_per_day: Rate }

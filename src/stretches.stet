@@ -30,11 +30,18 @@ fn stretches_of(day_count: Size) -> List<Stretch> {
   found
 }
 
+// The polynomials take an x from -1 to 1, while a stretch's spread goes from its first day's to one
+// and a half times that. So the spread is the first day's times (x + 5) / 4, which is 1 to 1.5.
+fn spread_at(x: F64, first_m2: F64) -> F64 { first_m2 * (x + 5.0) / 4.0 }
+
+// The inverse of `spread_at`.
+fn x_of(spread_m2: F64, first_m2: F64) -> F64 { 4.0 * spread_m2 / first_m2 - 5.0 }
+
 // The spreads to sum the wells at: those of the first days, and then each stretch's points.
 pub fn samples_of(spreads_m2: [F64]) -> List<F64> {
   var samples_m2 = copy spreads_m2.first_items(first_stretch_day)
   for stretch in stretches_of(spreads_m2.size) {
-    for x in polynomials[1] { samples_m2.push(spreads_m2[stretch.start] * (x + 5.0) / 4.0) }
+    for x in polynomials[1] { samples_m2.push(spread_at(x, spreads_m2[stretch.start])) }
   }
 
   samples_m2
@@ -46,7 +53,7 @@ pub fn fill_in(spreads_m2: [F64], sampled: [F64]) -> List<F64> {
   for index, Stretch { start, end } in stretches_of(spreads_m2.size) {
     weights = weights_for(sampled[first_stretch_day + index * points..][..points])
     for spread_m2 in spreads_m2[start..end] {
-      sums.push(value_at(4.0 * spread_m2 / spreads_m2[start] - 5.0, weights))
+      sums.push(value_at(x_of(spread_m2, spreads_m2[start]), weights))
     }
   }
 
