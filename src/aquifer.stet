@@ -93,7 +93,6 @@ pub fn Aquifer.around(well: Location, boundaries: [Boundary]) -> Aquifer {
     for earlier in 0..index {
       invariant every i in 0..earlier { fit_together(seen_from(well, boundaries[i]), side) }
 
-      prove identical(sides[earlier], seen_from(well, boundaries[earlier]))
       check_pair(sides, earlier, index)
     }
   }

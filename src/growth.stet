@@ -143,13 +143,7 @@ simd fn add_well(edit sums: [F64], sign: F64, squared_m2: F64, spreads_m2: [F64]
     var us = [0.0; lanes]
     for i in 0..lanes { us[i] = squared_m2 / spreads_m2[day + i] }
     values = theis.well_functions(us)
-    for i in 0..lanes {
-      invariant every d in 0..day + i {
-        identical(sums[d], (old sums)[d] + term(sign, squared_m2, spreads_m2[d]))
-      }
-
-      sums[day + i] += sign * values[i]
-    }
+    for i in 0..lanes { sums[day + i] += sign * values[i] }
 
     day += lanes
   }

@@ -61,6 +61,7 @@ pub simd fn well_functions(us: [F64; lanes]) -> [F64; lanes] {
 
     k = F64(level)
     for i in 0..lanes {
+      // The lanes before this one have reached this level, and the rest are still one deeper.
       invariant every j in 0..i { identical(tails[j], tail_from(us[j], level, levels[j])) }
       invariant every j in i..lanes { identical(tails[j], tail_from(us[j], level + 1, levels[j])) }
 
