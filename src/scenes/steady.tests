@@ -47,8 +47,7 @@ test "a check flags the neighbors that are over the limit, and names its registr
 
 test "a well that doesn't pump is within the limit" {
   with_server(() => {
-    idle = Proposal { ..sample_proposal(), rate_m3_per_day: 0.0 }
-    reply = submit(idle)
+    reply = submit(steady_at(0.0))
     expect reply.text_at("verdict") == "within_limit"
     expect reply.json_at("neighbors.0.drawdown_m") == "0"
   })
