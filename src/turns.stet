@@ -2,7 +2,6 @@
 // deadline covers its wait for a turn and the attempt, so a late turn's attempt is cut off, and a
 // healthy registry looks unreachable.
 //
-//
 // One thing keeps the limit: the limiter under a short window, and allowances.stet under a long
 // one. Under both, the limiter's line is where checks wait out a pause.
 import rate_limit
